@@ -1,0 +1,72 @@
+// Small clubs for tests, on a map where the sums are easy to do by hand.
+import random
+import ./fan { Car, Child, Fan, FanId, Leaving, Travel }
+import ./fixture { Fixture }
+import ./sketch { Spot }
+
+// 100 units are 3 km, which take 5 minutes. The cars pass the road out at 13:00, and full time is
+// 17:00.
+pub const test_fixture = Fixture {
+  opponent: "Rovers",
+  minutes_early: 60,
+  road_out: Spot { x: 1000, y: 300 },
+  road_km: 70,
+  map_km: 30,
+}
+
+pub fn walker(id: Int, name: Str, x: Int, y: Int = 300) -> Fan {
+  Fan { id: FanId(id), name, home: Spot { x, y } }
+}
+
+pub fn driver(
+  id: Int,
+  name: Str,
+  x: Int,
+  y: Int = 300,
+  seats: Int = 4,
+  detour_km: Int = 10,
+) -> Fan {
+  Fan { ..walker(id, name, x, y: y), car: Car { seats, detour_km, cents_per_100_km: 1000 } }
+}
+
+pub fn with_children(fan: Fan, names: [Str]) -> Fan {
+  Fan { ..fan, children: names.map(name => Child { name }) }
+}
+
+pub fn leaving_within(fan: Fan, earliest: Int, latest: Int) -> Fan {
+  Fan { ..fan, leaving: Leaving { earliest, latest } }
+}
+
+// Fans with every kind of need, who live close enough to share cars much of the time.
+pub fn random_fans(edit rng: random.Rng, count: Int) -> List<Fan> {
+  var fans = List<Fan>()
+  for id in 0..count {
+    var fan = walker(id, "Fan {id}", rng.below(9) * 100, y: rng.between(1, 5) * 100)
+    if rng.chance(0.5) {
+      fan.car = Car {
+        seats: rng.between(1, 6),
+        detour_km: rng.below(25),
+        cents_per_100_km: rng.below(2000),
+        is_offered: rng.chance(0.9),
+      }
+    }
+
+    if rng.chance(0.3) { fan.travel = Travel.all[rng.below(4)] }
+    if rng.chance(0.3) { fan.ready_at = rng.between(11 * 60 + 45, 12 * 60 + 45) }
+    for child in 0..rng.below(5) - 2 {
+      fan.children.push(Child { name: "Child {id}.{child}", is_coming: rng.chance(0.8) })
+    }
+
+    earliest = rng.below(3) * 30
+    fan.leaving = Leaving { earliest, latest: earliest + rng.below(4) * 30 }
+    fan.drives = rng.below(5)
+    fans.push(fan)
+  }
+
+  fans
+}
+
+pub fn orders(fans: [Fan]) -> List<List<Fan>> {
+  if fans.is_empty() { return [[]] }
+  fans.flat_map(first => orders(fans.filter(fan => fan != first)).map(rest => [first] + rest))
+}

@@ -1,0 +1,24 @@
+// The sketch map, which is a sheet of 1,000 by 700 units.
+import json { Json }
+
+pub const width = 1000
+pub const height = 700
+
+pub type Across = Int where 0 <= it <= width
+pub type Down = Int where 0 <= it <= height
+
+pub data Spot is Json { x: Across, y: Down }
+
+// The straight line between two spots. It's rounded up, so that calling somewhere on the way can
+// never make a route shorter.
+pub fn Spot.units_to(self, other: Spot) -> Int {
+  (across, down) = (other.x - @x, other.y - @y)
+  F64(across * across + down * down).sqrt().ceil().to_int_clamped(0, width + height)
+}
+
+expect Spot { x: 10, y: 50 }.units_to(Spot { x: 40, y: 10 }) == 50
+expect Spot { x: 0, y: 0 }.units_to(Spot { x: 1, y: 1 }) == 2
+
+test "there are no short cuts" (start: Spot, stop: Spot, end: Spot) {
+  expect start.units_to(end) <= start.units_to(stop) + stop.units_to(end)
+}
