@@ -1,0 +1,95 @@
+// One car's trip in one direction.
+import ./fan { Fan, Leg }
+import ./fixture { Fixture }
+import ./route
+
+// Why some fans can't share a car.
+pub type Misfit = no_car | too_few_seats | leaving_times | not_ready | too_far
+
+// `fans` is a route, so it begins with the driver. `times` has the minute at which the car is at
+// each one's home, and `at_ground` is when it reaches or leaves the ground.
+pub type Ride {
+  pub readonly leg: Leg,
+  pub readonly fans: List<Fan>,
+  pub readonly times: List<Int>,
+  pub readonly at_ground: Int,
+  pub readonly meters: Int,
+  pub readonly detour_meters: Int,
+  full_time: Int,
+}
+  claim @fans.size > 0 and @times.size == @fans.size
+  // The driver has offered a car, with a seat for every adult and child, and accepts the detour.
+  claim @fans[0].car is some(car)
+    and car.is_offered
+    and @fans.sum(fan => 1 + fan.children.count(child => child.is_coming)) <= car.seats
+    and @detour_meters <= car.detour_km * 1000
+  // Nobody is collected before they're ready.
+  claim if @leg == :out {
+    every stop, fan in @fans {
+      if fan.ready_at is some(ready) { ready <= @times[stop] }
+    }
+  }
+  // Nobody leaves the ground sooner or later than they said they would.
+  claim if @leg == :home {
+    every fan in @fans {
+      fan.leaving.earliest <= @at_ground - @full_time <= fan.leaving.latest
+    }
+  }
+
+// The best ride for these fans, of whom the first drives.
+pub fn Ride.of(fixture: Fixture, leg: Leg, fans: [Fan]) -> Ride fails Misfit {
+  require fans.size > 0
+  claim if succeeds {
+    result.leg == leg and result.fans[0] == fans[0] and is_permutation(result.fans, fans)
+  }
+
+  car = fans[0].offered_car() else fail Misfit.no_car
+  if fans.sum(fan => fan.heads()) > car.seats { fail Misfit.too_few_seats }
+  at_ground = match leg {
+    :out => fixture.arrival()
+    :home => fixture.full_time() + (shared_wait(fans) else fail Misfit.leaving_times)
+  }
+
+  stops = route.shortest(fixture, leg, fans) else fail Misfit.not_ready
+  town_meters = route.town_meters(fixture, stops)
+  detour_meters = town_meters - route.town_meters(fixture, fans[..1])
+  if detour_meters > car.detour_km * 1000 { fail Misfit.too_far }
+
+  times = route.minutes_from_ground(fixture, stops)
+    .map(minutes => if leg == :out { at_ground - minutes } else { at_ground + minutes })
+  if leg == :out and any stop, fan in stops { not fan.is_ready_at(times[stop]) } {
+    fail Misfit.not_ready
+  }
+
+  meters = town_meters + fixture.road_km * 1000
+  Ride { leg, fans: stops, times, at_ground, meters, detour_meters, full_time: fixture.full_time() }
+}
+
+// The soonest after full time that all of these fans are willing to leave.
+fn shared_wait(fans: [Fan]) -> Int? {
+  wait = try fans.map(fan => fan.leaving.earliest).max()
+  if fans.all(fan => wait <= fan.leaving.latest) { wait } else { none }
+}
+
+pub fn Ride.with_fan(self, fixture: Fixture, fan: Fan) -> Ride fails Misfit {
+  Ride.of(fixture, @leg, @fans + [fan])
+}
+
+pub fn Ride.driver(self) -> read Fan { @fans[0] }
+
+pub fn Ride.heads(self) -> Int { @fans.sum(fan => fan.heads()) }
+
+pub fn Ride.seats(self) -> Int { @driver().car?.seats else panic("a ride's driver has a car") }
+
+pub data Stop { fan: Fan, minute: Int, is_driver: Bool }
+
+// The homes, in the order in which the car reaches them.
+pub fn Ride.stops(self) -> List<Stop> {
+  stops = List.filled_by(@fans.size, at => Stop {
+    fan: @fans[at],
+    minute: @times[at],
+    is_driver: at == 0,
+  })
+
+  if @leg == :out { stops } else { stops.reversed() }
+}
