@@ -1,7 +1,8 @@
 // Small clubs for tests, on a map where the sums are easy to do by hand.
 import random
-import ./fan { Car, Child, Fan, FanId, Leaving, Travel }
+import ./fan { Car, Child, Fan, FanId, Leaving, Leg, Travel }
 import ./fixture { Fixture }
+import ./plan { Plan }
 import ./sketch { Spot }
 
 // 100 units are 3 km, which take 5 minutes. The cars pass the road out at 13:00, and full time is
@@ -69,4 +70,11 @@ pub fn random_fans(edit rng: random.Rng, count: Int) -> List<Fan> {
 pub fn orders(fans: [Fan]) -> List<List<Fan>> {
   if fans.is_empty() { return [[]] }
   fans.flat_map(first => orders(fans.filter(fan => fan != first)).map(rest => [first] + rest))
+}
+
+// Each car as its route out and its route home, such as "Ann Bo / Ann".
+pub fn seating(plan: Plan) -> List<Text> {
+  plan.cars.map(
+    car => Leg.all.map(leg => car.aboard(leg).map(fan => fan.name).join(" ")).join(" / ")
+  )
 }

@@ -4,7 +4,7 @@ import ./fixture { Fixture }
 import ./route
 
 // Why some fans can't share a car.
-pub type Misfit = no_car | too_few_seats | leaving_times | not_ready | too_far
+pub type Misfit = no_car | already_seated | too_few_seats | leaving_times | not_ready | too_far
 
 // `fans` is a route, so it begins with the driver. `times` has the minute at which the car is at
 // each one's home, and `at_ground` is when it reaches or leaves the ground.

@@ -1,0 +1,137 @@
+// Who rides with whom. A fan only ever joins a plan for their whole day, so a plan can leave
+// someone out, but can't strand them.
+import json { Json }
+import ./carpool { Carpool }
+import ./fan { Fan, FanId, Leg }
+import ./fixture { Fixture }
+import ./ride { Misfit }
+
+part plan_proofs
+
+// The driver that a fan goes with on each leg. A driver's own booking names themselves.
+pub data Booking is Json { fan: FanId, out: FanId? = none, home: FanId? = none }
+
+pub fn Booking.driver(self, leg: Leg) -> FanId? {
+  match leg {
+    :out => @out
+    :home => @home
+  }
+}
+
+pub fn Booking.is_driving(self) -> Bool { @out == @fan or @home == @fan }
+
+pub type Plan { fixture: Fixture, pub readonly cars: List<Carpool> }
+  // Whoever is in any car has exactly one place on each leg that they asked for, and none on a leg
+  // that they didn't.
+  claim all_have_whole_days(@cars)
+
+spec fn all_have_whole_days(cars: [Carpool]) -> Bool {
+  every car in cars {
+    every leg: Leg {
+      every fan in car.aboard(leg) { has_whole_day(cars, fan) }
+    }
+  }
+}
+
+spec fn places(cars: [Carpool], leg: Leg, id: FanId) -> Int {
+  cars.sum(car => car.aboard(leg).count(fan => fan.id == id))
+}
+
+spec fn has_whole_day(cars: [Carpool], fan: Fan) -> Bool {
+  places(cars, :out, fan.id) == (if fan.travel is :both | :out_only { 1 } else { 0 })
+    and places(cars, :home, fan.id) == (if fan.travel is :both | :home_only { 1 } else { 0 })
+}
+
+spec fn has_only(cars: [Carpool], fans: [Fan]) -> Bool {
+  every car in cars {
+    every leg: Leg {
+      every fan in car.aboard(leg) { fans.has(fan) }
+    }
+  }
+}
+
+// Nobody gets a ride out without a ride home, unless they asked for one way.
+pub proof fn nobody_is_stranded(plan: Plan) {
+  claim every car in plan.cars {
+    every fan in car.aboard(:out) {
+      fan.travel == :out_only or any other in plan.cars { other.carries(:home, fan.id) }
+    }
+  } by {
+    prove has_whole_day(plan.cars, fan)
+    if fan.travel != :out_only { has_a_car_home(plan.cars, fan) }
+  }
+}
+
+pub fn Plan.new(fixture: Fixture) -> Plan { Plan { fixture, cars: [] } }
+
+// The plan that these bookings make. Any that would break a rule is left out, and where two compete
+// for a seat the earlier one has it.
+pub fn Plan.from_bookings(fixture: Fixture, fans: [Fan], bookings: [Booking]) -> Plan {
+  claim has_only(result.cars, fans)
+
+  var plan = Plan(fixture)
+  for booking in bookings.filter(it => it.is_driving())
+      + bookings.filter(it => not it.is_driving()) {
+    invariant has_only(plan.cars, fans)
+
+    fan = fans.first_where(it => it.id == booking.fan) else continue
+    plan.book(fan, booking) catch _ {}
+  }
+
+  plan
+}
+
+// Seats a fan on every leg that they want, or else on none.
+pub fn Plan.book(edit self, fan: Fan, booking: Booking) fails Misfit {
+  claim if fails { identical(self, old self) } else { joined(old @cars, @cars, fan) }
+
+  if @is_seated(fan.id) { fail Misfit.already_seated }
+  var cars = @cars
+  if booking.is_driving() {
+    add_car(edit cars, @fixture, fan)
+  } else {
+    add_passenger(edit cars, @fixture, fan, booking)
+  }
+
+  proof whole_days_are_kept(@cars, cars, fan)
+  @cars = cars
+}
+
+fn add_car(edit cars: List<Carpool>, fixture: Fixture, driver: Fan) fails Misfit {
+  claim if succeeds { joined(old cars, cars, driver) }
+
+  cars.push(Carpool.start(fixture, driver))
+}
+
+fn add_passenger(edit cars: List<Carpool>, fixture: Fixture, fan: Fan, booking: Booking)
+    fails Misfit {
+  claim if succeeds { joined(old cars, cars, fan) }
+
+  if fan.wants(:out) { board(edit cars, fixture, :out, booking.out, fan) }
+  if fan.wants(:home) { board(edit cars, fixture, :home, booking.home, fan) }
+}
+
+fn board(edit cars: List<Carpool>, fixture: Fixture, leg: Leg, driver: FanId?, fan: Fan)
+    fails Misfit {
+  claim if succeeds { is_only_newcomer(old cars, cars, fan) }
+  claim if succeeds {
+    every other: Leg { gains_place(old cars, cars, other, fan, other == leg) }
+  }
+
+  at = cars.find_where(car => car.driver.id == driver) else fail Misfit.no_car
+  cars[at] = cars[at].with_fan(fixture, leg, fan)
+}
+
+pub fn Plan.is_seated(self, id: FanId) -> Bool {
+  claim result or (places(@cars, :out, id) == 0 and places(@cars, :home, id) == 0)
+
+  @cars.any(car => car.carries(:out, id) or car.carries(:home, id))
+}
+
+pub fn Plan.car_with(self, leg: Leg, id: FanId) -> read Carpool? {
+  @cars.first_where(car => car.carries(leg, id))
+}
+
+pub fn Plan.booking_of(self, id: FanId) -> Booking {
+  Booking { fan: id, out: @car_with(:out, id)?.driver.id, home: @car_with(:home, id)?.driver.id }
+}
