@@ -57,3 +57,8 @@ pub fn Carpool.with_fan(self, fixture: Fixture, leg: Leg, fan: Fan) -> Carpool f
 }
 
 pub fn Carpool.meters(self) -> Int { (@out?.meters else 0) + (@home?.meters else 0) }
+
+// The adults who are in the car on either leg, once each, with the driver first.
+pub fn Carpool.everyone(self) -> List<Fan> {
+  @aboard(:out) + @aboard(:home).filter(fan => not @carries(:out, fan.id))
+}
