@@ -1,0 +1,140 @@
+// A plan in the making, which is quick to change and to price.
+import ../fan { Leg }
+import ../plan { Booking, Plan }
+import ./puzzle { Opening, Puzzle }
+
+// Every price is in meters of driving. Seating people comes before all else, and above all those in
+// pinned cars. Then come fewer cars and fairer turns, and last of all shorter detours.
+const price_of_breaking_a_pin = 1_000_000_000_000_000
+const price_of_a_person_left = 1_000_000_000_000
+const price_of_a_seat_taken_away = 1_000_000_000
+const price_of_a_car = 200_000
+const price_of_an_earlier_drive = 40_000
+const price_of_a_changed_seat = 1500
+const price_of_two_drivers = 500
+
+// Both lists go by leg, and then by party. A party who isn't driving has an empty route.
+pub type Draft { routes: List<List<List<Int>>>, drivers: List<List<Int?>> }
+
+pub fn Draft.of(puzzle: Puzzle, plan: Plan) -> Draft {
+  size = puzzle.parties.size
+  var draft = Draft {
+    routes: List.filled(2, List.filled(size, List<Int>())),
+    drivers: List.filled_by(2, _ => List.filled_by(size, _ => none)),
+  }
+
+  for car in plan.cars {
+    for leg in Leg.all {
+      stops =
+        car.aboard(leg).filter_map(fan => puzzle.parties.find_where(it => it.fan.id == fan.id))
+      for position, party in stops { draft.put(leg, stops[0], position, party) }
+    }
+  }
+
+  draft
+}
+
+fn Draft.put(edit self, leg: Leg, driver: Int, position: Int, party: Int) {
+  @routes[Int(leg)][driver].insert(position, party)
+  @drivers[Int(leg)][party] = driver
+}
+
+pub fn Draft.is_seated(self, party: Int) -> Bool { @drivers.any(leg => leg[party] is not none) }
+
+pub fn Draft.is_driving(self, party: Int) -> Bool { @drivers.any(leg => leg[party] == party) }
+
+// Takes a party out of the plan, and with a driver go all of their passengers.
+pub fn Draft.remove(edit self, party: Int) {
+  passengers = @routes.flat_map(leg => leg[party].filter(stop => stop != party))
+  for passenger in passengers { @unseat(passenger) }
+  @unseat(party)
+}
+
+fn Draft.unseat(edit self, party: Int) {
+  for leg in 0..2 {
+    driver = @drivers[leg][party].take() else continue
+    @routes[leg][driver].retain(stop => stop != party)
+  }
+}
+
+pub fn Draft.start_car(edit self, puzzle: Puzzle, driver: Int) {
+  @remove(driver)
+  for leg in puzzle.parties[driver].legs { @put(leg, driver, 0, driver) }
+}
+
+pub fn Draft.best_opening(self, puzzle: Puzzle, leg: Leg, party: Int) -> Opening? {
+  var best: Opening? = none, lowest = Int.max_value()
+  for driver in puzzle.parties[party].carriers[Int(leg)] {
+    stops = @routes[Int(leg)][driver]
+    if stops.is_empty() { continue }
+    opening = puzzle.best_opening(leg, stops, party) else continue
+    price = opening.extra_meters + change_price(puzzle, leg, party, driver)
+    if price < lowest { (best, lowest) = (opening, price) }
+  }
+
+  best
+}
+
+// Seats a party on all of their legs in cars that are already going, or else on none.
+pub fn Draft.seat(edit self, puzzle: Puzzle, party: Int) -> Bool {
+  for leg in puzzle.parties[party].legs {
+    opening = @best_opening(puzzle, leg, party) else {
+      @unseat(party)
+      return false
+    }
+
+    @put(leg, opening.driver, opening.position, party)
+  }
+
+  true
+}
+
+fn change_price(puzzle: Puzzle, leg: Leg, party: Int, driver: Int) -> Int {
+  if puzzle.parties[party].booked[Int(leg)] == driver { 0 } else { price_of_a_changed_seat }
+}
+
+pub fn car_price(puzzle: Puzzle, driver: Int) -> Int {
+  price_of_a_car + puzzle.parties[driver].extra_drives * price_of_an_earlier_drive
+}
+
+pub fn Draft.price(self, puzzle: Puzzle) -> Int {
+  var total = 0
+  for party in 0..puzzle.parties.size {
+    total += if @is_seated(party) {
+      @seated_price(puzzle, party)
+    } else {
+      left_price(puzzle, party)
+    }
+  }
+
+  total
+}
+
+fn Draft.seated_price(self, puzzle: Puzzle, party: Int) -> Int {
+  var price = if @is_driving(party) { car_price(puzzle, party) } else { 0 }
+  if @drivers[0][party] != @drivers[1][party] { price += price_of_two_drivers }
+  for leg in Leg.all {
+    driver = @drivers[Int(leg)][party] else continue
+    price += change_price(puzzle, leg, party, driver) + puzzle.town_meters(@routes[Int(leg)][party])
+  }
+
+  price
+}
+
+fn left_price(puzzle: Puzzle, at: Int) -> Int {
+  party = puzzle.parties[at]
+  if party.is_seated and puzzle.is_pinned(at) { return price_of_breaking_a_pin }
+  party.heads * price_of_a_person_left
+    + (if party.is_seated { price_of_a_seat_taken_away } else { 0 })
+}
+
+pub fn Draft.bookings(self, puzzle: Puzzle) -> List<Booking> {
+  var bookings = List<Booking>()
+  for at, party in puzzle.parties {
+    if not @is_seated(at) { continue }
+    drivers = @drivers.map(leg => leg[at].map(driver => puzzle.parties[driver].fan.id))
+    bookings.push(Booking { fan: party.fan.id, out: drivers[0], home: drivers[1] })
+  }
+
+  bookings
+}

@@ -1,0 +1,96 @@
+// Picks the drivers and their passengers. It breaks up part of a plan, mends it, and keeps the
+// result if that's no worse, some thousands of times. It only proposes bookings, so no slip here
+// can break one of a Plan's rules.
+import random { Rng }
+import ../fan { Fan, FanId }
+import ../fixture { Fixture }
+import ../plan { Booking, Plan }
+import ./draft { Draft, car_price }
+import ./puzzle { Puzzle }
+
+const rounds = 4000
+const rounds_a_party = 150
+
+// Early on, a draft that's this much dearer may still be kept, so that the search can leave a rut.
+const first_slack_meters = 60_000
+
+// The search starts from the present bookings, and gives those back unless it finds better ones.
+pub fn propose(
+  fixture: Fixture,
+  fans: [Fan],
+  bookings: [Booking],
+  pinned: [FanId],
+) -> List<Booking> {
+  puzzle = Puzzle(fixture, fans, bookings, pinned)
+  var rng = random.new(1)
+  var current = Draft.of(puzzle, Plan.from_bookings(fixture, fans, bookings))
+  var current_price = current.price(puzzle)
+  var best = current, best_price = current_price
+
+  round_count = min(rounds, rounds_a_party * puzzle.parties.size)
+  for round in 0..round_count {
+    var trial = current
+    break_up(puzzle, edit trial, edit rng)
+    mend(puzzle, edit trial, edit rng)
+    price = trial.price(puzzle)
+    if price < best_price { (best, best_price) = (trial, price) }
+    slack = first_slack_meters * (round_count - round) / round_count
+    if price <= current_price + rng.below(slack + 1) { (current, current_price) = (trial, price) }
+  }
+
+  best.bookings(puzzle)
+}
+
+fn everyone(puzzle: Puzzle) -> List<Int> { List.filled_by(puzzle.parties.size, party => party) }
+
+// Unseats a few passengers, and perhaps stands down some drivers and calls up another.
+fn break_up(puzzle: Puzzle, edit draft: Draft, edit rng: Rng) {
+  spare = everyone(puzzle).filter(party => puzzle.is_spare_driver(party))
+  driving = spare.filter(party => draft.is_driving(party))
+  resting = spare.filter(party => not draft.is_driving(party))
+  stood_down = rng.below(3)
+  for driver in rng.sample(driving, stood_down) { draft.remove(driver) }
+  if rng.chance(0.3) and rng.choice(resting) is some(driver) { draft.start_car(puzzle, driver) }
+
+  // Neighbors are the likeliest to gain by swapping seats.
+  var passengers = everyone(puzzle).filter(party => not draft.is_driving(party))
+  rng.shuffle(edit passengers)
+  center = passengers.first() else return
+  if rng.chance(0.6) {
+    passengers.sort_by(party => puzzle.meters_between(center, party))
+  }
+
+  passengers.truncate(rng.between(1, 10))
+  for party in passengers { draft.remove(party) }
+}
+
+fn mend(puzzle: Puzzle, edit draft: Draft, edit rng: Rng) {
+  var waiting = everyone(puzzle).filter(party => not draft.is_seated(party))
+  rng.shuffle(edit waiting)
+
+  // Those who are hardest to place usually do best if they go first.
+  if rng.chance(0.5) { waiting.sort_by(party => -puzzle.parties[party].heads) }
+  if rng.chance(0.5) { waiting.sort_by(party => puzzle.is_spare_driver(party)) }
+  for party in waiting {
+    if draft.is_seated(party) or draft.seat(puzzle, party) { continue }
+    if with_more_cars(puzzle, draft, party, edit rng) is some(larger) { draft = larger }
+  }
+}
+
+// Seats a party by calling up a driver for each leg that has no room, who may be the party itself.
+fn with_more_cars(puzzle: Puzzle, draft: Draft, party: Int, edit rng: Rng) -> Draft? {
+  var larger = draft
+  for leg in puzzle.parties[party].legs {
+    if larger.best_opening(puzzle, leg, party) is not none { continue }
+    resting = (puzzle.parties[party].carriers[Int(leg)] + [party]).filter(
+      driver => puzzle.is_spare_driver(driver) and not larger.is_driving(driver)
+    )
+
+    // The cheaper of two picks leans toward those whose turn it is, without ruling out the rest.
+    driver = try rng.sample(resting, 2).min_by(it => car_price(puzzle, it))
+    larger.start_car(puzzle, driver)
+    if driver == party { return larger }
+  }
+
+  if larger.seat(puzzle, party) { larger } else { none }
+}
