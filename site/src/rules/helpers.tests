@@ -1,5 +1,6 @@
 // Small clubs for tests, on a map where the sums are easy to do by hand.
 import random
+import ./club { Club }
 import ./fan { Car, Child, Fan, FanId, Leaving, Leg, Travel }
 import ./fixture { Fixture }
 import ./plan { Plan }
@@ -77,4 +78,12 @@ pub fn seating(plan: Plan) -> List<Text> {
   plan.cars.map(
     car => Leg.all.map(leg => car.aboard(leg).map(fan => fan.name).join(" ")).join(" / ")
   )
+}
+
+pub fn planned_club(fans: [Fan]) -> Club {
+  var club = Club()
+  club.set_fixture(test_fixture)
+  for fan in fans { club.save_fan(fan) }
+  club.replan()
+  club
 }

@@ -1,0 +1,149 @@
+// Everything that the organizer has entered or decided, which is all that the page saves. The plan
+// isn't saved, but is made again from the bookings, so no edit or damaged file can get round its
+// rules.
+import json { Json }
+import ./fan { Fan, FanId, Leg }
+import ./fixture { Fixture }
+import ./money { Currency }
+import ./plan { Booking, Plan }
+import ./planner/planner
+import ./ride { Misfit }
+
+// What's known about a car for as long as it's going. Its number stays the same through a replan.
+pub data CarNote is Json { driver: FanId, number: Int, is_pinned: Bool = false }
+
+pub type Club {
+  pub name: Text = "",
+  pub currency: Currency = :pound,
+  pub readonly fixture: Fixture = Fixture {},
+  pub readonly fans: List<Fan>,
+  // It's false once something has changed that a replan might make use of.
+  pub readonly is_planned: Bool = false,
+  bookings: List<Booking> = [],
+  notes: List<CarNote> = [],
+}
+  // allow(slow-guard): A club has dozens of fans, and its file comes from the organizer.
+  claim every later in 0..@fans.size {
+    every earlier in 0..later { @fans[earlier].id != @fans[later].id }
+  }
+
+pub Club is Json
+
+pub fn Club.new() -> Club { Club { fans: [] } }
+
+pub fn Club.plan(self) -> Plan { Plan.from_bookings(@fixture, @fans, @bookings) }
+
+pub fn Club.fan(self, id: FanId) -> read Fan? { @fans.first_where(fan => fan.id == id) }
+
+pub fn Club.next_id(self) -> FanId { FanId((@fans.map(fan => Int(fan.id)).max() else 0) + 1) }
+
+pub fn Club.note(self, driver: FanId) -> CarNote? {
+  @notes.first_where(note => note.driver == driver)
+}
+
+pub fn Club.is_pinned(self, driver: FanId) -> Bool { @note(driver)?.is_pinned else false }
+
+// Adds a fan, or replaces the one with their id.
+pub fn Club.save_fan(edit self, fan: Fan) {
+  match @fans.find_where(other => other.id == fan.id) {
+    some(at) if @fans[at] == fan => return
+    some(at) => @fans[at] = fan
+    none => @fans.push(fan)
+  }
+
+  // If the change overfills their car, it's they who lose the seat.
+  @bookings.sort_by(booking => booking.fan == fan.id)
+  @unsettle()
+}
+
+pub fn Club.change_fan(edit self, id: FanId, change: fn(edit Fan)) {
+  var fan = copy (@fan(id) else return)
+  change(edit fan)
+  @save_fan(fan)
+}
+
+pub fn Club.remove_fan(edit self, id: FanId) {
+  _ = @fans.remove(@fans.find_where(fan => fan.id == id) else return)
+  @unsettle()
+}
+
+pub fn Club.set_fixture(edit self, fixture: Fixture) {
+  if fixture == @fixture { return }
+  @fixture = fixture
+  @unsettle()
+}
+
+pub fn Club.set_pinned(edit self, driver: FanId, is_pinned: Bool) {
+  if edit @notes.first_where(note => note.driver == driver) is some(note) {
+    note.is_pinned = is_pinned
+  }
+
+  @tidy()
+}
+
+pub fn Club.replan(edit self) {
+  pinned = @notes.filter(note => note.is_pinned).map(note => note.driver)
+  proposed = planner.propose(@fixture, @fans, @bookings, pinned)
+  @bookings = proposed + @bookings.filter(old_one => not proposed.any(it => it.fan == old_one.fan))
+  @tidy()
+  @is_planned = true
+}
+
+// The plan as it would be if this fan gave up their seats.
+pub fn Club.plan_without(self, id: FanId) -> Plan {
+  Plan.from_bookings(@fixture, @fans, @bookings.filter(booking => booking.fan != id))
+}
+
+// Moves a fan by hand, which a pin doesn't stop.
+pub fn Club.reseat(edit self, booking: Booking) fails Misfit {
+  claim if fails { identical(self, old self) }
+
+  var plan = @plan_without(booking.fan)
+  plan.book(@fan(booking.fan) else return, booking)
+  @bookings = [booking] + @bookings.filter(other => other.fan != booking.fan)
+  @tidy()
+}
+
+// The fans who have no seat, but whose place on this leg is being kept for them.
+pub fn Club.held_for(self, plan: Plan, driver: FanId, leg: Leg) -> List<Fan> {
+  @bookings
+    .filter(booking => booking.driver(leg) == driver and not plan.is_seated(booking.fan))
+    .filter_map(booking => @fan(booking.fan))
+}
+
+fn Club.unsettle(edit self) {
+  @tidy()
+  @is_planned = false
+}
+
+// Drops the bookings and notes that the plan no longer bears out.
+fn Club.tidy(edit self) {
+  plan = @plan()
+  @notes.retain(note => plan.cars.any(car => car.driver.id == note.driver))
+  for car in plan.cars {
+    if @note(car.driver.id) is not none { continue }
+    var number = 1
+    while @notes.any(note => note.number == number) { number += 1 }
+    @notes.push(CarNote { driver: car.driver.id, number })
+  }
+
+  seated = @bookings.filter(booking => plan.is_seated(booking.fan))
+  unseated = @bookings.filter(booking => not plan.is_seated(booking.fan))
+  @bookings = seated.map(booking => plan.booking_of(booking.fan))
+    + unseated.filter_map(booking => @held_part(plan, booking))
+}
+
+// Someone who loses the ride on one leg is taken off both. But a pinned car keeps their place on
+// the other leg, so that a replan can put them back in it.
+fn Club.held_part(self, plan: Plan, booking: Booking) -> Booking? {
+  fan = try @fan(booking.fan)
+  (out, home) = (@holder(plan, fan, :out, booking.out), @holder(plan, fan, :home, booking.home))
+  if out is none and home is none { none } else { Booking { fan: fan.id, out, home } }
+}
+
+fn Club.holder(self, plan: Plan, fan: Fan, leg: Leg, driver: FanId?) -> FanId? {
+  car = try plan.cars.first_where(it => it.driver.id == driver)
+  if not fan.wants(leg) or not @is_pinned(car.driver.id) { return none }
+  _ = car.with_fan(@fixture, leg, fan) catch _ { return none }
+  driver
+}

@@ -1,0 +1,109 @@
+import random
+import ./fan { Child }
+import ./helpers { driver, leaving_within, planned_club, random_fans, seating, walker }
+
+const ann = driver(1, "Ann", 100, seats: 3)
+const bo = walker(2, "Bo", 300)
+const cy = walker(3, "Cy", 400)
+const di = leaving_within(walker(4, "Di", 500), 120, 180)
+
+// Ed and Flo are at the ground already, and could each bring Di home.
+const ed = Fan { ..leaving_within(driver(5, "Ed", 200, seats: 2), 120, 180), travel: :home_only }
+const flo = Fan { ..ed, id: FanId(6), name: "Flo", drives: 1 }
+
+fn cars(club: Club) -> List<Text> { seating(club.plan()).sorted() }
+
+test "when a driver cancels, their passengers lose both legs until the replan" {
+  var club = planned_club([ann, di, ed])
+  expect cars(club) == [" / Ed Di", "Ann Di / Ann"]
+  club.change_fan(ed.id, fan => fan.travel = :absent)
+  expect cars(club) == ["Ann / Ann"] and not club.is_planned
+  club.save_fan(flo)
+  club.replan()
+  expect cars(club) == [" / Flo Di", "Ann Di / Ann"] and club.is_planned
+}
+
+test "a pinned car keeps the place of someone who has lost their other ride" {
+  var club = planned_club([ann, di, ed])
+  club.set_pinned(ann.id, true)
+  club.remove_fan(ed.id)
+  club.replan()
+  expect cars(club) == ["Ann / Ann"] and club.held_for(club.plan(), ann.id, :out) == [di]
+  club.save_fan(flo)
+  club.replan()
+  expect cars(club) == [" / Flo Di", "Ann Di / Ann"]
+}
+
+test "unpinning a car gives up the places that it was keeping" {
+  var club = planned_club([ann, di, ed])
+  club.set_pinned(ann.id, true)
+  club.remove_fan(ed.id)
+  club.set_pinned(ann.id, false)
+  expect club.held_for(club.plan(), ann.id, :out).is_empty()
+}
+
+test "whoever brings one child too many loses their own seat, and nobody else's" {
+  for parent in [bo, cy] {
+    var club = planned_club([ann, bo, cy])
+    club.change_fan(parent.id, fan => fan.children.push(Child { name: "Kit" }))
+    expect club.plan().cars[0].everyone() == [ann, bo, cy].filter(fan => fan != parent)
+  }
+}
+
+test "a move by hand is made only if it keeps the rules" {
+  var club = planned_club([ann, bo, ed])
+  expect club.reseat(Booking { fan: bo.id, out: ann.id, home: ed.id }) fails Misfit.leaving_times
+  club.save_fan(leaving_within(bo, 0, 180))
+  club.reseat(Booking { fan: bo.id, out: ann.id, home: ed.id })
+  expect cars(club) == [" / Ed Bo", "Ann Bo / Ann"]
+}
+
+test "a car keeps its number, and a new one takes the lowest that's free" {
+  var club = planned_club([ann, di, ed])
+  club.remove_fan(ann.id)
+  club.save_fan(driver(7, "Gus", 100))
+  club.replan()
+  expect (club.note(ed.id)?.number, club.note(FanId(7))?.number) == (2, 1)
+}
+
+test "a file that lists someone twice isn't read" {
+  fan = json.encode(bo)
+  expect json.try_decode<Club>("\{\"fans\":[{fan}]}") is not none
+  expect json.try_decode<Club>("\{\"fans\":[{fan},{fan}]}") is none
+}
+
+type Who = Int where 0 <= it < 7
+type Edit = rewrite(Who) | remove(Who) | pin(Who, Bool) | reseat(Who, Who, Who) | replan
+
+test "through any edits, a replan unseats nobody from a pinned car" (seed: u32, edits: [Edit; 10]) {
+  set_time_limit(120s)
+  var rng = random.new(seed)
+  var club = planned_club(random_fans(edit rng, 7))
+  for step in edits {
+    match step {
+      :rewrite(who) => club.save_fan(random_fans(edit rng, 7)[who])
+      :remove(who) => club.remove_fan(FanId(who))
+      :pin(who, is_pinned) => club.set_pinned(FanId(who), is_pinned)
+      :reseat(who, out, home) => {
+        club.reseat(Booking { fan: FanId(who), out: FanId(out), home: FanId(home) }) catch _ {}
+      }
+      :replan => expect_pins_to_hold(edit club)
+    }
+  }
+
+  expect json.try_decode<Club>(json.encode(club)) == club
+}
+
+fn expect_pins_to_hold(edit club: Club) {
+  before = copy club
+  club.replan()
+  for car in before.plan().cars.filter(it => before.is_pinned(it.driver.id)) {
+    now = club.plan().cars.filter(it => it.driver == car.driver)
+    expect now.size == 1 and club.is_pinned(car.driver.id)
+    for leg in Leg.all {
+      held = before.held_for(before.plan(), car.driver.id, leg)
+      expect car.aboard(leg).all(fan => now[0].aboard(leg).has(fan))
+      expect now[0].aboard(leg).all(fan => car.aboard(leg).has(fan) or held.has(fan))
+    }
+  }
+}
