@@ -8,6 +8,7 @@ import ./money { Currency }
 import ./plan { Booking, Plan }
 import ./planner/planner
 import ./ride { Misfit }
+import ./sketch { Place }
 
 // What's known about a car for as long as it's going. Its number stays the same through a replan.
 pub data CarNote is Json { driver: FanId, number: Int, is_pinned: Bool = false }
@@ -15,6 +16,7 @@ pub data CarNote is Json { driver: FanId, number: Int, is_pinned: Bool = false }
 pub type Club {
   pub name: Text = "",
   pub currency: Currency = :pound,
+  pub places: List<Place> = [],
   pub readonly fixture: Fixture = Fixture {},
   pub readonly fans: List<Fan>,
   // It's false once something has changed that a replan might make use of.

@@ -9,6 +9,9 @@ pub type Down = Int where 0 <= it <= height
 
 pub data Spot is Json { x: Across, y: Down }
 
+// A name that's written on the map, such as a village's.
+pub data Place is Json { name: Text, spot: Spot }
+
 // The straight line between two spots. It's rounded up, so that calling somewhere on the way can
 // never make a route shorter.
 pub fn Spot.units_to(self, other: Spot) -> Int {
