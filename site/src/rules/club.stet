@@ -39,11 +39,12 @@ pub fn Club.fan(self, id: FanId) -> read Fan? { @fans.first_where(fan => fan.id 
 
 pub fn Club.next_id(self) -> FanId { FanId((@fans.map(fan => Int(fan.id)).max() else 0) + 1) }
 
-pub fn Club.note(self, driver: FanId) -> CarNote? {
-  @notes.first_where(note => note.driver == driver)
+pub fn Club.note(self, driver: FanId) -> CarNote {
+  if @notes.first_where(note => note.driver == driver) is some(note) { return note }
+  var number = 1
+  while @notes.any(note => note.number == number) { number += 1 }
+  CarNote { driver, number }
 }
-
-pub fn Club.is_pinned(self, driver: FanId) -> Bool { @note(driver)?.is_pinned else false }
 
 // Adds a fan, or replaces the one with their id.
 pub fn Club.save_fan(edit self, fan: Fan) {
@@ -123,10 +124,7 @@ fn Club.tidy(edit self) {
   plan = @plan()
   @notes.retain(note => plan.cars.any(car => car.driver.id == note.driver))
   for car in plan.cars {
-    if @note(car.driver.id) is not none { continue }
-    var number = 1
-    while @notes.any(note => note.number == number) { number += 1 }
-    @notes.push(CarNote { driver: car.driver.id, number })
+    if not @notes.any(note => note.driver == car.driver.id) { @notes.push(@note(car.driver.id)) }
   }
 
   seated = @bookings.filter(booking => plan.is_seated(booking.fan))
@@ -145,7 +143,7 @@ fn Club.held_part(self, plan: Plan, booking: Booking) -> Booking? {
 
 fn Club.holder(self, plan: Plan, fan: Fan, leg: Leg, driver: FanId?) -> FanId? {
   car = try plan.cars.first_where(it => it.driver.id == driver)
-  if not fan.wants(leg) or not @is_pinned(car.driver.id) { return none }
+  if not fan.wants(leg) or not @note(car.driver.id).is_pinned { return none }
   _ = car.with_fan(@fixture, leg, fan) catch _ { return none }
   driver
 }

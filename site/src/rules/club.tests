@@ -63,7 +63,7 @@ test "a car keeps its number, and a new one takes the lowest that's free" {
   club.remove_fan(ann.id)
   club.save_fan(driver(7, "Gus", 100))
   club.replan()
-  expect (club.note(ed.id)?.number, club.note(FanId(7))?.number) == (2, 1)
+  expect (club.note(ed.id).number, club.note(FanId(7)).number) == (2, 1)
 }
 
 test "a file that lists someone twice isn't read" {
@@ -97,9 +97,9 @@ test "through any edits, a replan unseats nobody from a pinned car" (seed: u32, 
 fn expect_pins_to_hold(edit club: Club) {
   before = copy club
   club.replan()
-  for car in before.plan().cars.filter(it => before.is_pinned(it.driver.id)) {
+  for car in before.plan().cars.filter(it => before.note(it.driver.id).is_pinned) {
     now = club.plan().cars.filter(it => it.driver == car.driver)
-    expect now.size == 1 and club.is_pinned(car.driver.id)
+    expect now.size == 1 and club.note(car.driver.id).is_pinned
     for leg in Leg.all {
       held = before.held_for(before.plan(), car.driver.id, leg)
       expect car.aboard(leg).all(fan => now[0].aboard(leg).has(fan))

@@ -27,3 +27,11 @@ pub fn Fixture.full_time(self) -> Int { @kickoff + @match_minutes }
 
 // The map is 1,000 units wide, so a unit has as many meters as the map has kilometers.
 pub fn Fixture.meters(self, from: Spot, to: Spot) -> Int { from.units_to(to) * @map_km }
+
+pub fn Fixture.ground_name(self) -> Text {
+  if @opponent.is_empty() { "The ground" } else { @opponent }
+}
+
+pub fn Fixture.title(self) -> Text {
+  if @opponent.is_empty() { "The next away match" } else { "Away at {@opponent}" }
+}

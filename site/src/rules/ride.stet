@@ -1,5 +1,5 @@
 // One car's trip in one direction.
-import ./fan { Fan, Leg }
+import ./fan { Fan, FanId, Leg }
 import ./fixture { Fixture }
 import ./route
 
@@ -92,4 +92,10 @@ pub fn Ride.stops(self) -> List<Stop> {
   })
 
   if @leg == :out { stops } else { stops.reversed() }
+}
+
+// Counts from 1, for the first passenger's home that the car reaches.
+pub fn Ride.stop_number(self, id: FanId) -> Int? {
+  at = try @fans.find_where(fan => fan.id == id)
+  if @leg == :out { at } else { @fans.size - at }
 }

@@ -1,0 +1,32 @@
+// A small club for page tests, whose figures are easy to work out by hand.
+import json
+import test_tabs { BrowserTab, css, open_tab }
+import ./rules/club { Club }
+import ./rules/fan { Fan }
+import ./rules/helpers { driver, leaving_within, planned_club, walker, with_children }
+
+// They live along one road, where 100 units are 3 km, and take 5 minutes plus 2 for a stop.
+//
+// Ann takes Cy, Kit and Di out. She won't wait for Di, who comes home with Bo, who's at the ground
+// already. Ed could drive too, but has driven more than Ann, and so rides with her.
+pub fn small_fans() -> List<Fan> {
+  [
+    driver(1, "Ann", 100, seats: 5),
+    Fan { ..leaving_within(driver(2, "Bo", 200, seats: 2), 120, 180), travel: :home_only },
+    Fan { ..with_children(walker(3, "Cy", 400), ["Kit"]), address: "3 Mill Lane" },
+    leaving_within(walker(4, "Di", 600), 150, 180),
+    Fan { ..driver(5, "Ed", 300), drives: 2 },
+  ]
+}
+
+pub fn open_club(club: Club) -> BrowserTab {
+  tab = open_tab("/")
+  tab.store(:local, "club", json.encode(club))
+  tab.reload()
+  tab
+}
+
+pub fn open_small_club() -> BrowserTab { open_club(planned_club(small_fans())) }
+
+// How many are seated, the cars, the kilometers and the fuel.
+pub fn totals(tab: BrowserTab) -> List<Text> { tab.texts(css(".scoreboard dd")) }
