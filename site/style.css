@@ -12,7 +12,7 @@
   --gutter: clamp(0.75rem, 2vw, 1.5rem);
 }
 
-body { background: var(--page) }
+html, body { background: var(--page) }
 
 :root:has(:modal) { overflow: hidden }
 

@@ -1,4 +1,6 @@
 // Sorts supporters into cars for an away match.
+import widgets/toasts
+import ./views/cars { CarsPanel }
 import ./views/map { MapPanel }
 import ./views/masthead { Masthead }
 
@@ -7,6 +9,8 @@ view Page() {
     <Masthead/>
     <main>
       <MapPanel/>
+      <CarsPanel/>
     </main>
+    <toasts.ToastList/>
   </div>
 }

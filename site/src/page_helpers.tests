@@ -30,3 +30,11 @@ pub fn open_small_club() -> BrowserTab { open_club(planned_club(small_fans())) }
 
 // How many are seated, the cars, the kilometers and the fuel.
 pub fn totals(tab: BrowserTab) -> List<Text> { tab.texts(css(".scoreboard dd")) }
+
+pub fn in_car(driver: Str, selector: Str) -> Text {
+  css("[aria-label=\"{driver}'s car\"] {selector}")
+}
+
+pub fn stops(tab: BrowserTab, driver: Str, leg: Str) -> List<Text> {
+  tab.texts(in_car(driver, "[data-leg={leg}] li"))
+}

@@ -1,0 +1,18 @@
+// The message that was last copied for each car. It's saved apart from the club, since Undo can't
+// take back a message that has been sent.
+import json { Json }
+import storage
+import ./rules/fan { FanId }
+
+data Copies is Json { by_driver: Map<FanId, Text> = Map() }
+
+pub type Status = not_copied | copied | changed
+
+live copies = storage.slot("copied", Copies {})
+
+pub fn status(driver: FanId, message: Str) -> Status {
+  copied = @copies.value.by_driver.get(driver) else return :not_copied
+  if copied == message { :copied } else { :changed }
+}
+
+pub fn record(driver: FanId, message: Str) { @copies.change(it => it.by_driver[driver] = message) }

@@ -1,0 +1,157 @@
+// One car: who's in it each way, the fuel, and its message.
+import icons { Icon }
+import widgets/dialog
+import widgets/toasts
+import ../rules/clock
+import ../rules/fan { Leg }
+import ../rules/message
+import ../rules/ride { Ride, Stop }
+import ../rules/summary { CarSummary }
+import ../rules/words
+import ../sent
+import ../state
+import ./colors { car_color }
+
+pub view CarCard(car: CarSummary) {
+  live driver = car.pool.driver
+
+  <article
+    class="car"
+    aria-label="{@driver.name}'s car"
+    style.--car={car_color(car.note.number)}
+    on.pointerenter={state.set_spotlight(car.id)}
+    on.pointerleave={state.set_spotlight(none)}
+  >
+    <header>
+      <span class="plate">"{car.note.number}"</span>
+      <hgroup>
+        <h2>"{@driver.name}'s car"</h2>
+        <p>"{@driver.drives.with_noun("drive", "drives")} so far this season"</p>
+      </hgroup>
+    </header>
+    <div class="legs">
+      for leg in Leg.all {
+        <section data-leg={leg.name}>
+          match car.pool.ride(leg) {
+            some(ride) => <Timetable ride={ride}/>
+            none => {
+              <h3>{leg.label}</h3>
+              <p class="muted">"{@driver.name} isn't making this trip."</p>
+            }
+          }
+        </section>
+      }
+    </div>
+    <footer>
+      <Fuel car={car}/>
+      <MessageButtons car={car}/>
+    </footer>
+  </article>
+}
+
+view Timetable(ride: Ride) {
+  <div class="leg-title">
+    <h3>{ride.leg.label}</h3>
+    <Seats ride={ride}/>
+    <small class="detour">"{words.km(ride.detour_meters)} detour"</small>
+  </div>
+  <ol>
+    if ride.leg == :home {
+      <GroundRow minute={ride.at_ground} label="Leave the ground"/>
+    }
+    for stop in ride.stops() key stop.fan.id { <StopRow ride={ride} stop={stop}/> }
+    if ride.leg == :out {
+      <GroundRow minute={ride.at_ground} label="Reach the ground"/>
+    }
+  </ol>
+}
+
+view Seats(ride: Ride) {
+  <span class="seats" role="img" aria-label="{ride.heads()} of {ride.seats()} seats taken">
+    for seat in 0..ride.seats() { <span class.taken={seat < ride.heads()}></span> }
+  </span>
+}
+
+view GroundRow(minute: Int, label: Str) {
+  <li class="ground"><time>{clock.text(minute)}</time>" "<span>{label}</span></li>
+}
+
+view StopRow(ride: Ride, stop: Stop) {
+  <li class.driving={stop.is_driver}>
+    <time>{clock.text(stop.minute)}</time>
+    " "
+    <span>
+      {words.party(stop.fan)}
+      if message.other_leg(state.plan, ride, stop.fan) is some(note) { " " <small>{note}</small> }
+    </span>
+  </li>
+}
+
+view Fuel(car: CarSummary) {
+  live currency = state.club.currency
+
+  <details>
+    <summary>
+      "Fuel " <strong>{@currency.text(car.bill.cents)}</strong> " for {words.km(car.pool.meters())}"
+    </summary>
+    <ul class="shares">
+      for share in car.bill.shares key share.fan.id {
+        <li>
+          <span>"{share.fan.name} " <small>{share.seats.with_noun("seat", "seats")}</small></span>
+          " "
+          <span class="number">{@currency.text(share.cents)}</span>
+        </li>
+      }
+    </ul>
+    <small class="muted">"Each seat on each trip pays the same, the driver's included."</small>
+  </details>
+}
+
+view MessageButtons(car: CarSummary) {
+  var is_reading = false
+  live text = message.for_car(state.club, state.plan, car.pool)
+  live status = sent.status(car.id, @text)
+
+  action copy_message() {
+    skip if running
+
+    (driver, copied) = (car.id, copy @text)
+    if await Clipboard.write(copied) {
+      sent.record(driver, copied)
+      toasts.show("Copied the message for {car.pool.driver.name}'s car.", kind: :success)
+    } else {
+      toasts.show("This browser wouldn't copy the message. Copy it from the box.", kind: :error)
+      @is_reading = true
+    }
+  }
+
+  <div class="copy">
+    match @status {
+      :not_copied => {}
+      :copied => <span class="badge success">"Copied"</span>
+      :changed => <span class="badge warning">"Changed since copied"</span>
+    }
+    <button
+      class="small ghost"
+      aria-label="Read message for {car.pool.driver.name}'s car"
+      on.click={@is_reading = true}
+    >
+      "Read"
+    </button>
+    <button
+      class="small"
+      aria-label="Copy message for {car.pool.driver.name}'s car"
+      on.click={copy_message()}
+    >
+      <Icon name={icons.clipboard_copy}/>
+      "Copy message"
+    </button>
+  </div>
+  if @is_reading {
+    <dialog.Dialog aria-label="Message" on.close={@is_reading = false}>
+      <h2>"Message for {car.pool.driver.name}'s car"</h2>
+      <textarea aria-label="Message text" readonly value={@text}></textarea>
+      <footer><button on.click={@is_reading = false}>"Close"</button></footer>
+    </dialog.Dialog>
+  }
+}

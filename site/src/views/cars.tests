@@ -1,0 +1,78 @@
+import test_tabs { css }
+import ../page_helpers { in_car, open_small_club, stops }
+
+with test_tabs
+
+test "a car's card has its stops and times for each leg" {
+  tab = open_small_club()
+  expect tab.texts(css(".car h2")) == ["Ann's car", "Bo's car"]
+  expect stops(tab, "Ann", "out") == [
+    "12:07 Ann",
+    "12:19 Ed",
+    "12:26 Cy with Kit",
+    "12:38 Di home with Bo",
+    "14:00 Reach the ground",
+  ]
+  expect stops(tab, "Ann", "home")
+    == ["17:00 Leave the ground", "18:32 Cy with Kit", "18:39 Ed", "18:51 Ann"]
+  expect stops(tab, "Bo", "out").is_empty() and tab.is_visible("Bo isn't making this trip.")
+  expect stops(tab, "Bo", "home")
+    == ["19:30 Leave the ground", "20:52 Di out with Ann", "21:14 Bo home only"]
+  expect tab.attribute(in_car("Ann", "[data-leg=home] .seats"), "aria-label")
+    == "4 of 5 seats taken"
+  expect tab.count(in_car("Ann", ".seats .taken")) == 9
+}
+
+test "a card shows each share of the fuel" {
+  tab = open_small_club()
+  expect tab.texts(css("summary")) == ["Fuel £19.40 for 194.0 km", "Fuel £9.40 for 94.0 km"]
+  tab.click(in_car("Ann", "summary"))
+  expect tab.texts(in_car("Ann", ".shares li"))
+    == ["Ann 2 seats £4.31", "Ed 2 seats £4.31", "Cy 4 seats £8.62", "Di 1 seat £2.16"]
+}
+
+test "a car's message has its times, addresses, other cars and shares" {
+  tab = open_small_club()
+  tab.click("Copy message for Ann's car")
+  expect tab.copied() == """
+    Ann's car
+    Away at Rovers, kick-off 15:00
+
+    Out
+    12:07 Ann, driving
+    12:19 Ed
+    12:26 Cy with Kit, 3 Mill Lane
+    12:38 Di (home with Bo)
+    14:00 Reach the ground
+
+    Home
+    17:00 Leave the ground
+    18:32 Cy with Kit, 3 Mill Lane
+    18:39 Ed
+    18:51 Ann, driving
+
+    Fuel: £19.40 for 194.0 km
+    Ann covers £4.31
+    Ed pays Ann £4.31
+    Cy pays Ann £8.62
+    Di pays Ann £2.16
+    """
+
+  tab.reload()
+  expect tab.texts(in_car("Ann", ".badge")) == ["Copied"] and tab.count(in_car("Bo", ".badge")) == 0
+}
+
+test "a message can be read without copying it" {
+  tab = open_small_club()
+  tab.click("Read message for Bo's car")
+  expect tab.value("Message text").contains("Out\nThis car doesn't make this trip.\n\nHome\n19:30")
+  expect tab.count(css(".car .badge")) == 0
+}
+
+test "pointing at a car dims the other routes" {
+  tab = open_small_club()
+  tab.click("Trip home")
+  tab.hover(in_car("Bo", "h2"))
+  expect tab.attribute(css(".route.lit .stops"), "points") == "200,300 600,300"
+  expect tab.texts(css(".home.dimmed .name")) == ["Ann", "Cy +1", "Ed"]
+}
