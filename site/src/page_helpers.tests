@@ -1,6 +1,6 @@
 // A small club for page tests, whose figures are easy to work out by hand.
 import json
-import test_tabs { BrowserTab, css, open_tab }
+import test_tabs { BrowserTab, css, open_tab, wait }
 import ./rules/club { Club }
 import ./rules/fan { Fan }
 import ./rules/helpers { driver, leaving_within, planned_club, walker, with_children }
@@ -38,3 +38,12 @@ pub fn in_car(driver: Str, selector: Str) -> Text {
 pub fn stops(tab: BrowserTab, driver: Str, leg: Str) -> List<Text> {
   tab.texts(in_car(driver, "[data-leg={leg}] li"))
 }
+
+pub fn replan(tab: BrowserTab) {
+  tab.click(css("#replan"))
+  wait(100ms)
+}
+
+pub fn drivers(tab: BrowserTab) -> List<Text> { tab.texts(css(".car h2")) }
+
+pub fn waiting(tab: BrowserTab) -> List<Text> { tab.texts(css("section.waiting li")) }

@@ -1,21 +1,59 @@
 // The saved club, and what's worked out from it.
 import storage
+import extra/undo
+import widgets/toasts
 import ./rules/club as clubs { Club }
 import ./rules/fan { FanId, Leg }
 import ./rules/plan as plans { Plan }
 import ./rules/summary as summaries { Summary }
 import ./sample
 
-live saved = storage.slot("club", sample.wexcombe)
+var history = undo.History<Club>.new(max_steps: 100)
+
+// Undo would erase another tab's work, so it starts afresh when one saves.
+live saved = storage.slot("club", sample.wexcombe, on.outside_change: @history.clear())
 
 pub live club: Club = @saved.value
 pub live plan: Plan = @club.plan()
 pub live summary: Summary = Summary.of(@club, @plan)
 
+pub live can_undo = @history.can_undo()
+pub live can_redo = @history.can_redo()
+
 // The leg that the map shows, and the driver whose route stands out on it.
 pub var leg = Leg.out
-pub var spotlight: FanId? = none
+var pointed_at: FanId? = none
+pub live spotlight: FanId? = @summary.cars.first_where(car => car.id == @pointed_at)?.id
 
 pub fn show_leg(chosen: Leg) { @leg = chosen }
 
-pub fn set_spotlight(driver: FanId?) { @spotlight = driver }
+pub fn set_spotlight(driver: FanId?) { @pointed_at = driver }
+
+// Every change to the club goes through here, and is one step for Undo.
+pub fn change(make_change: fn(edit Club)) {
+  var changed = copy @club
+  make_change(edit changed)
+  if changed == @club { return }
+  @history.record(copy @club)
+  @saved.set(changed)
+}
+
+pub fn undo_change() {
+  var restored = copy @club
+  if @history.undo(edit restored) { @saved.set(restored) }
+}
+
+pub fn redo_change() {
+  var restored = copy @club
+  if @history.redo(edit restored) { @saved.set(restored) }
+}
+
+pub action replan() {
+  skip if running
+
+  // The search holds up the page for a moment, so let the button show that it's busy first.
+  await sleep(30ms)
+  before = copy @summary
+  change(it => it.replan())
+  toasts.show(summaries.changes(before, @summary))
+}

@@ -70,3 +70,7 @@ pub fn Fan.offered_car(self) -> Car? {
   car = try @car
   if car.is_offered and @travel != :absent { car } else { none }
 }
+
+pub fn Fan.withdraw_car(edit self) {
+  if edit @car is some(car) { car.is_offered = false }
+}

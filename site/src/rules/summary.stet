@@ -4,6 +4,7 @@ import ./club { CarNote, Club }
 import ./fan { Fan, FanId }
 import ./fuel { Bill }
 import ./plan { Plan }
+import ./words
 
 pub data CarSummary { key id: FanId, pool: Carpool, note: CarNote, bill: Bill }
 
@@ -40,4 +41,31 @@ pub fn Summary.of(club: Club, plan: Plan) -> Summary {
     meters: cars.sum(car => car.pool.meters()),
     cents: cars.sum(car => car.bill.cents),
   }
+}
+
+// What a replan did, in a sentence or two.
+pub fn changes(before: Summary, after: Summary) -> Text {
+  called_up = drivers_only_in(after, before)
+  stood_down = drivers_only_in(before, after)
+  changed = after.cars.count(car => before.cars.any(it => it.id == car.id and it.pool != car.pool))
+  if before.cars.is_empty() { return "Planned {after.cars.size.with_noun("car", "cars")}." }
+
+  var sentences = List<Text>()
+  if not called_up.is_empty() { sentences.push("{words.list(called_up)} will now drive.") }
+  if not stood_down.is_empty() { sentences.push("{words.list(stood_down)} needn't drive.") }
+  if changed > 0 {
+    sentences.push("Passengers changed in {changed.with_noun("car", "cars")}.")
+  }
+
+  if sentences.is_empty() {
+    "No better plan was found, so nothing has changed."
+  } else {
+    sentences.join(" ")
+  }
+}
+
+fn drivers_only_in(these: Summary, those: Summary) -> List<Text> {
+  these.cars
+    .filter(car => not those.cars.any(it => it.id == car.id))
+    .map(car => car.pool.driver.name)
 }

@@ -91,3 +91,7 @@ summary { padding-block: 0.3rem; font-weight: 400 }
 .shares li { display: flex; justify-content: space-between; margin: 0; padding-block: 0.1rem }
 .copy { display: flex; align-items: center; gap: 0.5rem; margin-inline-start: auto }
 textarea { width: 100%; max-height: 60vh; font-size: 0.875rem }
+
+.pinned { outline: 2px solid var(--car); outline-offset: -1px; background: color-mix(in srgb, var(--car) 6%, var(--card)) }
+.pin[aria-pressed="true"] { background: var(--car); color: white }
+.held { margin: 0.3rem 0 0; font-size: 0.78rem; font-style: italic }

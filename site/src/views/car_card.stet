@@ -1,9 +1,10 @@
 // One car: who's in it each way, the fuel, and its message.
 import icons { Icon }
 import widgets/dialog
+import widgets/menus
 import widgets/toasts
 import ../rules/clock
-import ../rules/fan { Leg }
+import ../rules/fan { Fan, Leg }
 import ../rules/message
 import ../rules/ride { Ride, Stop }
 import ../rules/summary { CarSummary }
@@ -17,6 +18,7 @@ pub view CarCard(car: CarSummary) {
 
   <article
     class="car"
+    class.pinned={car.note.is_pinned}
     aria-label="{@driver.name}'s car"
     style.--car={car_color(car.note.number)}
     on.pointerenter={state.set_spotlight(car.id)}
@@ -28,6 +30,8 @@ pub view CarCard(car: CarSummary) {
         <h2>"{@driver.name}'s car"</h2>
         <p>"{@driver.drives.with_noun("drive", "drives")} so far this season"</p>
       </hgroup>
+      <PinButton car={car}/>
+      <CancelMenu driver={@driver}/>
     </header>
     <div class="legs">
       for leg in Leg.all {
@@ -49,6 +53,36 @@ pub view CarCard(car: CarSummary) {
   </article>
 }
 
+view PinButton(car: CarSummary) {
+  <button
+    class="small pin"
+    aria-label="Pin {car.pool.driver.name}'s car"
+    aria-pressed={car.note.is_pinned}
+    data-tip="A replan leaves a pinned car as it is"
+    on.click={state.change(club => club.set_pinned(car.id, not car.note.is_pinned))}
+  >
+    <Icon name={icons.pin}/>
+    if car.note.is_pinned { "Pinned" } else { "Pin" }
+  </button>
+}
+
+view CancelMenu(driver: Fan) {
+  fn cancel(change: fn(edit Fan)) {
+    state.change(club => club.change_fan(driver.id, change))
+    Window.focus("replan")
+  }
+
+  <menus.Menu class="small ghost" aria-label="{driver.name} cancels">
+    view label() { "Cancels…" }
+    <menus.MenuItem on.click={cancel(fan => fan.withdraw_car())}>
+      "Can't drive, but needs a ride"
+    </menus.MenuItem>
+    <menus.MenuItem on.click={cancel(fan => fan.travel = :absent)}>
+      "Isn't coming at all"
+    </menus.MenuItem>
+  </menus.Menu>
+}
+
 view Timetable(ride: Ride) {
   <div class="leg-title">
     <h3>{ride.leg.label}</h3>
@@ -64,6 +98,9 @@ view Timetable(ride: Ride) {
       <GroundRow minute={ride.at_ground} label="Reach the ground"/>
     }
   </ol>
+  for fan in state.club.held_for(state.plan, ride.driver().id, ride.leg) {
+    <p class="held">"Keeping a place for {words.party(fan)}"</p>
+  }
 }
 
 view Seats(ride: Ride) {

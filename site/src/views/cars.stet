@@ -1,9 +1,54 @@
 // The plan, car by car.
+import icons { Icon }
+import ../rules/advice
+import ../rules/words
 import ../state
 import ./car_card { CarCard }
 
 pub view CarsPanel() {
-  <div class="cars">
-    for car in state.summary.cars { <CarCard car={car}/> }
+  <div class="stack">
+    <Standing/>
+    <div class="cars">
+      for car in state.summary.cars { <CarCard car={car}/> }
+    </div>
   </div>
+}
+
+view Standing() {
+  if not state.summary.waiting.is_empty() {
+    <Waiting/>
+  } else if not state.summary.cars.is_empty() {
+    <p class="standing" role="status">
+      <Icon name={icons.circle_check}/>
+      if state.club.is_planned {
+        "Everyone has a seat. Pin the cars that are settled, and copy their messages."
+      } else {
+        "Everyone still has a seat. Things have changed, so a replan may do better."
+      }
+    </p>
+  }
+}
+
+// The reasons wait until a replan has had its try, since that usually makes them untrue.
+view Waiting() {
+  live count = state.summary.people_coming - state.summary.people_seated
+
+  <section class="waiting" role="status" aria-label="Waiting for a ride">
+    <h2>"{@count.with_noun("person needs", "people need")} a ride"</h2>
+    if not state.club.is_planned {
+      <p>
+        "Press {if state.summary.cars.is_empty() { "Plan cars" } else { "Replan" }} to look for seats. Nobody is given one leg without the other."
+      </p>
+    }
+    <ul class.explained={state.club.is_planned}>
+      for fan in state.summary.waiting {
+        <li>
+          <strong>{words.party(fan)}</strong>
+          if state.club.is_planned {
+            " " <span>{advice.why_waiting(state.club, state.plan, fan)}</span>
+          }
+        </li>
+      }
+    </ul>
+  </section>
 }

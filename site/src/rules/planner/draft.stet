@@ -10,8 +10,8 @@ const price_of_a_person_left = 1_000_000_000_000
 const price_of_a_seat_taken_away = 1_000_000_000
 const price_of_a_car = 200_000
 const price_of_an_earlier_drive = 40_000
-const price_of_a_changed_seat = 1500
-const price_of_two_drivers = 500
+const price_of_a_changed_seat = 2500
+const price_of_two_drivers = 2000
 
 // Both lists go by leg, and then by party. A party who isn't driving has an empty route.
 pub type Draft { routes: List<List<List<Int>>>, drivers: List<List<Int?>> }

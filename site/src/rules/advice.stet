@@ -1,0 +1,63 @@
+// Says why someone has no seat, so that the organizer knows what to ask for.
+import ./carpool { Carpool }
+import ./clock
+import ./club { Club }
+import ./fan { Fan, Leg }
+import ./plan { Plan }
+import ./ride { Misfit, Ride }
+
+pub fn why_waiting(club: Club, plan: Plan, fan: Fan) -> Text {
+  legs = Leg.all.filter(leg => fan.wants(leg))
+  reasons = legs.filter_map(leg => why_nobody_could(club, leg, fan))
+    + legs.filter_map(leg => why_nobody_does(club, plan, leg, fan))
+  reasons.first() else "There's room for them now, so replan."
+}
+
+fn misfit_of(club: Club, leg: Leg, fans: [Fan]) -> Misfit? {
+  _ = Ride.of(club.fixture, leg, fans) catch misfit { return misfit }
+  none
+}
+
+// A reason that would hold even if every car were empty.
+fn why_nobody_could(club: Club, leg: Leg, fan: Fan) -> Text? {
+  drivers =
+    club.fans.filter(it => it.id != fan.id and it.wants(leg) and it.offered_car() is not none)
+  misfits = drivers.filter_map(driver => misfit_of(club, leg, [driver, fan]))
+  if misfits.size < drivers.size { return none }
+
+  // The misfits are in the order in which they're checked, so the last is the nearest miss.
+  reason = match misfits.max_by(misfit => Int(misfit)) else Misfit.no_car {
+    :no_car | :already_seated => "nobody else is offering a car"
+    :too_few_seats => "no car has {fan.heads().with_noun("spare seat", "spare seats")}"
+    :leaving_times => "no driver with room leaves {leaving_times(club, fan)}"
+    :not_ready => "no car could wait until everyone's ready and still arrive on time"
+    :too_far => "it's too long a detour for every driver who could take them"
+  }
+
+  "No ride {leg.name}: {reason}."
+}
+
+fn why_nobody_does(club: Club, plan: Plan, leg: Leg, fan: Fan) -> Text? {
+  with_room = plan.cars.filter(car => misfit_in(club, car, leg, fan) is none)
+  is_open_to_them = with_room.any(car => {
+    not club.note(car.driver.id).is_pinned or club.held_for(plan, car.driver.id, leg).has(fan)
+  })
+
+  if is_open_to_them { return none }
+  match with_room.first() {
+    some(car) => "No ride {leg.name}: {car.driver.name}'s car has room, but it's pinned."
+    none => "No ride {leg.name}: the cars that could take them are taken up by others."
+  }
+}
+
+// What stops a fan from joining a car as it is now.
+pub fn misfit_in(club: Club, car: Carpool, leg: Leg, fan: Fan) -> Misfit? {
+  _ = car.with_fan(club.fixture, leg, fan) catch misfit { return misfit }
+  none
+}
+
+pub fn leaving_times(club: Club, fan: Fan) -> Text {
+  earliest = clock.text(club.fixture.full_time() + fan.leaving.earliest)
+  latest = clock.text(club.fixture.full_time() + fan.leaving.latest)
+  if earliest == latest { "at {earliest}" } else { "from {earliest} to {latest}" }
+}

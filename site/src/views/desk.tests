@@ -1,0 +1,86 @@
+import test_tabs { css, open_tab }
+import ../page_helpers {
+  drivers, in_car, open_club, open_small_club, replan, stops, totals, waiting,
+}
+import ../rules/fan { Fan }
+import ../rules/helpers { driver, planned_club }
+
+with test_tabs
+
+test "when a driver cancels, everyone who relied on them waits until the replan" {
+  tab = open_small_club()
+  tab.click("Ann cancels")
+  tab.click("Isn't coming at all")
+  expect waiting(tab) == ["Cy with Kit", "Di", "Ed"] and tab.is_visible("4 people need a ride")
+  expect totals(tab) == ["1/5", "1", "94", "£9.40"] and tab.count(css(".home .waiting")) == 3
+  expect tab.is_focused("Replan")
+
+  replan(tab)
+  expect drivers(tab) == ["Ed's car", "Bo's car"] and totals(tab)[0] == "5/5"
+  expect tab.is_visible("Ed will now drive. Passengers changed in 1 car.")
+}
+
+test "a driver who can't drive needs a seat too, and whoever is left out is told why" {
+  tab = open_small_club()
+  tab.click("Bo cancels")
+  tab.click("Can't drive, but needs a ride")
+  replan(tab)
+  expect waiting(tab) == [
+    "Bo No ride home: no driver with room leaves from 19:00 to 20:00.",
+    "Di No ride home: no driver with room leaves from 19:30 to 20:00.",
+  ]
+  expect not stops(tab, "Ann", "out").join(" ").contains("Di")
+}
+
+test "a pinned car keeps the place of someone who has lost their ride home" {
+  tab = open_small_club()
+  tab.click("Pin Ann's car")
+  tab.click("Bo cancels")
+  tab.click("Isn't coming at all")
+  expect tab.texts(in_car("Ann", "[data-leg=out] .held")) == ["Keeping a place for Di"]
+  tab.click("Pin Ann's car")
+  expect tab.count(css(".held")) == 0
+}
+
+test "a pinned car survives a replan that would otherwise change its driver" {
+  fans = [driver(1, "Ann", 100), Fan { ..driver(2, "Bo", 200), drives: 1 }]
+  var club = planned_club(fans)
+  club.save_fan(Fan { ..fans[0], drives: 2 })
+  tab = open_club(club)
+  tab.click("Pin Ann's car")
+  replan(tab)
+  expect tab.is_visible("No better plan was found, so nothing has changed.")
+  tab.click("Pin Ann's car")
+  replan(tab)
+  expect drivers(tab) == ["Bo's car"] and tab.is_visible("Bo will now drive. Ann needn't drive.")
+}
+
+test "a message that's out of date is marked, until Undo makes it true again" {
+  tab = open_small_club()
+  expect tab.is_disabled("Undo")
+  tab.click("Copy message for Ann's car")
+  tab.click("Bo cancels")
+  tab.click("Isn't coming at all")
+  expect tab.texts(in_car("Ann", ".badge")) == ["Changed since copied"]
+  tab.press("ctrl+z")
+  expect tab.texts(in_car("Ann", ".badge")) == ["Copied"] and totals(tab)[0] == "6/6"
+  tab.click("Redo")
+  tab.reload()
+  expect drivers(tab) == ["Ann's car"]
+}
+
+test "two tabs share one plan, and Undo can't erase the other's work" {
+  first = open_small_club()
+  second = open_tab("/")
+  first.click("Pin Ann's car")
+  second.click("Pin Bo's car")
+  expect first.count(css(".car.pinned")) == 2 and first.is_disabled("Undo")
+}
+
+test "the sample still seats everyone after its biggest car drops out" {
+  tab = open_tab("/")
+  tab.click("Bill cancels")
+  tab.click("Can't drive, but needs a ride")
+  replan(tab)
+  expect totals(tab)[0] == "40/40" and not drivers(tab).has("Bill's car")
+}
