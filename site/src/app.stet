@@ -1,17 +1,21 @@
 // Sorts supporters into cars for an away match.
+import widgets/dialog
 import widgets/shortcuts { Command }
 import widgets/toasts
 import widgets/tooltips
+import ./editing
 import ./state
 import ./views/desk { Desk }
+import ./views/fan_editor { FanEditor }
 import ./views/map { MapPanel }
 import ./views/masthead { Masthead }
 
-type Shortcut = undo | redo
+type Shortcut = undo | redo | stop_placing
 
 const commands = [
   Command { id: Shortcut.undo, label: "Undo", keys: "mod+z" },
   Command { id: Shortcut.redo, label: "Redo", keys: "mod+shift+z" },
+  Command { id: Shortcut.stop_placing, label: "Stop adding", keys: "escape" },
 ]
 
 view Page() {
@@ -22,6 +26,7 @@ view Page() {
     on.keydown={match @listener.press(event, commands) else return {
       :undo => state.undo_change()
       :redo => state.redo_change()
+      :stop_placing => editing.set_placing(false)
     }}
   >
     <Masthead/>
@@ -29,6 +34,12 @@ view Page() {
       <MapPanel/>
       <Desk/>
     </main>
+    if editing.editor is some(editor) {
+      match editor {
+        :fan(fan) => <FanEditor key={fan.id} fan={fan}/>
+      }
+    }
+    <dialog.ConfirmDialog/>
     <toasts.ToastList/>
     <tooltips.Tooltips/>
   </div>

@@ -30,12 +30,16 @@ pub fn show_leg(chosen: Leg) { @leg = chosen }
 pub fn set_spotlight(driver: FanId?) { @pointed_at = driver }
 
 // Every change to the club goes through here, and is one step for Undo.
-pub fn change(make_change: fn(edit Club)) {
-  var changed = copy @club
-  make_change(edit changed)
+pub fn replace_club(changed: Club) {
   if changed == @club { return }
   @history.record(copy @club)
   @saved.set(changed)
+}
+
+pub fn change(make_change: fn(edit Club)) {
+  var changed = copy @club
+  make_change(edit changed)
+  replace_club(changed)
 }
 
 pub fn undo_change() {

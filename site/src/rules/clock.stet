@@ -1,5 +1,6 @@
 // Times are whole minutes since the start of match day. One that's worked out can be negative, or
 // past midnight.
+import time
 
 pub const minutes_a_day = 24 * 60
 
@@ -20,6 +21,12 @@ pub fn full_text(minute: Int) -> Text {
     days => "{text(minute)} {-days} days before"
   }
 }
+
+pub fn to_field(minute: Int) -> time.TimeOfDay {
+  time.TimeOfDay.from_ms_since_midnight(minute.floor_mod(minutes_a_day) * 60_000)
+}
+
+pub fn from_field(at: time.TimeOfDay) -> TimeOfDay { at.hour * 60 + at.minute }
 
 expect text(9 * 60 + 5) == "09:05"
 expect full_text(minutes_a_day - 1) == "23:59"

@@ -12,6 +12,14 @@ pub data Spot is Json { x: Across, y: Down }
 // A name that's written on the map, such as a village's.
 pub data Place is Json { name: Text, spot: Spot }
 
+// The spot that's this far across and down the sheet, from 0 to 1, or else the nearest one.
+pub fn Spot.within(across: F64, down: F64) -> Spot {
+  Spot {
+    x: (across * F64(width)).round().to_int_clamped(0, width),
+    y: (down * F64(height)).round().to_int_clamped(0, height),
+  }
+}
+
 // The straight line between two spots. It's rounded up, so that calling somewhere on the way can
 // never make a route shorter.
 pub fn Spot.units_to(self, other: Spot) -> Int {

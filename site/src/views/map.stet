@@ -1,5 +1,7 @@
 // The sketch map, with everyone's home and each car's route.
+import icons { Icon }
 import extra/zoomable { Zoomable }
+import ../editing
 import ../rules/fan { Fan, Leg }
 import ../rules/sketch { Spot }
 import ../rules/summary { CarSummary }
@@ -17,10 +19,34 @@ pub view MapPanel() {
           </button>
         }
       </div>
+      <button
+        class="end"
+        aria-pressed={editing.is_placing}
+        on.click={editing.set_placing(not editing.is_placing)}
+      >
+        <Icon name={icons.user_plus}/>
+        "Add supporters"
+      </button>
     </div>
-    <Zoomable label="Sketch map" most={4.0}><Sheet/></Zoomable>
+    <div class="frame">
+      <Zoomable label="Sketch map" most={4.0}><Sheet/></Zoomable>
+      if editing.is_placing { <PlacingHint/> }
+    </div>
     <Legend/>
   </section>
+}
+
+view PlacingHint() {
+  <div class="hint" role="status">
+    "Click the map where they live"
+    <button
+      class="small"
+      on.click={editing.add_fan(Spot { x: sketch.width / 2, y: sketch.height / 2 })}
+    >
+      "Use the middle"
+    </button>
+    <button class="small" on.click={editing.set_placing(false)}>"Done"</button>
+  </div>
 }
 
 view Sheet() {
@@ -29,12 +55,33 @@ view Sheet() {
     viewBox="0 0 {sketch.width} {sketch.height}"
     role="group"
     aria-label="Homes and routes"
+    class.placing={editing.is_placing}
+    on.pointerdown={if editing.is_placing { event.stop_propagation() }}
+    on.click={
+      if editing.is_placing {
+        editing.add_fan(Spot.within(event.x / event.width, event.y / event.height))
+      }
+    }
   >
     <Paper/>
     for at, place in state.club.places key at { <PlaceName place={place}/> }
     for car in state.summary.cars { <Route car={car}/> }
     <RoadOut spot={state.club.fixture.road_out}/>
-    for fan in state.club.fans { <HomeMarker fan={fan} spot={fan.home}/> }
+    for fan in state.club.fans {
+      <HomeMarker
+        fan={fan}
+        spot={fan.home}
+        role="button"
+        tabindex="0"
+        aria-label="{fan.name}'s home"
+        on.pointerdown={event.stop_propagation()}
+        on.click={
+          event.stop_propagation()
+          editing.edit_fan(fan.id)
+        }
+        on.keydown.enter.prevent={editing.edit_fan(fan.id)}
+      />
+    }
   </svg>
 }
 

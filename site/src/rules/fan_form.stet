@@ -1,0 +1,159 @@
+// A supporter as they're typed in, when any part may still be missing or wrong.
+import time
+import unicode
+import ./clock
+import ./club { Club }
+import ./fan { Car, Child, DetourKm, Drives, Fan, FanId, Leaving, Seats, Travel }
+import ./fixture { Fixture, Minutes }
+import ./sketch { Spot }
+
+pub type Price = Decimal(2) where 0 <= it <= 1000, "Enter an amount from 0 to 1,000."
+
+pub table Mood | label: Str   | leaving: Leaving {
+  hurry        | "Must hurry" | Leaving { earliest: 0, latest: 15 }
+  drink        | "One drink"  | Leaving { earliest: 45, latest: 90 }
+  stay         | "Staying on" | Leaving { earliest: 120, latest: 180 }
+  easy         | "Any time"   | Leaving { earliest: 0, latest: 180 }
+}
+
+// `adult` is the id of whoever the child is to travel with.
+pub data ChildRow { key row: Int, name: Text = "", is_coming: Bool = true, adult: Int }
+
+pub data FanForm {
+  id: FanId,
+  home: Spot,
+  name: Text,
+  address: Text,
+  travel: Travel,
+  ready_at: time.TimeOfDay?,
+  earliest: time.TimeOfDay?,
+  latest: time.TimeOfDay?,
+  children: List<ChildRow>,
+  has_car: Bool,
+  is_offered: Bool,
+  seats: Seats?,
+  detour_km: DetourKm?,
+  fuel: Price?,
+  drives: Drives?,
+}
+
+pub data Mistake { text: Text }
+
+pub fn FanForm.of(fixture: Fixture, fan: Fan) -> FanForm {
+  car = fan.car else Car {}
+  FanForm {
+    id: fan.id,
+    home: fan.home,
+    name: fan.name,
+    address: fan.address,
+    travel: fan.travel,
+    ready_at: fan.ready_at.map(minute => clock.to_field(minute)),
+    earliest: clock.to_field(fixture.full_time() + fan.leaving.earliest),
+    latest: clock.to_field(fixture.full_time() + fan.leaving.latest),
+    children: List.filled_by(fan.children.size, row => {
+      child = fan.children[row]
+      ChildRow { row, name: child.name, is_coming: child.is_coming, adult: Int(fan.id) }
+    }),
+    has_car: fan.car is not none,
+    is_offered: car.is_offered,
+    seats: car.seats,
+    detour_km: car.detour_km,
+    fuel: Price.units(car.cents_per_100_km),
+    drives: fan.drives,
+  }
+}
+
+pub fn FanForm.set_leaving(edit self, fixture: Fixture, leaving: Leaving) {
+  @earliest = clock.to_field(fixture.full_time() + leaving.earliest)
+  @latest = clock.to_field(fixture.full_time() + leaving.latest)
+}
+
+pub fn FanForm.add_child(edit self) {
+  row = (@children.last()?.row else 0) + 1
+  @children.push(ChildRow { row, adult: Int(@id) })
+}
+
+// The club with this supporter saved, and with any child handed to their new adult.
+pub fn FanForm.saved_in(self, take club: Club) -> Club fails Mistake {
+  club.save_fan(@to_fan(club))
+  for row in @children.filter(it => it.adult != Int(@id)) {
+    if club.fan(FanId(row.adult)) is none {
+      fail Mistake { text: "Choose an adult for {row.name}." }
+    }
+
+    child = to_child(row)
+    club.change_fan(FanId(row.adult), adult => adult.children.push(child))
+  }
+
+  club
+}
+
+fn FanForm.to_fan(self, club: Club) -> Fan fails Mistake {
+  name = unicode.trim(@name)
+  if name.is_empty() { fail Mistake { text: "Give them a name." } }
+  if club.fans.any(fan => fan.id != @id and unicode.name_key(fan.name) == unicode.name_key(name)) {
+    fail Mistake {
+      text: "Someone else is called {name}. Add an initial, so that messages are clear.",
+    }
+  }
+
+  Fan {
+    id: @id,
+    name,
+    home: @home,
+    address: unicode.trim(@address),
+    travel: @travel,
+    ready_at: @ready_at.map(at => clock.from_field(at)),
+    leaving: @leaving(club.fixture),
+    children: @children.filter(row => row.adult == Int(@id)).map(row => to_child(row)),
+    car: if @has_car { some(@to_car()) } else { none },
+    drives: @drives else 0,
+  }
+}
+
+fn to_child(row: ChildRow) -> Child fails Mistake {
+  name = unicode.trim(row.name)
+  if name.is_empty() {
+    fail Mistake { text: "Give each child a name, or remove their row." }
+  }
+
+  Child { name, is_coming: row.is_coming }
+}
+
+pub fn FanForm.leaving(self, fixture: Fixture) -> Leaving fails Mistake {
+  (earliest, latest) = (after_full_time(fixture, @earliest), after_full_time(fixture, @latest))
+  if earliest > latest {
+    fail Mistake { text: "The earliest time to leave is after the latest." }
+  }
+
+  Leaving { earliest, latest }
+}
+
+// A time that's earlier in the day than full time is taken to be after midnight.
+fn after_full_time(fixture: Fixture, typed: time.TimeOfDay?) -> Minutes fails Mistake {
+  at = typed else fail Mistake { text: "Fill in both times for leaving the ground." }
+  Minutes.of((clock.from_field(at) - fixture.full_time()).floor_mod(clock.minutes_a_day))
+    else fail Mistake {
+      text: "Cars leave in the 12 hours from full time, which is {clock.text(fixture.full_time())}.",
+    }
+}
+
+fn FanForm.to_car(self) -> Car fails Mistake {
+  seats = @seats else fail Mistake { text: "Say how many seats the car has." }
+  detour_km = @detour_km else fail Mistake { text: "Say how long a detour they'll accept." }
+  fuel = @fuel else fail Mistake { text: "Say what the fuel costs, even if that's 0." }
+  heads = 1 + @children.count(row => row.is_coming and row.adult == Int(@id))
+  if @is_offered and heads > seats {
+    fail Mistake { text: "They need {heads} seats themselves, and the car has {seats}." }
+  }
+
+  Car { seats, detour_km, cents_per_100_km: fuel.units, is_offered: @is_offered }
+}
+
+pub fn FanForm.renumber(edit self, id: FanId) {
+  for edit row in @children {
+    if row.adult == Int(@id) { row.adult = Int(id) }
+  }
+
+  @id = id
+}
