@@ -9,13 +9,15 @@ import ./views/desk { Desk }
 import ./views/fan_editor { FanEditor }
 import ./views/map { MapPanel }
 import ./views/masthead { Masthead }
+import ./views/pieces
+import ./views/place_editor { PlaceEditor }
 
-type Shortcut = undo | redo | stop_placing
+type Shortcut = undo | redo | stop
 
 const commands = [
   Command { id: Shortcut.undo, label: "Undo", keys: "mod+z" },
   Command { id: Shortcut.redo, label: "Redo", keys: "mod+shift+z" },
-  Command { id: Shortcut.stop_placing, label: "Stop adding", keys: "escape" },
+  Command { id: Shortcut.stop, label: "Stop adding or dragging", keys: "escape" },
 ]
 
 view Page() {
@@ -26,7 +28,10 @@ view Page() {
     on.keydown={match @listener.press(event, commands) else return {
       :undo => state.undo_change()
       :redo => state.redo_change()
-      :stop_placing => editing.set_placing(false)
+      :stop => {
+        editing.set_placing(false)
+        pieces.put_back()
+      }
     }}
   >
     <Masthead/>
@@ -37,6 +42,7 @@ view Page() {
     if editing.editor is some(editor) {
       match editor {
         :fan(fan) => <FanEditor key={fan.id} fan={fan}/>
+        :place(place) => <PlaceEditor key={place?.name else ""} place={place}/>
       }
     }
     <dialog.ConfirmDialog/>

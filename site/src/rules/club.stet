@@ -8,10 +8,13 @@ import ./money { Currency }
 import ./plan { Booking, Plan }
 import ./planner/planner
 import ./ride { Misfit }
-import ./sketch { Place }
+import ./sketch { Place, Spot }
 
 // What's known about a car for as long as it's going. Its number stays the same through a replan.
 pub data CarNote is Json { driver: FanId, number: Int, is_pinned: Bool = false }
+
+// Something that stands on the map.
+pub type Piece = home(FanId) | place(Int) | road_out
 
 pub type Club {
   pub name: Text = "",
@@ -74,6 +77,21 @@ pub fn Club.set_fixture(edit self, fixture: Fixture) {
   if fixture == @fixture { return }
   @fixture = fixture
   @unsettle()
+}
+
+pub fn Club.move_piece(edit self, piece: Piece, spot: Spot) {
+  match piece {
+    :home(id) => @change_fan(id, fan => fan.home = spot)
+    :place(at) => if at < @places.size { @places[at].spot = spot }
+    :road_out => @set_fixture(Fixture { ..@fixture, road_out: spot })
+  }
+}
+
+// Adds, changes or removes a place, according to which of the two are given.
+pub fn Club.replace_place(edit self, before: Place?, after: Place?) {
+  at = @places.find_where(place => place == before) else @places.size
+  if at < @places.size { _ = @places.remove(at) }
+  if after is some(place) { @places.insert(at, place) }
 }
 
 pub fn Club.set_pinned(edit self, driver: FanId, is_pinned: Bool) {

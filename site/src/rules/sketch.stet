@@ -9,6 +9,8 @@ pub type Down = Int where 0 <= it <= height
 
 pub data Spot is Json { x: Across, y: Down }
 
+pub const middle = Spot { x: width / 2, y: height / 2 }
+
 // A name that's written on the map, such as a village's.
 pub data Place is Json { name: Text, spot: Spot }
 
@@ -18,6 +20,10 @@ pub fn Spot.within(across: F64, down: F64) -> Spot {
     x: (across * F64(width)).round().to_int_clamped(0, width),
     y: (down * F64(height)).round().to_int_clamped(0, height),
   }
+}
+
+pub fn Spot.shifted(self, across: Int, down: Int) -> Spot {
+  Spot { x: (@x + across).clamp(0, width), y: (@y + down).clamp(0, height) }
 }
 
 // The straight line between two spots. It's rounded up, so that calling somewhere on the way can

@@ -43,24 +43,17 @@
 .swatch.waiting { border: 1.5px solid #26302a; background: var(--amber) }
 .swatch.away { border: 1.5px dashed var(--muted-foreground) }
 
-.frame { position: relative }
-#sheet.placing { cursor: crosshair }
+.placing { fill: transparent; cursor: crosshair }
+.toolbar { --gap: 0.3rem; flex-wrap: nowrap }
+.toolbar > button { flex: none }
 
 .hint {
-  position: absolute;
-  top: 0.5rem;
-  left: 50%;
-  display: flex;
-  flex-wrap: wrap;
-  align-items: center;
-  justify-content: center;
-  gap: 0.4rem;
-  width: max-content;
-  max-width: 96%;
-  padding: 0.35rem 0.5rem 0.35rem 0.8rem;
+  flex: 1;
+  margin: 0;
+  padding: 0.35rem 0.7rem;
   border-radius: var(--radius);
-  background: var(--card);
-  box-shadow: 0 2px 10px #0004;
+  background: var(--amber);
+  color: #26302a;
   font-size: 0.875rem;
-  translate: -50%;
+  font-weight: 600;
 }

@@ -8,45 +8,38 @@ import ../rules/summary { CarSummary }
 import ../state
 import ./colors { car_color }
 import ./markers { HomeMarker, PlaceName, RoadOut }
+import ./pieces
 
 pub view MapPanel() {
   <section class="map-panel" aria-label="Map">
     <div class="row toolbar">
-      <div class="segmented" role="group" aria-label="Leg on the map">
-        for leg in Leg.all {
-          <button aria-pressed={state.leg == leg} on.click={state.show_leg(leg)}>
-            if leg == :out { "Trip out" } else { "Trip home" }
-          </button>
-        }
-      </div>
-      <button
-        class="end"
-        aria-pressed={editing.is_placing}
-        on.click={editing.set_placing(not editing.is_placing)}
-      >
-        <Icon name={icons.user_plus}/>
-        "Add supporters"
+      if editing.is_placing { <PlacingHint/> } else { <MapChoices/> }
+      <button on.click={editing.set_placing(not editing.is_placing)}>
+        if editing.is_placing { "Done" } else { <Icon name={icons.user_plus}/> "Add supporters" }
       </button>
     </div>
-    <div class="frame">
-      <Zoomable label="Sketch map" most={4.0}><Sheet/></Zoomable>
-      if editing.is_placing { <PlacingHint/> }
-    </div>
+    <Zoomable label="Sketch map" most={4.0}><Sheet/></Zoomable>
     <Legend/>
   </section>
 }
 
-view PlacingHint() {
-  <div class="hint" role="status">
-    "Click the map where they live"
-    <button
-      class="small"
-      on.click={editing.add_fan(Spot { x: sketch.width / 2, y: sketch.height / 2 })}
-    >
-      "Use the middle"
-    </button>
-    <button class="small" on.click={editing.set_placing(false)}>"Done"</button>
+view MapChoices() {
+  <div class="segmented" role="group" aria-label="Leg on the map">
+    for leg in Leg.all {
+      <button aria-pressed={state.leg == leg} on.click={state.show_leg(leg)}>
+        "Trip {leg.name}"
+      </button>
+    }
   </div>
+  <button class="ghost end" aria-label="Name a place" on.click={editing.open(:place(none))}>
+    <Icon name={icons.signpost}/>
+    <span class="wide-only">"Name a place"</span>
+  </button>
+}
+
+view PlacingHint() {
+  <p class="hint" role="status">"Click the map where they live."</p>
+  <button class="ghost" on.click={editing.add_fan(sketch.middle)}>"Use the middle"</button>
 }
 
 view Sheet() {
@@ -55,34 +48,33 @@ view Sheet() {
     viewBox="0 0 {sketch.width} {sketch.height}"
     role="group"
     aria-label="Homes and routes"
-    class.placing={editing.is_placing}
-    on.pointerdown={if editing.is_placing { event.stop_propagation() }}
-    on.click={
-      if editing.is_placing {
-        editing.add_fan(Spot.within(event.x / event.width, event.y / event.height))
-      }
-    }
   >
     <Paper/>
-    for at, place in state.club.places key at { <PlaceName place={place}/> }
+    if editing.is_placing { <PlacingSheet/> }
+    for at, place in state.club.places key at { <PlaceName at={at} place={place}/> }
     for car in state.summary.cars { <Route car={car}/> }
-    <RoadOut spot={state.club.fixture.road_out}/>
+    <RoadOut/>
     for fan in state.club.fans {
-      <HomeMarker
-        fan={fan}
-        spot={fan.home}
-        role="button"
-        tabindex="0"
-        aria-label="{fan.name}'s home"
-        on.pointerdown={event.stop_propagation()}
-        on.click={
-          event.stop_propagation()
-          editing.edit_fan(fan.id)
-        }
-        on.keydown.enter.prevent={editing.edit_fan(fan.id)}
-      />
+      <HomeMarker fan={fan}/>
     }
   </svg>
+}
+
+// A click's own position is rounded to a pixel, so the home goes where the press was.
+view PlacingSheet() {
+  var pressed = sketch.middle
+
+  <rect
+    class="placing"
+    role="presentation"
+    width={sketch.width}
+    height={sketch.height}
+    on.pointerdown={
+      event.stop_propagation()
+      @pressed = Spot.within(event.x / event.width, event.y / event.height)
+    }
+    on.click={editing.add_fan(@pressed)}
+  />
 }
 
 // The shading round the homes runs together into villages, so any club's map looks like a place.
@@ -121,7 +113,7 @@ fn points(spots: [Spot]) -> Text { spots.map(spot => "{spot.x},{spot.y}").join("
 
 // Every car ends up on the same road, so the last hop is drawn faintly.
 view Route(car: CarSummary) {
-  homes = car.pool.aboard(state.leg).map(fan => fan.home)
+  homes = car.pool.aboard(state.leg).map(fan => pieces.drawn_at(:home(fan.id), fan.home))
   last = homes.last() else return
 
   <g
@@ -130,7 +122,10 @@ view Route(car: CarSummary) {
     class.dimmed={state.spotlight is some(driver) and driver != car.id}
     style.color={car_color(car.note.number)}
   >
-    <polyline class="last-hop" points={points([last, state.club.fixture.road_out])}/>
+    <polyline
+      class="last-hop"
+      points={points([last, pieces.drawn_at(:road_out, state.club.fixture.road_out)])}
+    />
     <polyline class="casing" points={points(homes)}/>
     <polyline class="stops" points={points(homes)}/>
   </g>
@@ -142,5 +137,6 @@ view Legend() {
     <li><span class="swatch rider"></span>"Passenger, with stop number"</li>
     <li><span class="swatch waiting"></span>"Needs a ride"</li>
     <li><span class="swatch away"></span>"Not on this trip"</li>
+    <li>"Drag anything to move it, or click to edit it."</li>
   </ul>
 }

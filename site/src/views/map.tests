@@ -1,0 +1,90 @@
+import test_tabs { BrowserTab, css, wait }
+import ../page_helpers { open_small_club, totals, waiting }
+
+with test_tabs
+
+// Points at a spot on the sheet, in the map's own units.
+fn point_at(tab: BrowserTab, x: F64, y: F64) { tab.point_at(css("#sheet"), x, y) }
+
+fn pick_up_di(tab: BrowserTab) {
+  point_at(tab, 600.0, 300.0)
+  tab.pointer_down()
+  point_at(tab, 600.0, 400.0)
+  point_at(tab, 600.0, 650.0)
+  expect spot_of(tab, "Di's home") == "translate(600 650)"
+}
+
+fn spot_of(tab: BrowserTab, label: Str) -> Text { tab.attribute(label, "transform") else "" }
+
+test "a click on the map adds someone there, but only when that's been asked for" {
+  tab = open_small_club()
+  point_at(tab, 250.0, 500.0)
+  tab.pointer_down()
+  tab.pointer_up()
+  expect tab.count(css("dialog")) == 0
+  tab.click("Add supporters")
+  point_at(tab, 700.0, 100.0)
+  tab.pointer_down()
+  tab.pointer_up()
+  tab.type("Name", "Flo")
+  tab.click("Save")
+  expect spot_of(tab, "Flo's home") == "translate(700 100)"
+}
+
+test "a home that's dragged too far out of the way loses its ride" {
+  tab = open_small_club()
+  pick_up_di(tab)
+  expect tab.attribute(css(".stops"), "points") == "100,300 300,300 400,300 600,650"
+  expect totals(tab)[0] == "6/6"
+  tab.pointer_up()
+  expect waiting(tab) == ["Di"] and tab.count(css("dialog")) == 0
+  tab.click("Undo")
+  expect spot_of(tab, "Di's home") == "translate(600 300)" and tab.is_disabled("Undo")
+  tab.click("Di's home")
+  expect tab.value("Name") == "Di"
+}
+
+test "Escape calls off a drag" {
+  tab = open_small_club()
+  pick_up_di(tab)
+  tab.press("escape")
+  tab.pointer_up()
+  expect spot_of(tab, "Di's home") == "translate(600 300)" and tab.is_disabled("Undo")
+  expect tab.count(css("dialog")) == 0
+}
+
+test "the arrow keys move the road out, as far as the edge" {
+  tab = open_small_club()
+  tab.press_in("The road out of town", "right")
+  expect tab.is_disabled("Undo")
+  tab.press("left")
+  expect spot_of(tab, "The road out of town") == "translate(990 300)" and totals(tab)[2] == "287"
+}
+
+test "a place is named, moved, renamed and removed" {
+  tab = open_small_club()
+  tab.click("Name a place")
+  expect tab.is_disabled("Save")
+  tab.type("Village or district", "Upton")
+  tab.click("Save")
+  tab.press_in("Upton", "up")
+  tab.press("enter")
+  tab.type("Village or district", "Downton")
+  tab.click("Save")
+  expect tab.texts(css(".place")) == ["Downton"] and spot_of(tab, "Downton") == "translate(500 340)"
+  tab.press_in("Downton", "enter")
+  tab.click("Remove")
+  expect tab.count(css(".place")) == 0
+}
+
+test "a drag on a map that's zoomed in still lands under the pointer" {
+  tab = open_small_club()
+  tab.click("Zoom in")
+  wait(1s)
+  point_at(tab, 600.0, 300.0)
+  tab.pointer_down()
+  point_at(tab, 580.0, 320.0)
+  point_at(tab, 550.0, 350.0)
+  tab.pointer_up()
+  expect spot_of(tab, "Di's home") == "translate(550 350)"
+}
