@@ -1,10 +1,10 @@
 // Says why someone has no seat, so that the organizer knows what to ask for.
 import ./carpool { Carpool }
-import ./clock
 import ./club { Club }
 import ./fan { Fan, Leg }
 import ./plan { Plan }
 import ./ride { Misfit, Ride }
+import ./words
 
 pub fn why_waiting(club: Club, plan: Plan, fan: Fan) -> Text {
   legs = Leg.all.filter(leg => fan.wants(leg))
@@ -29,7 +29,7 @@ fn why_nobody_could(club: Club, leg: Leg, fan: Fan) -> Text? {
   reason = match misfits.max_by(misfit => Int(misfit)) else Misfit.no_car {
     :no_car | :already_seated => "nobody else is offering a car"
     :too_few_seats => "no car has {fan.heads().with_noun("spare seat", "spare seats")}"
-    :leaving_times => "no driver with room leaves {leaving_times(club, fan)}"
+    :leaving_times => "no driver with room can leave at {words.leaving_times(club.fixture, fan)}"
     :not_ready => "no car could wait until everyone's ready and still arrive on time"
     :too_far => "it's too long a detour for every driver who could take them"
   }
@@ -54,10 +54,4 @@ fn why_nobody_does(club: Club, plan: Plan, leg: Leg, fan: Fan) -> Text? {
 pub fn misfit_in(club: Club, car: Carpool, leg: Leg, fan: Fan) -> Misfit? {
   _ = car.with_fan(club.fixture, leg, fan) catch misfit { return misfit }
   none
-}
-
-pub fn leaving_times(club: Club, fan: Fan) -> Text {
-  earliest = clock.text(club.fixture.full_time() + fan.leaving.earliest)
-  latest = clock.text(club.fixture.full_time() + fan.leaving.latest)
-  if earliest == latest { "at {earliest}" } else { "from {earliest} to {latest}" }
 }

@@ -15,7 +15,7 @@ expect why_last([Fan { ..ann, travel: :out_only }, bo])
 expect why_last([ann, with_children(bo, ["Kit"])]) == "No ride out: no car has 2 spare seats."
 
 expect why_last([ann, leaving_within(bo, 90, 120)])
-  == "No ride home: no driver with room leaves from 18:30 to 19:00."
+  == "No ride home: no driver with room can leave at 18:30–19:00."
 
 expect why_last([ann, Fan { ..bo, ready_at: 13 * 60 }]).contains("still arrive on time")
 

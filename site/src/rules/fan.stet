@@ -12,7 +12,7 @@ pub table Leg | label: Str {
 }
 
 pub table Travel | label: Str {
-  both           | "There and back"
+  both           | "Both ways"
   out_only       | "Out only"
   home_only      | "Home only"
   absent         | "Not coming"

@@ -1,5 +1,7 @@
 // Wording that the page and the messages share.
+import ./clock
 import ./fan { Fan }
+import ./fixture { Fixture }
 
 pub fn list(items: [Text]) -> Text {
   last = items.last() else return ""
@@ -18,6 +20,12 @@ pub fn children(fan: Fan) -> Text {
 // An adult, and the children who travel with them.
 pub fn party(fan: Fan) -> Text {
   if fan.heads() == 1 { fan.name } else { "{fan.name} with {children(fan)}" }
+}
+
+pub fn leaving_times(fixture: Fixture, fan: Fan) -> Text {
+  earliest = clock.text(fixture.full_time() + fan.leaving.earliest)
+  latest = clock.text(fixture.full_time() + fan.leaving.latest)
+  if earliest == latest { earliest } else { "{earliest}–{latest}" }
 }
 
 expect list([]) == "" and list(["a"]) == "a" and list(["a", "b", "c"]) == "a, b and c"

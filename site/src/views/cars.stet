@@ -15,9 +15,11 @@ pub view CarsPanel() {
 }
 
 view Standing() {
-  if not state.summary.waiting.is_empty() {
+  if state.summary.people_coming == 0 {
+    <FirstSteps/>
+  } else if not state.summary.waiting.is_empty() {
     <Waiting/>
-  } else if not state.summary.cars.is_empty() {
+  } else {
     <p class="standing" role="status">
       <Icon name={icons.circle_check}/>
       if state.club.is_planned {
@@ -27,6 +29,18 @@ view Standing() {
       }
     </p>
   }
+}
+
+view FirstSteps() {
+  <section class="card stack">
+    <h2>"Start with your supporters"</h2>
+    <ol>
+      <li>"Press Match details, and say where you're going and when."</li>
+      <li>"Drag the road out of town to the side of the map where you'll leave."</li>
+      <li>"Press Add supporters, and click the map where each adult lives."</li>
+      <li>"Press Plan cars."</li>
+    </ol>
+  </section>
 }
 
 // The reasons wait until a replan has had its try, since that usually makes them untrue.

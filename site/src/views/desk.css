@@ -15,3 +15,4 @@
 }
 
 .actions { display: flex; align-items: center; gap: 0.25rem; margin-inline-start: auto }
+.panel { margin: 0; padding: 0 }

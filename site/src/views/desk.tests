@@ -26,8 +26,8 @@ test "a driver who can't drive needs a seat too, and whoever is left out is told
   tab.click("Can't drive, but needs a ride")
   replan(tab)
   expect waiting(tab) == [
-    "Bo No ride home: no driver with room leaves from 19:00 to 20:00.",
-    "Di No ride home: no driver with room leaves from 19:30 to 20:00.",
+    "Bo No ride home: no driver with room can leave at 19:00–20:00.",
+    "Di No ride home: no driver with room can leave at 19:30–20:00.",
   ]
   expect not stops(tab, "Ann", "out").join(" ").contains("Di")
 }
