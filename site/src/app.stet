@@ -11,6 +11,7 @@ import ./views/map { MapPanel }
 import ./views/masthead { Masthead }
 import ./views/pieces
 import ./views/place_editor { PlaceEditor }
+import ./views/seat_editor { SeatEditor }
 
 type Shortcut = undo | redo | stop
 
@@ -42,6 +43,7 @@ view Page() {
     if editing.editor is some(editor) {
       match editor {
         :fan(fan) => <FanEditor key={fan.id} fan={fan}/>
+        :seats(fan) => <SeatEditor key={fan.id} fan={fan}/>
         :place(place) => <PlaceEditor key={place?.name else ""} place={place}/>
       }
     }

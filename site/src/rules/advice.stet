@@ -55,3 +55,12 @@ pub fn misfit_in(club: Club, car: Carpool, leg: Leg, fan: Fan) -> Misfit? {
   _ = car.with_fan(club.fixture, leg, fan) catch misfit { return misfit }
   none
 }
+
+pub table misfit_text(misfit: Misfit) -> Str {
+  :no_car         => "that car isn't going"
+  :already_seated => "they have a seat already"
+  :too_few_seats  => "not enough seats"
+  :leaving_times  => "leaves at the wrong time"
+  :not_ready      => "would have to set off too early"
+  :too_far        => "too long a detour"
+}

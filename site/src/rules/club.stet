@@ -125,6 +125,11 @@ pub fn Club.reseat(edit self, booking: Booking) fails Misfit {
   @tidy()
 }
 
+pub fn Club.unseat(edit self, id: FanId) {
+  @bookings.retain(booking => booking.fan != id)
+  @unsettle()
+}
+
 // The fans who have no seat, but whose place on this leg is being kept for them.
 pub fn Club.held_for(self, plan: Plan, driver: FanId, leg: Leg) -> List<Fan> {
   @bookings

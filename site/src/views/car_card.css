@@ -95,3 +95,6 @@ textarea { width: 100%; max-height: 60vh; font-size: 0.875rem }
 .pinned { outline: 2px solid var(--car); outline-offset: -1px; background: color-mix(in srgb, var(--car) 6%, var(--card)) }
 .pin[aria-pressed="true"] { background: var(--car); color: white }
 .held { margin: 0.3rem 0 0; font-size: 0.78rem; font-style: italic }
+
+.passenger { display: inline; width: auto; text-align: start; text-decoration: underline dotted var(--input); text-underline-offset: 3px }
+.passenger:hover { color: var(--primary-text); text-decoration: underline }

@@ -3,6 +3,7 @@ import icons { Icon }
 import widgets/dialog
 import widgets/menus
 import widgets/toasts
+import ../editing
 import ../rules/clock
 import ../rules/fan { Fan, Leg }
 import ../rules/message
@@ -118,7 +119,17 @@ view StopRow(ride: Ride, stop: Stop) {
     <time>{clock.text(stop.minute)}</time>
     " "
     <span>
-      {words.party(stop.fan)}
+      if stop.is_driver {
+        {words.party(stop.fan)}
+      } else {
+        <button
+          class="plain passenger"
+          aria-label="Move {stop.fan.name}'s seat {ride.leg.name}"
+          on.click={editing.open(:seats(stop.fan))}
+        >
+          {words.party(stop.fan)}
+        </button>
+      }
       if message.other_leg(state.plan, ride, stop.fan) is some(note) { " " <small>{note}</small> }
     </span>
   </li>

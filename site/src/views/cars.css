@@ -18,3 +18,4 @@
 .waiting ul { display: flex; flex-wrap: wrap; gap: 0.35rem 0.5rem; margin: 0.5rem 0 0; padding: 0; list-style: none }
 .waiting li { margin: 0 }
 .waiting .explained { flex-direction: column }
+.waiting button { background: var(--amber); color: #26302a; font-weight: 600 }

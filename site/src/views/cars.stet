@@ -1,5 +1,6 @@
 // The plan, car by car.
 import icons { Icon }
+import ../editing
 import ../rules/advice
 import ../rules/words
 import ../state
@@ -57,7 +58,13 @@ view Waiting() {
     <ul class.explained={state.club.is_planned}>
       for fan in state.summary.waiting {
         <li>
-          <strong>{words.party(fan)}</strong>
+          <button
+            class="small"
+            aria-label="Find seats for {fan.name}"
+            on.click={editing.open(:seats(fan))}
+          >
+            {words.party(fan)}
+          </button>
           if state.club.is_planned {
             " " <span>{advice.why_waiting(state.club, state.plan, fan)}</span>
           }
