@@ -5,10 +5,13 @@ import widgets/toasts
 import widgets/tooltips
 import ./editing
 import ./state
+import ./views/club_editor { ClubEditor }
 import ./views/desk { Desk }
 import ./views/fan_editor { FanEditor }
 import ./views/map { MapPanel }
 import ./views/masthead { Masthead }
+import ./views/match_editor { MatchEditor }
+import ./views/notices { Notices }
 import ./views/pieces
 import ./views/place_editor { PlaceEditor }
 import ./views/seat_editor { SeatEditor }
@@ -36,6 +39,7 @@ view Page() {
     }}
   >
     <Masthead/>
+    <Notices/>
     <main>
       <MapPanel/>
       <Desk/>
@@ -45,6 +49,8 @@ view Page() {
         :fan(fan) => <FanEditor key={fan.id} fan={fan}/>
         :seats(fan) => <SeatEditor key={fan.id} fan={fan}/>
         :place(place) => <PlaceEditor key={place?.name else ""} place={place}/>
+        :match_details => <MatchEditor/>
+        :club_settings => <ClubEditor/>
       }
     }
     <dialog.ConfirmDialog/>

@@ -5,7 +5,7 @@ import ./rules/fan_form { Mood }
 import ./rules/sketch { Place, Spot }
 import ./state
 
-pub type Editor = fan(Fan) | seats(Fan) | place(Place?)
+pub type Editor = fan(Fan) | seats(Fan) | place(Place?) | match_details | club_settings
 
 pub var editor: Editor? = none
 pub var is_placing = false
@@ -22,7 +22,7 @@ pub fn edit_piece(piece: Piece) {
   match piece {
     :home(id) => edit_fan(id)
     :place(at) => open(:place(state.club.places.get(at)))
-    :road_out => {}
+    :road_out => open(:match_details)
   }
 }
 

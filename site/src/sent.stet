@@ -16,3 +16,5 @@ pub fn status(driver: FanId, message: Str) -> Status {
 }
 
 pub fn record(driver: FanId, message: Str) { @copies.change(it => it.by_driver[driver] = message) }
+
+pub fn forget_all() { @copies.set(Copies {}) }

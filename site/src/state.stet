@@ -17,6 +17,7 @@ pub live club: Club = @saved.value
 pub live plan: Plan = @club.plan()
 pub live summary: Summary = Summary.of(@club, @plan)
 
+pub live is_unreadable = @saved.is_unreadable
 pub live can_undo = @history.can_undo()
 pub live can_redo = @history.can_redo()
 

@@ -26,6 +26,10 @@ p { margin: 0 }
 
 .times { color: #c6dfd2; font-size: 0.875rem }
 
+button { background: #ffffff1f; color: white }
+button:hover { background: #ffffff38 }
+button:focus-visible { outline-color: var(--amber) }
+
 .scoreboard {
   display: flex;
   gap: 0;

@@ -1,5 +1,6 @@
 // The top of the page, with the match and the plan's totals.
 import icons { Icon }
+import ../editing
 import ../rules/clock
 import ../state
 
@@ -21,6 +22,12 @@ pub view Masthead() {
         "Arrive {clock.text(@fixture.arrival())} · Kick-off {clock.text(@fixture.kickoff)} · Full time {clock.text(@fixture.full_time())}"
       </p>
     </hgroup>
+    <div class="row">
+      <button on.click={editing.open(:match_details)}>
+        <Icon name={icons.calendar_clock}/>"Match details"
+      </button>
+      <button on.click={editing.open(:club_settings)}><Icon name={icons.settings}/>"Club"</button>
+    </div>
     <Scoreboard/>
   </header>
 }
