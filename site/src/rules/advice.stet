@@ -22,7 +22,7 @@ fn misfit_of(club: Club, leg: Leg, fans: [Fan]) -> Misfit? {
 fn why_nobody_could(club: Club, leg: Leg, fan: Fan) -> Text? {
   drivers =
     club.fans.filter(it => it.id != fan.id and it.wants(leg) and it.offered_car() is not none)
-  misfits = drivers.filter_map(driver => misfit_of(club, leg, [driver, fan]))
+  misfits = drivers.filter_map(driver => misfit_of(club, leg, [driver, copy fan]))
   if misfits.size < drivers.size { return none }
 
   // The misfits are in the order in which they're checked, so the last is the nearest miss.

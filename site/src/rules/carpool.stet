@@ -62,3 +62,5 @@ pub fn Carpool.meters(self) -> Int { (@out?.meters else 0) + (@home?.meters else
 pub fn Carpool.everyone(self) -> List<Fan> {
   @aboard(:out) + @aboard(:home).filter(fan => not @carries(:out, fan.id))
 }
+
+pub fn Carpool.gives_a_lift(self) -> Bool { @everyone().size > 1 }

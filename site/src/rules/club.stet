@@ -2,7 +2,7 @@
 // isn't saved, but is made again from the bookings, so no edit or damaged file can get round its
 // rules.
 import json { Json }
-import ./fan { Fan, FanId, Leg }
+import ./fan { Fan, FanId, Leg, max_drives }
 import ./fixture { Fixture }
 import ./money { Currency }
 import ./plan { Booking, Plan }
@@ -13,6 +13,8 @@ import ./sketch { Place, Spot }
 // What's known about a car for as long as it's going. Its number stays the same through a replan.
 pub data CarNote is Json { driver: FanId, number: Int, is_pinned: Bool = false }
 
+pub data PastMatch is Json { title: Text, drivers: List<Text> }
+
 // Something that stands on the map.
 pub type Piece = home(FanId) | place(Int) | road_out
 
@@ -22,6 +24,7 @@ pub type Club {
   pub places: List<Place> = [],
   pub readonly fixture: Fixture = Fixture {},
   pub readonly fans: List<Fan>,
+  pub readonly past: List<PastMatch> = [],
   // It's false once something has changed that a replan might make use of.
   pub readonly is_planned: Bool = false,
   bookings: List<Booking> = [],
@@ -135,6 +138,26 @@ pub fn Club.held_for(self, plan: Plan, driver: FanId, leg: Leg) -> List<Fan> {
   @bookings
     .filter(booking => booking.driver(leg) == driver and not plan.is_seated(booking.fan))
     .filter_map(booking => @fan(booking.fan))
+}
+
+pub fn Club.finish_match(edit self) {
+  if @bookings.is_empty() { return }
+  drivers = @plan().cars.filter(car => car.gives_a_lift()).map(car => car.driver)
+  @past.push(PastMatch { title: @fixture.title(), drivers: drivers.map(fan => fan.name).sorted() })
+  for edit fan in @fans {
+    if drivers.has(fan) { fan.drives = min(fan.drives + 1, max_drives) }
+    fan.reset_for_next_match()
+  }
+
+  @fixture.opponent = ""
+  @bookings.clear()
+  @unsettle()
+}
+
+pub fn Club.start_season(edit self) {
+  @past.clear()
+  for edit fan in @fans { fan.drives = 0 }
+  @unsettle()
 }
 
 fn Club.unsettle(edit self) {

@@ -107,3 +107,16 @@ fn expect_pins_to_hold(edit club: Club) {
     }
   }
 }
+
+test "a wish to go one way, and a canceled car, last for just one match" {
+  var club =
+    planned_club([ann, Fan { ..bo, travel: :out_only }, Fan { ..cy, travel: :absent }, ed, flo])
+  club.change_fan(flo.id, fan => fan.withdraw_car())
+  club.unseat(flo.id)
+  club.finish_match()
+  expect club.fans.map(fan => fan.travel) == [:both, :both, :absent, :both, :both]
+  expect club.fans[4].offered_car() is not none and cars(club).is_empty()
+
+  // Ed drove too, but gave nobody a lift.
+  expect club.fans.map(fan => fan.drives) == [1, 0, 0, 0, 1]
+}

@@ -19,11 +19,12 @@ pub table Travel | label: Str {
 }
 
 pub const max_seats = 9
+pub const max_drives = 999
 
 pub type Seats = Int where 1 <= it <= max_seats, "A car has from 1 to 9 seats."
 pub type DetourKm = Int where 0 <= it <= 500, "Enter whole kilometers, from 0 to 500."
 pub type FuelRate = Int where 0 <= it <= 100_000
-pub type Drives = Int where 0 <= it <= 999, "Enter a whole number, from 0 to 999."
+pub type Drives = Int where 0 <= it <= max_drives, "Enter a whole number, from 0 to 999."
 
 // The seats include the driver's, and the detour is for each leg.
 pub data Car is Json {
@@ -69,6 +70,12 @@ pub fn Fan.is_ready_at(self, minute: Int) -> Bool { minute >= (@ready_at else re
 pub fn Fan.offered_car(self) -> Car? {
   car = try @car
   if car.is_offered and @travel != :absent { car } else { none }
+}
+
+// A wish to go one way mustn't carry over to the next match, where it would leave them stranded.
+pub fn Fan.reset_for_next_match(edit self) {
+  if @travel != :absent { @travel = :both }
+  if edit @car is some(car) { car.is_offered = true }
 }
 
 pub fn Fan.withdraw_car(edit self) {

@@ -3,11 +3,13 @@ import icons { Icon }
 import widgets/tabs
 import ../state
 import ./cars { CarsPanel }
+import ./season { SeasonPanel }
 import ./supporters { SupportersPanel }
 
 table Tab    | label: Str {
   cars       | "Cars"
   supporters | "Supporters"
+  season     | "Season"
 }
 
 pub view Desk() {
@@ -47,6 +49,7 @@ pub view Desk() {
       match @tab {
         :cars => <CarsPanel/>
         :supporters => <SupportersPanel/>
+        :season => <SeasonPanel/>
       }
     </tabs.Panel>
   </section>

@@ -1,0 +1,38 @@
+import test_tabs { BrowserTab, css }
+import ../page_helpers { drivers, open_club, open_small_club, replan }
+import ../rules/helpers { driver, planned_club }
+
+with test_tabs
+
+fn cells(tab: BrowserTab) -> List<Text> { tab.texts(css("tbody td")) }
+
+fn count_drives(tab: BrowserTab) {
+  tab.click("Season")
+  tab.click("Finish this match")
+  tab.click("Count the drives")
+  tab.click("Save")
+}
+
+test "finishing a match counts one drive for each driver, once" {
+  tab = open_small_club()
+  tab.click("Season")
+  expect cells(tab) == ["Ann", "0", "Driving", "Bo", "0", "Driving", "Ed", "2", "Resting"]
+  expect tab.count(css(".tally i")) == 4 and tab.count(css(".tally .today")) == 2
+  count_drives(tab)
+  expect cells(tab) == ["Ann", "1", "Resting", "Bo", "1", "Resting", "Ed", "2", "Resting"]
+  expect tab.texts(css(".list li")) == ["Away at Rovers Driven by Ann and Bo"]
+  expect tab.is_disabled("Finish this match")
+
+  tab.click("Start a new season")
+  tab.click("Reset the drives")
+  expect tab.texts(css(".count")) == ["0", "0", "0"] and tab.count(css(".list li")) == 0
+}
+
+test "two neighbors take turns" {
+  tab = open_club(planned_club([driver(1, "Ann", 100), driver(2, "Bo", 200)]))
+  for expected in ["Bo's car", "Ann's car", "Bo's car"] {
+    count_drives(tab)
+    replan(tab)
+    expect drivers(tab) == [expected]
+  }
+}
