@@ -120,3 +120,30 @@ test "a wish to go one way, and a canceled car, last for just one match" {
   // Ed drove too, but gave nobody a lift.
   expect club.fans.map(fan => fan.drives) == [1, 0, 0, 0, 1]
 }
+
+test "over a season, neighbors with like cars drive within one turn of each other" {
+  var club = planned_club(List.filled_by(7, id => driver(id, "Fan {id}", 100 + 20 * id)))
+  for _ in 0..10 {
+    expect club.plan().cars.size == 2
+    club.finish_match()
+    drives = club.fans.map(fan => fan.drives).sorted()
+    expect drives[6] - drives[0] <= 1
+    club.replan()
+  }
+}
+
+test "a club of 120, with minibuses, is all seated" {
+  set_time_limit(120s)
+  var rng = random.new(7)
+  fans = List.filled_by(120, id => {
+    (x, y) = (rng.below(1001), rng.below(701))
+    if id % 6 == 0 {
+      driver(id, "Fan {id}", x, y: y, seats: 9, detour_km: 60)
+    } else {
+      walker(id, "Fan {id}", x, y: y)
+    }
+  })
+
+  plan = planned_club(fans).plan()
+  expect fans.all(fan => plan.is_seated(fan.id)) and plan.cars.size <= 15
+}

@@ -12,7 +12,7 @@ const rounds = 4000
 const rounds_a_party = 150
 
 // Early on, a draft that's this much dearer may still be kept, so that the search can leave a rut.
-const first_slack_meters = 60_000
+const first_slack_meters = 250_000
 
 // The search starts from the present bookings, and gives those back unless it finds better ones.
 pub fn propose(
@@ -60,7 +60,7 @@ fn break_up(puzzle: Puzzle, edit draft: Draft, edit rng: Rng) {
     passengers.sort_by(party => puzzle.meters_between(center, party))
   }
 
-  passengers.truncate(rng.between(1, 10))
+  passengers.truncate(rng.between(0, 6))
   for party in passengers { draft.remove(party) }
 }
 
