@@ -9,6 +9,7 @@ import ../state
 import ./colors { car_color }
 import ./markers { HomeMarker, PlaceName, RoadOut }
 import ./pieces
+import ./rehearsal
 
 pub view MapPanel() {
   <section class="map-panel" aria-label="Map">
@@ -19,6 +20,7 @@ pub view MapPanel() {
       </button>
     </div>
     <Zoomable label="Sketch map" most={4.0}><Sheet/></Zoomable>
+    <rehearsal.Controls/>
     <Legend/>
   </section>
 }
@@ -57,6 +59,7 @@ view Sheet() {
     for fan in state.club.fans {
       <HomeMarker fan={fan}/>
     }
+    <rehearsal.MovingCars/>
   </svg>
 }
 
@@ -133,10 +136,10 @@ view Route(car: CarSummary) {
 
 view Legend() {
   <ul class="legend" aria-label="Key">
-    <li><span class="swatch driver"></span>"Driver, with car number"</li>
-    <li><span class="swatch rider"></span>"Passenger, with stop number"</li>
+    <li><span class="swatch driver"></span>"Driver"</li>
+    <li><span class="swatch rider"></span>"Stop, in order"</li>
     <li><span class="swatch waiting"></span>"Needs a ride"</li>
     <li><span class="swatch away"></span>"Not on this trip"</li>
-    <li>"Drag anything to move it, or click to edit it."</li>
+    <li>"Drag to move, click to edit"</li>
   </ul>
 }
