@@ -68,7 +68,8 @@ pub fn Draft.best_opening(self, puzzle: Puzzle, leg: Leg, party: Int) -> Opening
     stops = @routes[Int(leg)][driver]
     if stops.is_empty() { continue }
     opening = puzzle.best_opening(leg, stops, party) else continue
-    price = opening.extra_meters + change_price(puzzle, leg, party, driver)
+    var price = opening.extra_meters + change_price(puzzle, leg, party, driver)
+    if leg == :home and @drivers[Int(Leg.out)][party] != driver { price += price_of_two_drivers }
     if price < lowest { (best, lowest) = (opening, price) }
   }
 

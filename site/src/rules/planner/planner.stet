@@ -8,11 +8,13 @@ import ../plan { Booking, Plan }
 import ./draft { Draft, car_price }
 import ./puzzle { Puzzle }
 
-const rounds = 4000
-const rounds_a_party = 150
+const most_rounds = 3500
+const rounds_a_party = 120
 
-// Early on, a draft that's this much dearer may still be kept, so that the search can leave a rut.
-const first_slack_meters = 250_000
+// A draft that's this much dearer than the last may still be kept, so that the search can leave a
+// rut. The first pass has slack enough to try other drivers, and the second only tidies the seats.
+const roaming_slack_meters = 250_000
+const tidying_slack_meters = 6000
 
 // The search starts from the present bookings, and gives those back unless it finds better ones.
 pub fn propose(
@@ -23,22 +25,27 @@ pub fn propose(
 ) -> List<Booking> {
   puzzle = Puzzle(fixture, fans, bookings, pinned)
   var rng = random.new(1)
-  var current = Draft.of(puzzle, Plan.from_bookings(fixture, fans, bookings))
-  var current_price = current.price(puzzle)
-  var best = current, best_price = current_price
+  present = Draft.of(puzzle, Plan.from_bookings(fixture, fans, bookings))
+  rough = improved(puzzle, present, roaming_slack_meters, edit rng)
+  improved(puzzle, rough, tidying_slack_meters, edit rng).bookings(puzzle)
+}
 
-  round_count = min(rounds, rounds_a_party * puzzle.parties.size)
-  for round in 0..round_count {
+// The slack shrinks to nothing as the rounds go by.
+fn improved(puzzle: Puzzle, start: Draft, first_slack: Int, edit rng: Rng) -> Draft {
+  var current = start, current_price = start.price(puzzle)
+  var best = start, best_price = current_price
+  rounds = min(most_rounds, rounds_a_party * puzzle.parties.size)
+  for round in 0..rounds {
     var trial = current
     break_up(puzzle, edit trial, edit rng)
     mend(puzzle, edit trial, edit rng)
     price = trial.price(puzzle)
     if price < best_price { (best, best_price) = (trial, price) }
-    slack = first_slack_meters * (round_count - round) / round_count
+    slack = first_slack * (rounds - round) / rounds
     if price <= current_price + rng.below(slack + 1) { (current, current_price) = (trial, price) }
   }
 
-  best.bookings(puzzle)
+  best
 }
 
 fn everyone(puzzle: Puzzle) -> List<Int> { List.filled_by(puzzle.parties.size, party => party) }
@@ -60,7 +67,7 @@ fn break_up(puzzle: Puzzle, edit draft: Draft, edit rng: Rng) {
     passengers.sort_by(party => puzzle.meters_between(center, party))
   }
 
-  passengers.truncate(rng.between(0, 6))
+  passengers.truncate(rng.between(0, 8))
   for party in passengers { draft.remove(party) }
 }
 

@@ -110,3 +110,13 @@ test "a small club gets as many seated as any plan could, with turns about as fa
   // An earlier drive is priced at 40 km, so on this wide map a much shorter route can outweigh one.
   expect turns <= fairest_turns + 1
 }
+
+test "a replan after one passenger drops out moves nobody else" {
+  fans = List.filled_by(12, id => driver(id, "Fan {id}", 100 + 10 * id))
+  before = planned(fans)
+  dropout =
+    fans.first_where(fan => not before.booking_of(fan.id).is_driving()) else panic("someone rides")
+  rest = fans.filter(fan => fan != dropout)
+  after = planned(rest, bookings: bookings_of(before, fans))
+  expect bookings_of(after, rest) == bookings_of(before, rest)
+}
