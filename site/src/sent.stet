@@ -17,4 +17,19 @@ pub fn status(driver: FanId, message: Str) -> Status {
 
 pub fn record(driver: FanId, message: Str) { @copies.change(it => it.by_driver[driver] = message) }
 
+// The title is the message's first line, which still names a driver who has since been removed.
+pub data Stale { key driver: FanId, title: Text }
+
+// The messages for cars that are no longer going.
+pub fn stale(drivers: [FanId]) -> List<Stale> {
+  var found = List<Stale>()
+  for driver, message in @copies.value.by_driver {
+    if not drivers.has(driver) { found.push(Stale { driver, title: message.cut('\n').0 }) }
+  }
+
+  found
+}
+
+pub fn forget(driver: FanId) { @copies.change(it => it.by_driver.retain((id, _) => id != driver)) }
+
 pub fn forget_all() { @copies.set(Copies {}) }

@@ -60,5 +60,5 @@ pub action replan() {
   await sleep(30ms)
   before = copy @summary
   change(it => it.replan())
-  toasts.show(summaries.changes(before, @summary))
+  toasts.show(summaries.changes(before, @summary), duration: 8s)
 }

@@ -19,3 +19,5 @@
 .waiting li { margin: 0 }
 .waiting .explained { flex-direction: column }
 .waiting button { background: var(--amber); color: #26302a; font-weight: 600 }
+
+.reminder { margin: 0; padding: 0.3rem 0.7rem; border-inline-start: 4px solid var(--amber); font-size: 0.875rem }

@@ -3,12 +3,14 @@ import icons { Icon }
 import ../editing
 import ../rules/advice
 import ../rules/words
+import ../sent
 import ../state
 import ./car_card { CarCard }
 
 pub view CarsPanel() {
   <div class="stack">
     <Standing/>
+    <Reminders/>
     <div class="cars">
       for car in state.summary.cars { <CarCard car={car}/> }
     </div>
@@ -28,6 +30,36 @@ view Standing() {
       } else {
         "Everyone still has a seat. Things have changed, so a replan may do better."
       }
+    </p>
+  }
+}
+
+// These are the people whom a change could otherwise leave waiting at the curb.
+view Reminders() {
+  for fan in state.club.fans.filter(it => it.travel == :absent and it.heads() > 1) {
+    <p class="reminder">
+      "{fan.name} isn't coming, so there's no seat for {words.children(fan)}."
+      " "
+      <button
+        class="link"
+        aria-label="Choose another adult for {words.children(fan)}"
+        on.click={editing.edit_fan(fan.id)}
+      >
+        "Choose another adult"
+      </button>
+    </p>
+  }
+  for stale in sent.stale(state.summary.cars.map(car => car.id)) {
+    <p class="reminder">
+      "You copied a message for {stale.title}, which is no longer going."
+      " "
+      <button
+        class="link"
+        aria-label="I've told everyone in {stale.title}"
+        on.click={sent.forget(stale.driver)}
+      >
+        "I've told them"
+      </button>
     </p>
   }
 }

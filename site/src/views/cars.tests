@@ -1,5 +1,5 @@
 import test_tabs { css }
-import ../page_helpers { in_car, open_small_club, stops }
+import ../page_helpers { in_car, open_small_club, stops, waiting }
 
 with test_tabs
 
@@ -75,4 +75,33 @@ test "pointing at a car dims the other routes" {
   tab.hover(in_car("Bo", "h2"))
   expect tab.attribute(css(".route.lit .stops"), "points") == "200,300 600,300"
   expect tab.texts(css(".home.dimmed .name")) == ["Ann", "Cy +1", "Ed"]
+}
+
+test "a copied message for a car that's no longer going is pointed out, until it's dealt with" {
+  tab = open_small_club()
+  tab.click("Copy message for Bo's car")
+  expect tab.count(css(".reminder")) == 0
+  tab.click("Bo cancels")
+  tab.click("Isn't coming at all")
+  expect tab.has_text(
+    css(".reminder"),
+    "You copied a message for Bo's car, which is no longer going.",
+  )
+  tab.click("I've told everyone in Bo's car")
+  expect tab.count(css(".reminder")) == 0
+}
+
+test "a child whose adult drops out doesn't travel alone, and isn't forgotten" {
+  tab = open_small_club()
+  tab.press_in("Cy's home", "enter")
+  tab.type("Trips", "Not coming")
+  tab.click("Save")
+  expect not tab.has_text(in_car("Ann", ".legs"), "Kit")
+  expect tab.has_text(css(".reminder"), "Cy isn't coming, so there's no seat for Kit.")
+  tab.click("Choose another adult for Kit")
+  tab.type("Adult for child 1", "with Di")
+  tab.click("Save")
+
+  // Bo's two-seater can't bring both of them home, so neither is taken.
+  expect waiting(tab) == ["Di with Kit"] and tab.count(css(".reminder")) == 0
 }
