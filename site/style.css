@@ -14,6 +14,9 @@
 
 html, body { background: var(--page) }
 
+/* On the right, a toast would cover the next car's Copy button. */
+.toasts { --toasts-inset: auto auto 1rem 1rem }
+
 :root:has(:modal) { overflow: hidden }
 
 .app > main {
@@ -40,6 +43,8 @@ dialog.editor { width: min(35rem, 100vw - 1rem); padding-bottom: 0; overflow-wra
 .fields { display: grid; grid-template-columns: 1fr 1fr; align-items: end; gap: 0.6rem 0.8rem }
 .fields > label { min-width: 0 }
 .fields input, .fields select { width: 100%; min-width: 0 }
+.editor form > small { margin: 0 }
+.editor .row { column-gap: 1rem }
 .editor input:user-invalid { border-color: var(--destructive) }
 
 /* The buttons, and any mistake, stay in sight while a long form scrolls. */

@@ -32,3 +32,24 @@ test "the map draws each leg's routes, and numbers the stops in the order that t
   expect tab.count(css(`.stops[points="200,300 600,300"]`)) == 1
   expect tab.texts(css(".home .symbol")) == ["1", "2", "1", "1", "2"]
 }
+
+test "every tab fits a phone" {
+  tab = open_tab("/")
+  tab.resize(360, 740)
+  for name in ["Add supporters", "Supporters", "Season", "Cars", "Done"] {
+    tab.click(name)
+    expect not tab.overflows_horizontally(css("html"))
+  }
+}
+
+test "when the browser can't save, the organizer is told and can carry on" {
+  tab = open_small_club()
+  tab.set_storage_full(true)
+  tab.click("Pin Ann's car")
+  expect tab.count(css(".car.pinned")) == 1 and tab.screen().contains("saved")
+}
+
+test "random use breaks nothing" {
+  set_time_limit(120s)
+  open_small_club().run_random_steps(80)
+}

@@ -30,6 +30,8 @@ pub fn stale(drivers: [FanId]) -> List<Stale> {
   found
 }
 
-pub fn forget(driver: FanId) { @copies.change(it => it.by_driver.retain((id, _) => id != driver)) }
+pub fn forget(driver: FanId) {
+  @copies.change(it => it.by_driver.retain((id, _) => id != driver))
+}
 
 pub fn forget_all() { @copies.set(Copies {}) }

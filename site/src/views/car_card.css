@@ -87,14 +87,18 @@ li small { color: var(--muted-foreground); font-size: 0.72rem; font-weight: 400 
 }
 
 details { flex: 1 1 13rem; margin: 0; padding: 0; border: 0; font-size: 0.85rem }
-summary { padding-block: 0.3rem; font-weight: 400 }
+summary { width: fit-content; padding-block: 0.2rem; font-weight: 400 }
 .shares li { display: flex; justify-content: space-between; margin: 0; padding-block: 0.1rem }
 .copy { display: flex; align-items: center; gap: 0.5rem; margin-inline-start: auto }
 textarea { width: 100%; max-height: 60vh; font-size: 0.875rem }
 
-.pinned { outline: 2px solid var(--car); outline-offset: -1px; background: color-mix(in srgb, var(--car) 6%, var(--card)) }
+.pinned { outline: 2px solid var(--car); outline-offset: -1px }
 .pin[aria-pressed="true"] { background: var(--car); color: white }
 .held { margin: 0.3rem 0 0; font-size: 0.78rem; font-style: italic }
 
 .passenger { display: inline; width: auto; text-align: start; text-decoration: underline dotted var(--input); text-underline-offset: 3px }
 .passenger:hover { color: var(--primary-text); text-decoration: underline }
+
+@media print {
+  .copy, .car > header :global(button) { display: none }
+}

@@ -29,7 +29,7 @@ pub view CarCard(car: CarSummary) {
       <span class="plate">"{car.note.number}"</span>
       <hgroup>
         <h2>"{@driver.name}'s car"</h2>
-        <p>"{@driver.drives.with_noun("drive", "drives")} so far this season"</p>
+        <p>"{@driver.drives.with_noun("drive", "drives")} this season"</p>
       </hgroup>
       <PinButton car={car}/>
       <CancelMenu driver={@driver}/>
@@ -151,7 +151,7 @@ view Fuel(car: CarSummary) {
         </li>
       }
     </ul>
-    <small class="muted">"Each seat on each trip pays the same, the driver's included."</small>
+    <small class="muted">"Each seat on each trip costs the same."</small>
   </details>
 }
 

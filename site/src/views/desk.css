@@ -16,3 +16,7 @@
 
 .actions { display: flex; align-items: center; gap: 0.25rem; margin-inline-start: auto }
 .panel { margin: 0; padding: 0 }
+
+@media print {
+  .bar { display: none }
+}

@@ -1,4 +1,4 @@
-.map-panel { display: grid; gap: 0.6rem; min-width: 0 }
+.map-panel { display: grid; grid-template-columns: minmax(0, 1fr); gap: 0.6rem; min-width: 0 }
 
 @media screen and (min-width: 62rem) {
   .map-panel { position: sticky; top: var(--gutter) }
@@ -44,11 +44,11 @@
 .swatch.away { border: 1.5px dashed var(--muted-foreground) }
 
 .placing { fill: transparent; cursor: crosshair }
-.toolbar { --gap: 0.3rem; flex-wrap: nowrap }
+.toolbar { --gap: 0.3rem; }
 .toolbar > button { flex: none }
 
 .hint {
-  flex: 1;
+  flex: 1 1 13rem;
   margin: 0;
   padding: 0.35rem 0.7rem;
   border-radius: var(--radius);

@@ -15,8 +15,17 @@ pub view MapPanel() {
   <section class="map-panel" aria-label="Map">
     <div class="row toolbar">
       if editing.is_placing { <PlacingHint/> } else { <MapChoices/> }
-      <button on.click={editing.set_placing(not editing.is_placing)}>
-        if editing.is_placing { "Done" } else { <Icon name={icons.user_plus}/> "Add supporters" }
+      <button
+        aria-label={if editing.is_placing { "Done" } else { "Add supporters" }}
+        on.click={editing.set_placing(not editing.is_placing)}
+      >
+        if editing.is_placing {
+          "Done"
+        } else {
+          <Icon name={icons.user_plus}/> <span>
+            "Add" <span class="wide-only">" supporters"</span>
+          </span>
+        }
       </button>
     </div>
     <Zoomable label="Sketch map" most={4.0}><Sheet/></Zoomable>
@@ -53,8 +62,8 @@ view Sheet() {
   >
     <Paper/>
     if editing.is_placing { <PlacingSheet/> }
-    for at, place in state.club.places key at { <PlaceName at={at} place={place}/> }
     for car in state.summary.cars { <Route car={car}/> }
+    for at, place in state.club.places key at { <PlaceName at={at} place={place}/> }
     <RoadOut/>
     for fan in state.club.fans {
       <HomeMarker fan={fan}/>

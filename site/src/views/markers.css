@@ -25,6 +25,9 @@ text { text-anchor: middle }
   fill: light-dark(#7d7357, #a5a48c);
   font: italic 22px Georgia, "Times New Roman", serif;
   letter-spacing: 0.14em;
+  paint-order: stroke;
+  stroke: color-mix(in srgb, var(--paper) 60%, transparent);
+  stroke-width: 3;
 }
 
 .road { stroke: #59625d; stroke-width: 20; pointer-events: none }

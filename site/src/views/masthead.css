@@ -49,3 +49,8 @@ dd { margin: 0; color: var(--amber); font-size: 1.2rem; font-weight: 700; font-v
   .scoreboard { flex: 1 1 100% }
   .scoreboard > div { padding: 0 0.4rem }
 }
+
+@media print {
+  .masthead { print-color-adjust: exact }
+  button { display: none }
+}
