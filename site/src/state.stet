@@ -53,6 +53,11 @@ pub fn redo_change() {
   if @history.redo(edit restored) { @saved.set(restored) }
 }
 
+// The list of those who need a ride is above the cars, so it may have been scrolled out of sight.
+pub fn point_out_waiting() {
+  if not @summary.waiting.is_empty() { Window.scroll_into_view("waiting") }
+}
+
 pub action replan() {
   skip if running
 
@@ -61,4 +66,5 @@ pub action replan() {
   before = copy @summary
   change(it => it.replan())
   toasts.show(summaries.changes(before, @summary), duration: 8s)
+  point_out_waiting()
 }

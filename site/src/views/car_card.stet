@@ -71,6 +71,7 @@ view CancelMenu(driver: Fan) {
   fn cancel(change: fn(edit Fan)) {
     state.change(club => club.change_fan(driver.id, change))
     Window.focus("replan")
+    state.point_out_waiting()
   }
 
   <menus.Menu class="small ghost" aria-label="{driver.name} cancels">

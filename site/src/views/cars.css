@@ -5,6 +5,7 @@
 .standing { display: flex; align-items: center; gap: 0.45rem; margin: 0; color: var(--primary-text); font-size: 0.875rem }
 
 .waiting {
+  scroll-margin-top: 7rem;
   padding: 0.8rem 1rem;
   border: 1px solid light-dark(#e3b23a, #7a6220);
   border-radius: var(--radius);

@@ -80,7 +80,7 @@ view FirstSteps() {
 view Waiting() {
   live count = state.summary.people_coming - state.summary.people_seated
 
-  <section class="waiting" role="status" aria-label="Waiting for a ride">
+  <section id="waiting" class="waiting" role="status" aria-label="Waiting for a ride">
     <h2>"{@count.with_noun("person needs", "people need")} a ride"</h2>
     if not state.club.is_planned {
       <p>

@@ -1,4 +1,4 @@
-import test_tabs { css, open_tab }
+import test_tabs { css, open_tab, wait }
 import ../page_helpers {
   drivers, in_car, open_club, open_small_club, replan, stops, totals, waiting,
 }
@@ -83,4 +83,15 @@ test "the sample still seats everyone after its biggest car drops out" {
   tab.click("Can't drive, but needs a ride")
   replan(tab)
   expect totals(tab)[0] == "40/40" and not drivers(tab).has("Bill's car")
+}
+
+test "when a car far down the page cancels, those who are left waiting come into view" {
+  tab = open_tab("/")
+  tab.resize(1280, 720)
+  tab.click("Gita cancels")
+  tab.click("Isn't coming at all")
+  wait(1s)
+  list = tab.bounding_box(css("#waiting"))
+  bar = tab.bounding_box(css(".bar"))
+  expect bar.y + bar.height <= list.y and list.y + list.height <= 720.0
 }
