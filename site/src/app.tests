@@ -1,5 +1,5 @@
 import test_tabs { css, open_tab }
-import ./page_helpers { open_club, open_small_club, totals }
+import ./page_helpers { open_club, open_small_club, totals, waiting }
 import ./rules/club { Club }
 
 with test_tabs
@@ -52,4 +52,12 @@ test "when the browser can't save, the organizer is told and can carry on" {
 test "random use breaks nothing" {
   set_time_limit(120s)
   open_small_club().run_random_steps(80)
+}
+
+test "a save that was edited by hand to overfill a car still shows a plan that keeps the rules" {
+  tab = open_small_club()
+  saved = tab.stored(:local, "club") else ""
+  tab.store(:local, "club", saved.replace(`"seats":5`, `"seats":1`))
+  tab.reload()
+  expect totals(tab)[0] == "2/6" and waiting(tab).size == 3
 }

@@ -88,3 +88,13 @@ test "a drag on a map that's zoomed in still lands under the pointer" {
   tab.pointer_up()
   expect spot_of(tab, "Di's home") == "translate(550 350)"
 }
+
+test "a finger lifts a home by resting on it, and a touch that's cut short puts it back" {
+  tab = open_small_club()
+  tab.finger_down(css("#sheet"), 600.0, 300.0)
+  wait(1s)
+  tab.finger_move(css("#sheet"), 600.0, 500.0)
+  expect spot_of(tab, "Di's home") == "translate(600 500)"
+  tab.cancel_touch()
+  expect spot_of(tab, "Di's home") == "translate(600 300)" and tab.is_disabled("Undo")
+}
