@@ -123,7 +123,7 @@ fn board(edit cars: List<Carpool>, fixture: Fixture, leg: Leg, driver: FanId?, f
 }
 
 pub fn Plan.is_seated(self, id: FanId) -> Bool {
-  claim result or (places(@cars, :out, id) == 0 and places(@cars, :home, id) == 0)
+  claim result == (places(@cars, :out, id) > 0 or places(@cars, :home, id) > 0)
 
   @cars.any(car => car.carries(:out, id) or car.carries(:home, id))
 }
