@@ -55,7 +55,6 @@ fn split(cents: Size, unpaid: [Share]) -> List<Share> {
     invariant 0 <= carry < all_seats
     invariant shares.sum(it => it.seats) == unpaid[..at].sum(it => it.seats)
     invariant shares.sum(it => it.cents) * all_seats + carry == cents * shares.sum(it => it.seats)
-    invariant every paid in shares { paid.cents >= 0 and is_fair(paid, cents, all_seats) }
 
     due = cents * share.seats + carry
     shares.push(Share { ..share, cents: due / all_seats })

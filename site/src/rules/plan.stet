@@ -58,6 +58,8 @@ pub proof fn nobody_is_stranded(plan: Plan) {
     }
   } by {
     prove has_whole_day(plan.cars, fan)
+
+    // They have one place on the way home, so some car must carry them.
     if fan.travel != :out_only { has_a_car_home(plan.cars, fan) }
   }
 }

@@ -3,7 +3,7 @@ import ./fan { Fan, FanId, Leg }
 import ./fixture { Fixture }
 import ./route
 
-// Why some fans can't share a car.
+// Why some fans can't share a car, in the order in which that's checked.
 pub type Misfit = no_car | already_seated | too_few_seats | leaving_times | not_ready | too_far
 
 // `fans` is a route, so it begins with the driver. `times` has the minute at which the car is at
