@@ -39,7 +39,17 @@ dialog.editor { width: min(35rem, 100vw - 1rem); padding-bottom: 0; overflow-wra
 .editor form { display: grid; gap: 0.8rem; grid-template-columns: minmax(0, 1fr) }
 .editor h2 { margin: 0 }
 .editor fieldset { display: grid; gap: 0.6rem; min-width: 0; margin: 0; padding: 0; border: 0 }
-.editor legend { margin-bottom: 0.4rem; padding: 0; color: var(--primary-text); font-size: 0.75rem; font-weight: 700; letter-spacing: 0.09em; text-transform: uppercase }
+
+.editor legend {
+  margin-bottom: 0.4rem;
+  padding: 0;
+  color: var(--primary-text);
+  font-size: 0.75rem;
+  font-weight: 700;
+  letter-spacing: 0.09em;
+  text-transform: uppercase;
+}
+
 .fields { display: grid; grid-template-columns: 1fr 1fr; align-items: end; gap: 0.6rem 0.8rem }
 .fields > label { min-width: 0 }
 .fields input, .fields select { width: 100%; min-width: 0 }
@@ -48,7 +58,15 @@ dialog.editor { width: min(35rem, 100vw - 1rem); padding-bottom: 0; overflow-wra
 .editor input:user-invalid { border-color: var(--destructive) }
 
 /* The buttons, and any mistake, stay in sight while a long form scrolls. */
-.ending { position: sticky; bottom: 0; display: grid; gap: 0.6rem; padding-block: 0.7rem 1rem; background: var(--popover) }
+.ending {
+  position: sticky;
+  bottom: 0;
+  display: grid;
+  gap: 0.6rem;
+  padding-block: 0.7rem 1rem;
+  background: var(--popover);
+}
+
 .ending p { margin: 0 }
 .ending footer { display: flex; justify-content: end; gap: 0.5rem; margin: 0 }
 .ending .remove { margin-inline-end: auto }

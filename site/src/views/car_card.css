@@ -37,11 +37,26 @@ hgroup p { margin: 0; color: var(--muted-foreground); font-size: 0.78rem }
 }
 
 .leg-title { display: flex; align-items: center; gap: 0.5rem; margin-bottom: 0.25rem }
-h3 { margin: 0; font-size: 0.72rem; font-weight: 700; letter-spacing: 0.09em; text-transform: uppercase }
+
+h3 {
+  margin: 0;
+  font-size: 0.72rem;
+  font-weight: 700;
+  letter-spacing: 0.09em;
+  text-transform: uppercase;
+}
+
 .detour { margin-inline-start: auto; color: var(--muted-foreground); font-size: 0.75rem }
 
 .seats { display: flex; gap: 2px; print-color-adjust: exact }
-.seats span { width: 9px; height: 11px; border: 1.5px solid var(--car); border-radius: 4px 4px 2px 2px }
+
+.seats span {
+  width: 9px;
+  height: 11px;
+  border: 1.5px solid var(--car);
+  border-radius: 4px 4px 2px 2px;
+}
+
 .seats .taken { background: var(--car) }
 
 ol, ul { margin: 0; padding: 0; list-style: none }
@@ -57,7 +72,15 @@ ol li {
 }
 
 ol li::before, ol li::after { content: ""; position: absolute; box-sizing: border-box }
-ol li::before { inset-inline-start: calc(2.85rem + 4px); top: 0.8rem; width: 2px; height: 100%; background: var(--car) }
+
+ol li::before {
+  inset-inline-start: calc(2.85rem + 4px);
+  top: 0.8rem;
+  width: 2px;
+  height: 100%;
+  background: var(--car);
+}
+
 ol li:last-child::before { display: none }
 
 ol li::after {
@@ -96,7 +119,14 @@ textarea { width: 100%; max-height: 60vh; font-size: 0.875rem }
 .pin[aria-pressed="true"] { background: var(--car); color: white }
 .held { margin: 0.3rem 0 0; font-size: 0.78rem; font-style: italic }
 
-.passenger { display: inline; width: auto; text-align: start; text-decoration: underline dotted var(--input); text-underline-offset: 3px }
+.passenger {
+  display: inline;
+  width: auto;
+  text-align: start;
+  text-decoration: underline dotted var(--input);
+  text-underline-offset: 3px;
+}
+
 .passenger:hover { color: var(--primary-text); text-decoration: underline }
 
 @media print {

@@ -6,7 +6,13 @@ text { text-anchor: middle }
 .driver { fill: currentColor; stroke: var(--paper); stroke-width: 3 }
 .rider { fill: white; stroke: currentColor; stroke-width: 4 }
 .waiting { fill: var(--amber); stroke: #26302a; stroke-width: 2.5 }
-.away { fill: var(--paper); stroke: var(--muted-foreground); stroke-width: 2; stroke-dasharray: 4 3 }
+
+.away {
+  fill: var(--paper);
+  stroke: var(--muted-foreground);
+  stroke-width: 2;
+  stroke-dasharray: 4 3;
+}
 
 .symbol { fill: #26302a; font-size: 14px; font-weight: 700; dominant-baseline: central }
 .symbol.on-color { fill: white; font-size: 18px }

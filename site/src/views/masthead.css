@@ -42,7 +42,15 @@ button:focus-visible { outline-color: var(--amber) }
 .scoreboard > div { flex: auto; padding: 0 0.9rem; text-align: center }
 .scoreboard > div + div { border-inline-start: 1px solid #ffffff22 }
 dt { color: #a9c7b8; font-size: 0.68rem; letter-spacing: 0.09em; text-transform: uppercase }
-dd { margin: 0; color: var(--amber); font-size: 1.2rem; font-weight: 700; font-variant-numeric: tabular-nums }
+
+dd {
+  margin: 0;
+  color: var(--amber);
+  font-size: 1.2rem;
+  font-weight: 700;
+  font-variant-numeric: tabular-nums;
+}
+
 .short dd { color: #ff9186 }
 
 @media (max-width: 40rem) {
