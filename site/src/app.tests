@@ -26,6 +26,7 @@ test "the map draws each leg's routes, and numbers the stops in the order that t
   expect tab.texts(css(".home .name")) == ["Ann", "Bo", "Cy +1", "Di", "Ed"]
   expect tab.texts(css(".home .symbol")) == ["1", "2", "3", "1"]
   expect tab.count(css(".home .away")) == 1
+  expect tab.texts(css(".sign text")) == ["Rovers", "70 km →"]
 
   tab.click("Trip home")
   expect tab.count(css(`.stops[points="100,300 300,300 400,300"]`)) == 1

@@ -1,6 +1,8 @@
 import random
 import ./fan { Child }
-import ./helpers { driver, leaving_within, planned_club, random_fans, seating, walker }
+import ./helpers {
+  driver, leaving_within, planned_club, random_fans, seating, walker, with_children,
+}
 
 const ann = driver(1, "Ann", 100, seats: 3)
 const bo = walker(2, "Bo", 300)
@@ -146,4 +148,16 @@ test "a club of 120, with minibuses, is all seated" {
 
   plan = planned_club(fans).plan()
   expect fans.all(fan => plan.is_seated(fan.id)) and plan.cars.size <= 15
+}
+
+test "someone in a pinned car keeps their other ride, even if two people could use it" {
+  var club = planned_club([ann, di, ed])
+  club.change_fan(ed.id, fan => fan.car = ann.car)
+  club.set_pinned(ann.id, true)
+  club.save_fan(Fan { ..with_children(di, ["Kit"]), id: FanId(7), name: "Gus", travel: :home_only })
+  club.replan()
+  expect cars(club) == [" / Ed Di", "Ann Di / Ann"]
+  club.set_pinned(ann.id, false)
+  club.replan()
+  expect cars(club) == [" / Ed Gus", "Ann / Ann"]
 }

@@ -1,5 +1,7 @@
 import test_tabs { css }
-import ../page_helpers { in_car, open_small_club, stops, waiting }
+import ../page_helpers { in_car, open_club, open_small_club, stops, waiting }
+import ../rules/fan { Fan }
+import ../rules/helpers { driver, planned_club, walker }
 
 with test_tabs
 
@@ -104,4 +106,11 @@ test "a child whose adult drops out doesn't travel alone, and isn't forgotten" {
 
   // Bo's two-seater can't bring both of them home, so neither is taken.
   expect waiting(tab) == ["Di with Kit"] and tab.count(css(".reminder")) == 0
+}
+
+test "a card shows its driver's earlier drives, and each leg's own detour" {
+  ann = Fan { ..driver(1, "Ann", 500), drives: 3 }
+  tab = open_club(planned_club([ann, Fan { ..walker(2, "Bo", 400), travel: :home_only }]))
+  expect tab.texts(in_car("Ann", "hgroup p")) == ["3 drives this season"]
+  expect tab.texts(in_car("Ann", ".detour")) == ["0.0 km detour", "6.0 km detour"]
 }

@@ -36,3 +36,11 @@ test "two neighbors take turns" {
     expect drivers(tab) == [expected]
   }
 }
+
+test "the next match starts with no message copied" {
+  tab = open_small_club()
+  tab.click("Copy message for Ann's car")
+  count_drives(tab)
+  replan(tab)
+  expect drivers(tab).has("Ann's car") and tab.count(css(".car .badge, .reminder")) == 0
+}
