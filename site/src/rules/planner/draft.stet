@@ -1,4 +1,5 @@
 // A plan in the making, which is quick to change and to price.
+import random { Rng }
 import ../fan { Leg }
 import ../plan { Booking, Plan }
 import ./puzzle { Opening, Puzzle }
@@ -62,7 +63,13 @@ pub fn Draft.start_car(edit self, puzzle: Puzzle, driver: Int) {
   for leg in puzzle.parties[driver].legs { @put(leg, driver, 0, driver) }
 }
 
-pub fn Draft.best_opening(self, puzzle: Puzzle, leg: Leg, party: Int) -> Opening? {
+pub fn Draft.best_opening(
+  self,
+  puzzle: Puzzle,
+  leg: Leg,
+  party: Int,
+  last_resort: Int? = none,
+) -> Opening? {
   var best: Opening? = none, lowest = Int.max_value()
   for driver in puzzle.parties[party].carriers[Int(leg)] {
     stops = @routes[Int(leg)][driver]
@@ -70,6 +77,7 @@ pub fn Draft.best_opening(self, puzzle: Puzzle, leg: Leg, party: Int) -> Opening
     opening = puzzle.best_opening(leg, stops, party) else continue
     var price = opening.extra_meters + change_price(puzzle, leg, party, driver)
     if leg == :home and @drivers[Int(Leg.out)][party] != driver { price += price_of_two_drivers }
+    if driver == last_resort { price += price_of_a_car }
     if price < lowest { (best, lowest) = (opening, price) }
   }
 
@@ -77,9 +85,17 @@ pub fn Draft.best_opening(self, puzzle: Puzzle, leg: Leg, party: Int) -> Opening
 }
 
 // Seats a party on all of their legs in cars that are already going, or else on none.
-pub fn Draft.seat(edit self, puzzle: Puzzle, party: Int) -> Bool {
+pub fn Draft.seat(edit self, puzzle: Puzzle, party: Int, edit rng: Rng) -> Bool {
   for leg in puzzle.parties[party].legs {
-    opening = @best_opening(puzzle, leg, party) else {
+    // Two parties can each take a seat that the other needs, whichever goes first. Passing over a
+    // car now and then gets round that.
+    last_resort = if rng.chance(0.15) {
+      rng.choice(puzzle.parties[party].carriers[Int(leg)])
+    } else {
+      none
+    }
+
+    opening = @best_opening(puzzle, leg, party, last_resort: last_resort) else {
       @unseat(party)
       return false
     }

@@ -79,7 +79,7 @@ fn mend(puzzle: Puzzle, edit draft: Draft, edit rng: Rng) {
   if rng.chance(0.5) { waiting.sort_by(party => -puzzle.parties[party].heads) }
   if rng.chance(0.5) { waiting.sort_by(party => puzzle.is_spare_driver(party)) }
   for party in waiting {
-    if draft.is_seated(party) or draft.seat(puzzle, party) { continue }
+    if draft.is_seated(party) or draft.seat(puzzle, party, edit rng) { continue }
     if with_more_cars(puzzle, draft, party, edit rng) is some(larger) { draft = larger }
   }
 }
@@ -99,5 +99,5 @@ fn with_more_cars(puzzle: Puzzle, draft: Draft, party: Int, edit rng: Rng) -> Dr
     if driver == party { return larger }
   }
 
-  if larger.seat(puzzle, party) { larger } else { none }
+  if larger.seat(puzzle, party, edit rng) { larger } else { none }
 }

@@ -120,3 +120,17 @@ test "a replan after one passenger drops out moves nobody else" {
   after = planned(rest, bookings: bookings_of(before, fans))
   expect bookings_of(after, rest) == bookings_of(before, rest)
 }
+
+test "two passengers are both seated, though each would rather have the seat that the other needs" {
+  fans = [
+    leaving_within(walker(0, "Cy", 500, y: 500), 30, 120),
+    Fan {
+      ..leaving_within(driver(1, "Ann", 0, y: 200, detour_km: 11), 60, 150),
+      ready_at: 12 * 60,
+    },
+    leaving_within(driver(3, "Bo", 300, seats: 2, detour_km: 8), 0, 30),
+    leaving_within(walker(4, "Di", 700), 0, 30),
+  ]
+
+  expect seating(planned(fans)).sorted() == ["Ann Di / Ann Cy", "Bo Cy / Bo Di"]
+}
