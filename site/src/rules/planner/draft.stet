@@ -63,6 +63,8 @@ pub fn Draft.start_car(edit self, puzzle: Puzzle, driver: Int) {
   for leg in puzzle.parties[driver].legs { @put(leg, driver, 0, driver) }
 }
 
+// Given a `last_resort`, it strays from the cheapest choice, both of the car and of the place in
+// its route.
 pub fn Draft.best_opening(
   self,
   puzzle: Puzzle,
@@ -74,7 +76,7 @@ pub fn Draft.best_opening(
   for driver in puzzle.parties[party].carriers[Int(leg)] {
     stops = @routes[Int(leg)][driver]
     if stops.is_empty() { continue }
-    opening = puzzle.best_opening(leg, stops, party) else continue
+    opening = puzzle.best_opening(leg, stops, party, last_resort is not none) else continue
     var price = opening.extra_meters + change_price(puzzle, leg, party, driver)
     if leg == :home and @drivers[Int(Leg.out)][party] != driver { price += price_of_two_drivers }
     if driver == last_resort { price += price_of_a_car }
@@ -87,8 +89,8 @@ pub fn Draft.best_opening(
 // Seats a party on all of their legs in cars that are already going, or else on none.
 pub fn Draft.seat(edit self, puzzle: Puzzle, party: Int, edit rng: Rng) -> Bool {
   for leg in puzzle.parties[party].legs {
-    // Two parties can each take a seat that the other needs, whichever goes first. Passing over a
-    // car now and then gets round that.
+    // The cheapest choice can block a later party, whichever of them goes first. Straying now and
+    // then gets round that.
     last_resort = if rng.chance(0.15) {
       rng.choice(puzzle.parties[party].carriers[Int(leg)])
     } else {

@@ -134,3 +134,15 @@ test "two passengers are both seated, though each would rather have the seat tha
 
   expect seating(planned(fans)).sorted() == ["Ann Di / Ann Cy", "Bo Cy / Bo Di"]
 }
+
+test "one car takes everyone, though the shortest order would collect someone too soon" {
+  fans = [
+    walker(0, "Cy", 700),
+    Fan { ..driver(1, "Bo", 100, y: 500, detour_km: 1), drives: 2 },
+    driver(2, "Ann", 200, y: 200, seats: 6, detour_km: 23),
+    walker(4, "Di", 100, y: 400),
+    Fan { ..walker(5, "Ed", 200, y: 100), ready_at: 11 * 60 + 45 },
+  ]
+
+  expect seating(planned(fans)) == ["Ann Bo Di Ed Cy / Ann Ed Di Bo Cy"]
+}

@@ -101,8 +101,15 @@ pub fn Puzzle.town_meters(self, stops: [Int]) -> Int {
 // A place in a route for one more stop.
 pub data Opening { driver: Int, position: Int, extra_meters: Int }
 
-// This is a quick version of `Ride.with_fan`, which leaves the other stops in their order.
-pub fn Puzzle.best_opening(self, leg: Leg, stops: [Int], party: Int) -> Opening? {
+// This is a quick version of `Ride.with_fan`, which leaves the other stops in their order. With
+// `takes_first`, it settles for the earliest place in the route that works.
+pub fn Puzzle.best_opening(
+  self,
+  leg: Leg,
+  stops: [Int],
+  party: Int,
+  takes_first: Bool,
+) -> Opening? {
   car = try @parties[stops[0]].fan.car
   if stops.sum(stop => @parties[stop].heads) + @parties[party].heads > car.seats { return none }
   if leg == :home and not stops.all(stop => @can_leave_together(stop, party)) { return none }
@@ -115,6 +122,7 @@ pub fn Puzzle.best_opening(self, leg: Leg, stops: [Int], party: Int) -> Opening?
     if extra_meters > spare_meters { continue }
     if leg == :out and not @are_ready(stops[..position] + [party] + stops[position..]) { continue }
     best = Opening { driver: stops[0], position, extra_meters }
+    if takes_first { break }
     spare_meters = extra_meters - 1
   }
 
