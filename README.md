@@ -52,7 +52,8 @@ An empty plan would keep all of those rules, and no proof says what the page dra
 
 - The planner seats people well. It's a search that can miss the best plan. On random clubs of six
   it's compared with every possible plan, and seats as many.
-- It favors those who have driven less, and moves few people in a replan.
+- It favors those who have driven less. It prefers to leave people where they are, though a
+  cancellation can change any car that isn't pinned.
 - A replan takes nobody out of a pinned car, and adds only those whose places it was keeping.
 - Each car's stops are in the shortest order that keeps to everyone's times.
 - The cards, map, tables and messages show the plan's own figures.
