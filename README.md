@@ -65,6 +65,8 @@ An empty plan would keep all of those rules, and no proof says what the page dra
   counted for each trip.
 - **A child** is collected at their adult's home, and makes the same trips. If the adult drops out,
   the child does too, and the page asks you to choose another adult.
+- **A supporter's form** can't be saved, or remove them, once their details have changed in another
+  tab. That could lose a child, or give one two adults.
 - **The planner** first seats as many people as it can. Then it weighs each car as 200 km of
   driving, and adds 40 km for each time that its driver has driven more than the one who has driven
   least. So the only driver in a far village may still drive every week.

@@ -19,7 +19,9 @@ pub table Mood | label: Str   | leaving: Leaving {
 // `adult` is the id of whoever the child is to travel with.
 pub data ChildRow { key row: Int, name: Text = "", is_coming: Bool = true, adult: Int }
 
+// `opened` is the club's record of them when the form was opened, and is none for someone new.
 pub data FanForm {
+  opened: Fan?,
   id: FanId,
   home: Spot,
   name: Text,
@@ -39,9 +41,11 @@ pub data FanForm {
 
 pub data Mistake { text: Text }
 
-pub fn FanForm.of(fixture: Fixture, fan: Fan) -> FanForm {
+pub fn FanForm.of(club: Club, fan: Fan) -> FanForm {
+  fixture = club.fixture
   car = fan.car else Car {}
   FanForm {
+    opened: club.fan(fan.id),
     id: fan.id,
     home: fan.home,
     name: fan.name,
@@ -75,6 +79,7 @@ pub fn FanForm.add_child(edit self) {
 
 // The club with this supporter saved, and with any child handed to their new adult.
 pub fn FanForm.saved_in(self, take club: Club) -> Club fails Mistake {
+  @check_is_current(club)
   club.save_fan(@to_fan(club))
   for row in @children.filter(it => it.adult != Int(@id)) {
     if club.fan(FanId(row.adult)) is none {
@@ -86,6 +91,23 @@ pub fn FanForm.saved_in(self, take club: Club) -> Club fails Mistake {
   }
 
   club
+}
+
+// The club without this supporter, and without the children whom the form was opened with.
+pub fn FanForm.removed_from(self, take club: Club) -> Club fails Mistake {
+  @check_is_current(club)
+  club.remove_fan(@id)
+  club
+}
+
+// Another tab may have handed a child to or from this adult. Writing over that would lose the
+// child, or leave them with two adults.
+fn FanForm.check_is_current(self, club: Club) fails Mistake {
+  if club.fan(@id) != @opened {
+    fail Mistake {
+      text: "Their details have changed since you opened this. Cancel, and look again.",
+    }
+  }
 }
 
 fn FanForm.to_fan(self, club: Club) -> Fan fails Mistake {

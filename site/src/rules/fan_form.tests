@@ -12,5 +12,5 @@ test "a form that's saved untouched gives back the same supporter" (
   if edit fan.car is some(car) { car.seats += 2 }
   var club = Club()
   club.set_fixture(Fixture { ..test_fixture, kickoff })
-  expect FanForm.of(club.fixture, fan).saved_in(club).fans == [fan]
+  expect FanForm.of(club, fan).saved_in(club).fans == [fan]
 }

@@ -9,9 +9,9 @@ import ../rules/words
 import ../state
 
 pub view FanEditor(fan: Fan) {
-  var form = FanForm.of(state.club.fixture, fan)
+  var form = FanForm.of(state.club, fan)
   var problem: Text? = none
-  var is_new = state.club.fan(fan.id) is none
+  live is_new = @form.opened is none
   live title = if @is_new { "New supporter" } else { fan.name }
 
   fn save() {
@@ -42,7 +42,12 @@ pub view FanEditor(fan: Fan) {
       }
     }
 
-    state.change(club => club.remove_fan(fan.id))
+    smaller = @form.removed_from(copy state.club) catch mistake {
+      @problem = mistake.text
+      return
+    }
+
+    state.replace_club(smaller)
     toasts.show("Removed {fan.name}. Undo will bring them back.")
     editing.close()
   }

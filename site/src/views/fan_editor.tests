@@ -119,3 +119,29 @@ test "two tabs that add someone at the same time both get their way" {
   second.click("Save")
   expect waiting(first) == ["Flo", "Gus"]
 }
+
+fn hand_kit_to_ed(tab: BrowserTab) {
+  edit_fan(tab, "Cy")
+  tab.type("Adult for child 1", "with Ed")
+  tab.click("Save")
+}
+
+test "a form that was opened before another tab moved a child neither loses nor doubles them" {
+  name = each("Cy", "Ed")
+  first = open_small_club()
+  second = open_tab("/")
+  edit_fan(first, name)
+  hand_kit_to_ed(second)
+  expect mistake(first).starts_with("Their details have changed since you opened this.")
+  expect stops(second, "Ann", "out")[1..3] == ["12:19 Ed with Kit", "12:26 Cy"]
+}
+
+test "removing an adult doesn't take a child whom another tab has just given them" {
+  first = open_small_club()
+  second = open_tab("/")
+  edit_fan(first, "Ed")
+  hand_kit_to_ed(second)
+  first.click("Remove")
+  expect first.has_text(css("dialog .alert"), "Their details have changed")
+  expect stops(second, "Ann", "out")[1..3] == ["12:19 Ed with Kit", "12:26 Cy"]
+}
