@@ -38,6 +38,9 @@ pub fn replace_club(changed: Club) {
 }
 
 pub fn change(make_change: fn(edit Club)) {
+  // Only a supporter's form may add, move or remove a child.
+  claim before replace_club(changed) { clubs.have_same_children(old @club.fans, changed.fans) }
+
   var changed = copy @club
   make_change(edit changed)
   replace_club(changed)

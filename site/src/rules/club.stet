@@ -2,7 +2,7 @@
 // isn't saved, but is made again from the bookings, so no edit or damaged file can get round its
 // rules.
 import json { Json }
-import ./fan { Fan, FanId, Leg, max_drives }
+import ./fan { Child, Fan, FanId, Leg, max_drives }
 import ./fixture { Fixture }
 import ./money { Currency }
 import ./plan { Booking, Plan }
@@ -37,6 +37,19 @@ pub type Club {
 
 pub Club is Json
 
+pub spec fn Club.children_of(self, id: FanId) -> [Child] {
+  if @fan(id) is some(fan) { fan.children } else { [] }
+}
+
+pub spec fn Club.child_count(self) -> Int { @fans.sum(fan => fan.children.size) }
+
+// The same adults are listed, and each has just the children that they had.
+pub spec fn have_same_children(before: [Fan], after: [Fan]) -> Bool {
+  after.size == before.size and every at, fan in after {
+    fan.id == before[at].id and fan.children == before[at].children
+  }
+}
+
 pub fn Club.new() -> Club { Club { fans: [] } }
 
 pub fn Club.plan(self) -> Plan { Plan.from_bookings(@fixture, @fans, @bookings) }
@@ -54,6 +67,11 @@ pub fn Club.note(self, driver: FanId) -> CarNote {
 
 // Adds a fan, or replaces the one with their id.
 pub fn Club.save_fan(edit self, fan: Fan) {
+  claim @fans == match (old @fans).find_where(other => other.id == fan.id) {
+    some(at) => (old @fans).with_item_at(at, fan)
+    none => old @fans + [fan]
+  }
+
   match @fans.find_where(other => other.id == fan.id) {
     some(at) if @fans[at] == fan => return
     some(at) => @fans[at] = fan
@@ -71,7 +89,21 @@ pub fn Club.change_fan(edit self, id: FanId, change: fn(edit Fan)) {
   @save_fan(fan)
 }
 
+pub fn Club.add_child(edit self, adult: FanId, child: Child) {
+  require @fan(adult) is not none
+  claim every id: FanId { (@fan(id) is none) == ((old self).fan(id) is none) }
+  claim every id: FanId {
+    @children_of(id) == (old self).children_of(id) + if id == adult { [child] } else { [] }
+  }
+
+  claim @child_count() == (old self).child_count() + 1
+
+  @change_fan(adult, fan => fan.children.push(child))
+}
+
 pub fn Club.remove_fan(edit self, id: FanId) {
+  claim @fans == (old @fans).filter(fan => fan.id != id)
+
   _ = @fans.remove(@fans.find_where(fan => fan.id == id) else return)
   @unsettle()
 }
@@ -121,6 +153,7 @@ pub fn Club.plan_without(self, id: FanId) -> Plan {
 // Moves a fan by hand, which a pin doesn't stop.
 pub fn Club.reseat(edit self, booking: Booking) fails Misfit {
   claim if fails { identical(self, old self) }
+  claim @fans == old @fans
 
   var plan = @plan_without(booking.fan)
   plan.book(@fan(booking.fan) else return, booking)
@@ -167,6 +200,8 @@ fn Club.unsettle(edit self) {
 
 // Drops the bookings and notes that the plan no longer bears out.
 fn Club.tidy(edit self) {
+  claim identical(self, Club { ..old self, bookings: @bookings, notes: @notes })
+
   plan = @plan()
   @notes.retain(note => plan.cars.any(car => car.driver.id == note.driver))
   for car in plan.cars {

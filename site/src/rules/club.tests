@@ -1,5 +1,4 @@
 import random
-import ./fan { Child }
 import ./helpers {
   driver, leaving_within, planned_club, random_fans, seating, walker, with_children,
 }
@@ -47,7 +46,7 @@ test "unpinning a car gives up the places that it was keeping" {
 test "whoever brings one child too many loses their own seat, and nobody else's" {
   for parent in [bo, cy] {
     var club = planned_club([ann, bo, cy])
-    club.change_fan(parent.id, fan => fan.children.push(Child { name: "Kit" }))
+    club.add_child(parent.id, Child { name: "Kit" })
     expect club.plan().cars[0].everyone() == [ann, bo, cy].filter(fan => fan != parent)
   }
 }

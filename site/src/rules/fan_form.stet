@@ -42,6 +42,12 @@ pub data FanForm {
 pub data Mistake { text: Text }
 
 pub fn FanForm.of(club: Club, fan: Fan) -> FanForm {
+  claim result.id == fan.id and result.opened == club.fan(fan.id)
+  claim result.children.size == fan.children.size and every at, row in result.children {
+    row.adult == Int(fan.id)
+      and Child { name: row.name, is_coming: row.is_coming } == fan.children[at]
+  }
+
   fixture = club.fixture
   car = fan.car else Car {}
   FanForm {
@@ -79,22 +85,53 @@ pub fn FanForm.add_child(edit self) {
 
 // The club with this supporter saved, and with any child handed to their new adult.
 pub fn FanForm.saved_in(self, take club: Club) -> Club fails Mistake {
+  // Each row's child is with the adult that it names, and the other adults keep their own.
+  claim if succeeds {
+    every id: FanId {
+      result.children_of(id)
+        == (if id == @id { [] } else { (old club).children_of(id) }) + children_for(@children, id)
+    }
+  }
+
+  // No child is lost or doubled: the rows take the place of the children that the form opened with.
+  claim if succeeds {
+    result.child_count()
+      == (old club).child_count() - (@opened?.children.size else 0) + @children.size
+  }
+
   @check_is_current(club)
   club.save_fan(@to_fan(club))
-  for row in @children.filter(it => it.adult != Int(@id)) {
+  spec saved = club
+  for at, row in @children {
+    invariant every id: FanId {
+      club.children_of(id)
+        == saved.children_of(id) + if id == @id { [] } else { children_for(@children[..at], id) }
+    }
+
+    invariant club.child_count()
+      == saved.child_count() + @children[..at].count(it => it.adult != Int(@id))
+
+    if row.adult == Int(@id) { continue }
     if club.fan(FanId(row.adult)) is none {
       fail Mistake { text: "Choose an adult for {row.name}." }
     }
 
-    child = to_child(row)
-    club.change_fan(FanId(row.adult), adult => adult.children.push(child))
+    club.add_child(FanId(row.adult), to_child(row))
   }
 
   club
 }
 
+spec fn children_for(rows: [ChildRow], adult: FanId) -> [Child] {
+  rows
+    .filter(row => row.adult == Int(adult))
+    .map(row => Child { name: unicode.trim(row.name), is_coming: row.is_coming })
+}
+
 // The club without this supporter, and without the children whom the form was opened with.
 pub fn FanForm.removed_from(self, take club: Club) -> Club fails Mistake {
+  claim if succeeds { result.fans == (old club).fans.filter(fan => fan != @opened) }
+
   @check_is_current(club)
   club.remove_fan(@id)
   club
@@ -111,6 +148,10 @@ fn FanForm.check_is_current(self, club: Club) fails Mistake {
 }
 
 fn FanForm.to_fan(self, club: Club) -> Fan fails Mistake {
+  claim if succeeds {
+    result.id == @id and result.children == children_for(@children, @id)
+  }
+
   name = unicode.trim(@name)
   if name.is_empty() { fail Mistake { text: "Give them a name." } }
   if club.fans.any(fan => fan.id != @id and unicode.name_key(fan.name) == unicode.name_key(name)) {
