@@ -38,7 +38,7 @@ fn why_nobody_could(club: Club, leg: Leg, fan: Fan) -> Text? {
 }
 
 fn why_nobody_does(club: Club, plan: Plan, leg: Leg, fan: Fan) -> Text? {
-  with_room = plan.cars.filter(car => misfit_in(club, car, leg, fan) is none)
+  with_room = plan.cars.filter(car => misfit_in(car, leg, fan) is none)
   is_open_to_them = with_room.any(car => {
     not club.note(car.driver.id).is_pinned or club.held_for(plan, car.driver.id, leg).has(fan)
   })
@@ -51,8 +51,8 @@ fn why_nobody_does(club: Club, plan: Plan, leg: Leg, fan: Fan) -> Text? {
 }
 
 // What stops a fan from joining a car as it is now.
-pub fn misfit_in(club: Club, car: Carpool, leg: Leg, fan: Fan) -> Misfit? {
-  _ = car.with_fan(club.fixture, leg, fan) catch misfit { return misfit }
+pub fn misfit_in(car: Carpool, leg: Leg, fan: Fan) -> Misfit? {
+  _ = car.with_fan(leg, fan) catch misfit { return misfit }
   none
 }
 

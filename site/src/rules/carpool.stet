@@ -14,10 +14,15 @@ fn is_drivers_leg(driver: Fan, leg: Leg, ride: Ride?) -> Bool {
   }
 }
 
+// Whether its distances and times were worked out for this match.
+pub spec fn Carpool.is_for(self, fixture: Fixture) -> Bool {
+  (@out is none or @out?.fixture == fixture) and (@home is none or @home?.fixture == fixture)
+}
+
 // A car with only its driver, and the driver's children.
 pub fn Carpool.start(fixture: Fixture, driver: Fan) -> Carpool fails Misfit {
   claim if succeeds {
-    result.driver == driver and every leg: Leg {
+    result.driver == driver and result.is_for(fixture) and every leg: Leg {
       result.aboard(leg) == if driver.wants(leg) { [driver] } else { [] }
     }
   }
@@ -42,14 +47,14 @@ pub fn Carpool.aboard(self, leg: Leg) -> [Fan] {
 
 pub fn Carpool.carries(self, leg: Leg, id: FanId) -> Bool { @aboard(leg).any(fan => fan.id == id) }
 
-pub fn Carpool.with_fan(self, fixture: Fixture, leg: Leg, fan: Fan) -> Carpool fails Misfit {
+pub fn Carpool.with_fan(self, leg: Leg, fan: Fan) -> Carpool fails Misfit {
   claim if succeeds {
     result.driver == @driver
       and is_permutation(result.aboard(leg), @aboard(leg) + [fan])
       and every other: Leg { other == leg or result.aboard(other) == @aboard(other) }
   }
 
-  ride = (@ride(leg) else fail Misfit.no_car).with_fan(fixture, fan)
+  ride = (@ride(leg) else fail Misfit.no_car).with_fan(fan)
   match leg {
     :out => Carpool { ..self, out: ride }
     :home => Carpool { ..self, home: ride }

@@ -5,7 +5,7 @@ import json { Json }
 import ./fan { Child, Fan, FanId, Leg, max_drives }
 import ./fixture { Fixture }
 import ./money { Currency }
-import ./plan { Booking, Plan }
+import ./plan as plans { Booking, Plan }
 import ./planner/planner
 import ./ride { Misfit }
 import ./sketch { Place, Spot }
@@ -52,7 +52,11 @@ pub spec fn have_same_children(before: [Fan], after: [Fan]) -> Bool {
 
 pub fn Club.new() -> Club { Club { fans: [] } }
 
-pub fn Club.plan(self) -> Plan { Plan.from_bookings(@fixture, @fans, @bookings) }
+pub fn Club.plan(self) -> Plan {
+  claim result.fixture == @fixture and plans.has_only(result.cars, @fans)
+
+  Plan.from_bookings(@fixture, @fans, @bookings)
+}
 
 pub fn Club.fan(self, id: FanId) -> read Fan? { @fans.first_where(fan => fan.id == id) }
 
@@ -225,6 +229,6 @@ fn Club.held_part(self, plan: Plan, booking: Booking) -> Booking? {
 fn Club.holder(self, plan: Plan, fan: Fan, leg: Leg, driver: FanId?) -> FanId? {
   car = try plan.cars.first_where(it => it.driver.id == driver)
   if not fan.wants(leg) or not @note(car.driver.id).is_pinned { return none }
-  _ = car.with_fan(@fixture, leg, fan) catch _ { return none }
+  _ = car.with_fan(leg, fan) catch _ { return none }
   driver
 }

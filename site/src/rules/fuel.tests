@@ -13,9 +13,9 @@ test "a driver on their own pays for it all" {
 test "each seat on each leg costs the same, and adults pay for their children" {
   bo = with_children(walker(2, "Bo", 400), ["Kit"])
   car = Carpool.start(test_fixture, ann)
-    .with_fan(test_fixture, :out, bo)
-    .with_fan(test_fixture, :home, bo)
-    .with_fan(test_fixture, :home, walker(3, "Cy", 500))
+    .with_fan(:out, bo)
+    .with_fan(:home, bo)
+    .with_fan(:home, walker(3, "Cy", 500))
 
   // Seven seats share 1,940 cents, which is 277 and a seventh each.
   expect owed(Bill.of(car)) == ["Ann 554", "Bo 1108", "Cy 278"]
@@ -28,7 +28,7 @@ test "the cost includes detours, and is rounded to the nearest cent" {
     car: Car { detour_km: 10, cents_per_100_km: 1234 },
   }
 
-  car = Carpool.start(test_fixture, di).with_fan(test_fixture, :out, walker(5, "Ed", 400))
+  car = Carpool.start(test_fixture, di).with_fan(:out, walker(5, "Ed", 400))
   expect car.meters() == 91_000
   expect Bill.of(car).cents == 1123  // It's 1,122.94 exactly.
 }

@@ -20,10 +20,15 @@ pub fn Booking.driver(self, leg: Leg) -> FanId? {
 
 pub fn Booking.is_driving(self) -> Bool { @out == @fan or @home == @fan }
 
-pub type Plan { fixture: Fixture, pub readonly cars: List<Carpool> }
+pub type Plan { pub readonly fixture: Fixture, pub readonly cars: List<Carpool> }
   // Whoever is in any car has exactly one place on each leg that they asked for, and none on a leg
   // that they didn't.
   claim all_have_whole_days(@cars)
+  claim all_are_for(@cars, @fixture)
+
+spec fn all_are_for(cars: [Carpool], fixture: Fixture) -> Bool {
+  every car in cars { car.is_for(fixture) }
+}
 
 spec fn all_have_whole_days(cars: [Carpool]) -> Bool {
   every car in cars {
@@ -42,7 +47,7 @@ spec fn has_whole_day(cars: [Carpool], fan: Fan) -> Bool {
     and places(cars, :home, fan.id) == (if fan.travel is :both | :home_only { 1 } else { 0 })
 }
 
-spec fn has_only(cars: [Carpool], fans: [Fan]) -> Bool {
+pub spec fn has_only(cars: [Carpool], fans: [Fan]) -> Bool {
   every car in cars {
     every leg: Leg {
       every fan in car.aboard(leg) { fans.has(fan) }
@@ -69,12 +74,12 @@ pub fn Plan.new(fixture: Fixture) -> Plan { Plan { fixture, cars: [] } }
 // The plan that these bookings make. Any that would break a rule is left out, and where two compete
 // for a seat the earlier one has it.
 pub fn Plan.from_bookings(fixture: Fixture, fans: [Fan], bookings: [Booking]) -> Plan {
-  claim has_only(result.cars, fans)
+  claim result.fixture == fixture and has_only(result.cars, fans)
 
   var plan = Plan(fixture)
   for booking in bookings.filter(it => it.is_driving())
       + bookings.filter(it => not it.is_driving()) {
-    invariant has_only(plan.cars, fans)
+    invariant plan.fixture == fixture and has_only(plan.cars, fans)
 
     fan = fans.first_where(it => it.id == booking.fan) else continue
     plan.book(fan, booking) catch _ {}
@@ -92,7 +97,7 @@ pub fn Plan.book(edit self, fan: Fan, booking: Booking) fails Misfit {
   if booking.is_driving() {
     add_car(edit cars, @fixture, fan)
   } else {
-    add_passenger(edit cars, @fixture, fan, booking)
+    add_passenger(edit cars, fan, booking)
   }
 
   proof whole_days_are_kept(@cars, cars, fan)
@@ -105,23 +110,21 @@ fn add_car(edit cars: List<Carpool>, fixture: Fixture, driver: Fan) fails Misfit
   cars.push(Carpool.start(fixture, driver))
 }
 
-fn add_passenger(edit cars: List<Carpool>, fixture: Fixture, fan: Fan, booking: Booking)
-    fails Misfit {
+fn add_passenger(edit cars: List<Carpool>, fan: Fan, booking: Booking) fails Misfit {
   claim if succeeds { joined(old cars, cars, fan) }
 
-  if fan.wants(:out) { board(edit cars, fixture, :out, booking.out, fan) }
-  if fan.wants(:home) { board(edit cars, fixture, :home, booking.home, fan) }
+  if fan.wants(:out) { board(edit cars, :out, booking.out, fan) }
+  if fan.wants(:home) { board(edit cars, :home, booking.home, fan) }
 }
 
-fn board(edit cars: List<Carpool>, fixture: Fixture, leg: Leg, driver: FanId?, fan: Fan)
-    fails Misfit {
+fn board(edit cars: List<Carpool>, leg: Leg, driver: FanId?, fan: Fan) fails Misfit {
   claim if succeeds { is_only_newcomer(old cars, cars, fan) }
   claim if succeeds {
     every other: Leg { gains_place(old cars, cars, other, fan, other == leg) }
   }
 
   at = cars.find_where(car => car.driver.id == driver) else fail Misfit.no_car
-  cars[at] = cars[at].with_fan(fixture, leg, fan)
+  cars[at] = cars[at].with_fan(leg, fan)
 }
 
 pub fn Plan.is_seated(self, id: FanId) -> Bool {

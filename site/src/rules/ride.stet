@@ -9,15 +9,24 @@ pub type Misfit = no_car | already_seated | too_few_seats | leaving_times | not_
 // `fans` is a route, so it begins with the driver. `times` has the minute at which the car is at
 // each one's home, and `at_ground` is when it reaches or leaves the ground.
 pub type Ride {
+  pub readonly fixture: Fixture,
   pub readonly leg: Leg,
   pub readonly fans: List<Fan>,
   pub readonly times: List<Int>,
   pub readonly at_ground: Int,
   pub readonly meters: Int,
   pub readonly detour_meters: Int,
-  full_time: Int,
 }
   claim @fans.size > 0 and @times.size == @fans.size
+  // The distances are those of this route, and the detour is what it adds to the driver's own way.
+  claim @meters == route.length(@fixture, @fans) + @fixture.road_km * 1000
+  claim @detour_meters == route.length(@fixture, @fans) - route.length(@fixture, @fans[..1])
+  // So are the times, which run back from the arrival, or on from when the car leaves the ground.
+  claim if @leg == :out { @at_ground == @fixture.kickoff - @fixture.minutes_early }
+  claim every stop, minute in @times {
+    drive = route.duration(@fixture, @fans[stop..])
+    minute == if @leg == :out { @at_ground - drive } else { @at_ground + drive }
+  }
   // The driver has offered a car, with a seat for every adult and child, and accepts the detour.
   claim @fans[0].car is some(car)
     and car.is_offered
@@ -32,7 +41,9 @@ pub type Ride {
   // Nobody leaves the ground sooner or later than they said they would.
   claim if @leg == :home {
     every fan in @fans {
-      fan.leaving.earliest <= @at_ground - @full_time <= fan.leaving.latest
+      fan.leaving.earliest
+        <= @at_ground - (@fixture.kickoff + @fixture.match_minutes)
+        <= fan.leaving.latest
     }
   }
 
@@ -40,7 +51,10 @@ pub type Ride {
 pub fn Ride.of(fixture: Fixture, leg: Leg, fans: [Fan]) -> Ride fails Misfit {
   require fans.size > 0
   claim if succeeds {
-    result.leg == leg and result.fans[0] == fans[0] and is_permutation(result.fans, fans)
+    result.fixture == fixture
+      and result.leg == leg
+      and result.fans[0] == fans[0]
+      and is_permutation(result.fans, fans)
   }
 
   car = fans[0].offered_car() else fail Misfit.no_car
@@ -62,7 +76,7 @@ pub fn Ride.of(fixture: Fixture, leg: Leg, fans: [Fan]) -> Ride fails Misfit {
   }
 
   meters = town_meters + fixture.road_km * 1000
-  Ride { leg, fans: stops, times, at_ground, meters, detour_meters, full_time: fixture.full_time() }
+  Ride { fixture, leg, fans: stops, times, at_ground, meters, detour_meters }
 }
 
 // The soonest after full time that all of these fans are willing to leave.
@@ -71,9 +85,7 @@ fn shared_wait(fans: [Fan]) -> Int? {
   if fans.all(fan => wait <= fan.leaving.latest) { wait } else { none }
 }
 
-pub fn Ride.with_fan(self, fixture: Fixture, fan: Fan) -> Ride fails Misfit {
-  Ride.of(fixture, @leg, @fans + [fan])
-}
+pub fn Ride.with_fan(self, fan: Fan) -> Ride fails Misfit { Ride.of(@fixture, @leg, @fans + [fan]) }
 
 pub fn Ride.driver(self) -> read Fan { @fans[0] }
 
@@ -85,6 +97,11 @@ pub data Stop { fan: Fan, minute: Int, is_driver: Bool }
 
 // The homes, in the order in which the car reaches them.
 pub fn Ride.stops(self) -> List<Stop> {
+  claim result.size == @fans.size and every reached, stop in result {
+    at = if @leg == :out { reached } else { @fans.size - 1 - reached }
+    stop == Stop { fan: @fans[at], minute: @times[at], is_driver: at == 0 }
+  }
+
   stops = List.filled_by(@fans.size, at => Stop {
     fan: @fans[at],
     minute: @times[at],

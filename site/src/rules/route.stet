@@ -9,26 +9,71 @@ import ./sketch { Spot }
 const meters_a_minute = 600
 const minutes_a_stop = 2
 
+// The claims measure a route by the next few functions, which restate the README and never run.
+
+spec fn start_of(fixture: Fixture, route: [Fan]) -> Spot {
+  if route.size > 0 { route[0].home } else { fixture.road_out }
+}
+
+spec fn distance(fixture: Fixture, from: Spot, to: Spot) -> Int {
+  opaque
+
+  claim 0 <= result <= 1_000_000
+
+  from.units_to(to) * fixture.map_km
+}
+
+// The meters from the first home, by way of the others, to the road out.
+pub spec fn length(fixture: Fixture, route: [Fan]) -> Int {
+  claim result >= 0
+
+  if route.size == 0 { return 0 }
+  distance(fixture, route[0].home, start_of(fixture, route[1..])) + length(fixture, route[1..])
+}
+
+// The minutes between the first home and the ground, at 36 km/h and two minutes a stop in town.
+pub spec fn duration(fixture: Fixture, route: [Fan]) -> Int {
+  if route.size == 0 { return fixture.road_minutes }
+  hop = distance(fixture, route[0].home, start_of(fixture, route[1..]))
+  (hop * 60).ceil_div(36_000) + 2 + duration(fixture, route[1..])
+}
+
 // The time for one hop in town, and for getting in or out of the car.
 pub fn hop_minutes(meters: Int) -> Int { meters.ceil_div(meters_a_minute) + minutes_a_stop }
 
 fn hop_meters(fixture: Fixture, route: [Fan], from: Int) -> Int {
+  require 0 <= from < route.size
+  claim result == distance(fixture, route[from].home, start_of(fixture, route[from + 1..]))
+
   fixture.meters(route[from].home, route.get(from + 1)?.home else fixture.road_out)
 }
 
 // The length of the part that's on the map.
 pub fn town_meters(fixture: Fixture, route: [Fan]) -> Int {
+  claim result == length(fixture, route)
+
   var meters = 0
-  for stop in 0..route.size { meters += hop_meters(fixture, route, stop) }
+  for stop in 0..route.size {
+    invariant meters + length(fixture, route[stop..]) == length(fixture, route)
+
+    meters += hop_meters(fixture, route, stop)
+  }
+
   meters
 }
 
 // How long it takes between each stop and the ground.
 pub fn minutes_from_ground(fixture: Fixture, route: [Fan]) -> List<Int> {
   claim result.size == route.size
+  claim every stop in 0..route.size { result[stop] == duration(fixture, route[stop..]) }
 
   var minutes = List.filled(route.size, 0), total: Int = fixture.road_minutes
   for stop in reverse 0..route.size {
+    invariant total == duration(fixture, route[stop..])
+    invariant every later in stop..route.size {
+      minutes[later] == duration(fixture, route[later..])
+    }
+
     total += hop_minutes(hop_meters(fixture, route, stop))
     minutes[stop] = total
   }

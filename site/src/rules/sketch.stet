@@ -29,8 +29,14 @@ pub fn Spot.shifted(self, across: Int, down: Int) -> Spot {
 // The straight line between two spots. It's rounded up, so that calling somewhere on the way can
 // never make a route shorter.
 pub fn Spot.units_to(self, other: Spot) -> Int {
+  spec square = (other.x - @x) * (other.x - @x) + (other.y - @y) * (other.y - @y)
+  claim 0 <= result <= width + height
+  claim square <= result * result and (result == 0 or (result - 1) * (result - 1) < square)
+
   (across, down) = (other.x - @x, other.y - @y)
-  F64(across * across + down * down).sqrt().ceil().to_int_clamped(0, width + height)
+  squared = across * across + down * down
+  root = squared.isqrt()
+  if root * root == squared { root } else { root + 1 }
 }
 
 expect Spot { x: 10, y: 50 }.units_to(Spot { x: 40, y: 10 }) == 50

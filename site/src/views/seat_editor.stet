@@ -90,7 +90,7 @@ view CarChoice(fan: Fan, leg: Leg, others: Plan, edit driver: Int?) {
     <select value={edit @driver}>
       <option value="">"Choose a car"</option>
       for car in @cars key car.driver.id {
-        misfit = advice.misfit_in(state.club, car, leg, fan)
+        misfit = advice.misfit_in(car, leg, fan)
         <option value="{Int(car.driver.id)}" disabled={misfit is not none}>
           match misfit {
             some(reason) => "{car.driver.name}'s car ({advice.misfit_text(reason)})"
