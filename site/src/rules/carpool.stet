@@ -65,7 +65,31 @@ pub fn Carpool.meters(self) -> Int { (@out?.meters else 0) + (@home?.meters else
 
 // The adults who are in the car on either leg, once each, with the driver first.
 pub fn Carpool.everyone(self) -> List<Fan> {
-  @aboard(:out) + @aboard(:home).filter(fan => not @carries(:out, fan.id))
+  claim every id: FanId {
+    result.count(fan => fan.id == id)
+      == if @carries(:out, id) or @carries(:home, id) { 1 } else { 0 }
+  }
+
+  claim every fan in result { @aboard(:out).has(fan) or @aboard(:home).has(fan) }
+
+  home_only = @aboard(:home).filter(fan => not @carries(:out, fan.id))
+  prove every id: FanId {
+    @aboard(:out).count(fan => fan.id == id) == (if @carries(:out, id) { 1 } else { 0 })
+      and home_only.count(fan => fan.id == id)
+        == (if @carries(:home, id) and not @carries(:out, id) { 1 } else { 0 })
+  } by {
+    is_listed_once(@aboard(:out), id)
+    is_listed_once(home_only, id)
+  }
+
+  @aboard(:out) + home_only
+}
+
+proof fn is_listed_once(fans: [Fan], id: FanId) {
+  require fans.all_distinct(fan => fan.id)
+  claim fans.count(fan => fan.id == id) == if fans.any(fan => fan.id == id) { 1 } else { 0 }
+
+  if fans.size > 0 { is_listed_once(fans[..fans.size - 1], id) }
 }
 
 pub fn Carpool.gives_a_lift(self) -> Bool { @everyone().size > 1 }

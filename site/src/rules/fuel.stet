@@ -1,6 +1,6 @@
 // What a car's fuel costs, and who pays what.
 import ./carpool { Carpool }
-import ./fan { Fan }
+import ./fan { Fan, FanId, Leg }
 
 // `seats` counts both legs, so an adult with one child who goes there and back in the car has four.
 pub data Share { fan: Fan, seats: Int, cents: Int }
@@ -10,7 +10,23 @@ pub type Bill { pub readonly cents: Int, pub readonly shares: List<Share> }
 
 // The driver's share comes first.
 pub fn Bill.of(car: Carpool) -> Bill {
-  claim result.cents == cost(car)
+  // The cost is the driver's rate over both trips, to the nearest cent.
+  claim car.driver.car is some(own)
+    and -50_000
+      < result.cents * 100_000
+        - (meters_on(car, :out) + meters_on(car, :home)) * own.cents_per_100_km
+      <= 50_000
+
+  // Each adult who rode has exactly one share, and nobody else has one.
+  claim every id: FanId {
+    result.shares.count(share => share.fan.id == id) == if rode(car, id) { 1 } else { 0 }
+  }
+
+  // A share is for the seats that its adult and their children took.
+  claim every share in result.shares {
+    (car.aboard(:out).has(share.fan) or car.aboard(:home).has(share.fan))
+      and share.seats == seats_on(car, :out, share.fan.id) + seats_on(car, :home, share.fan.id)
+  }
 
   // Nobody is paid to travel, and everyone pays for their own seats, to within a cent.
   claim every share in result.shares {
@@ -18,8 +34,21 @@ pub fn Bill.of(car: Carpool) -> Bill {
   }
 
   cents = cost(car)
-  unpaid = car.everyone().map(fan => Share { fan, seats: seats_taken(car, fan), cents: 0 })
+  unpaid = car.everyone().map(fan => Share { fan, seats: seats_taken(car, fan.id), cents: 0 })
   Bill { cents, shares: split(cents, unpaid) }
+}
+
+spec fn meters_on(car: Carpool, leg: Leg) -> Int { car.ride(leg)?.meters else 0 }
+
+spec fn rode(car: Carpool, id: FanId) -> Bool {
+  any leg: Leg {
+    any fan in car.aboard(leg) { fan.id == id }
+  }
+}
+
+spec fn seats_on(car: Carpool, leg: Leg, id: FanId) -> Int {
+  car.aboard(leg)
+    .sum(fan => if fan.id == id { 1 + fan.children.count(child => child.is_coming) } else { 0 })
 }
 
 // The cost is rounded once, to the nearest cent.
@@ -28,12 +57,10 @@ fn cost(car: Carpool) -> Size {
   (car.meters() * rate + 50_000) / 100_000
 }
 
-fn seats_taken(car: Carpool, fan: Fan) -> Size {
-  if car.carries(:out, fan.id) and car.carries(:home, fan.id) {
-    2 * fan.heads()
-  } else {
-    fan.heads()
-  }
+fn seats_taken(car: Carpool, id: FanId) -> Size {
+  claim result == seats_on(car, :out, id) + seats_on(car, :home, id)
+
+  (car.aboard(:out) + car.aboard(:home)).filter(fan => fan.id == id).sum(fan => fan.heads())
 }
 
 spec fn is_fair(share: Share, cents: Int, all_seats: Int) -> Bool {
@@ -43,6 +70,10 @@ spec fn is_fair(share: Share, cents: Int, all_seats: Int) -> Bool {
 // What's lost by rounding one share down is carried to the next, so nothing is lost in the end.
 fn split(cents: Size, unpaid: [Share]) -> List<Share> {
   require unpaid.size > 0 and every share in unpaid { share.seats > 0 }
+  claim result.size == unpaid.size and every at, share in result {
+    share.fan == unpaid[at].fan and share.seats == unpaid[at].seats
+  }
+
   claim result.sum(share => share.cents) == cents
   claim result.sum(share => share.seats) == unpaid.sum(share => share.seats)
   claim every share in result {

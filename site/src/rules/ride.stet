@@ -18,6 +18,7 @@ pub type Ride {
   pub readonly detour_meters: Int,
 }
   claim @fans.size > 0 and @times.size == @fans.size
+  claim @fans.all_distinct(fan => fan.id)
   // The distances are those of this route, and the detour is what it adds to the driver's own way.
   claim @meters == route.length(@fixture, @fans) + @fixture.road_km * 1000
   claim @detour_meters == route.length(@fixture, @fans) - route.length(@fixture, @fans[..1])
@@ -58,6 +59,10 @@ pub fn Ride.of(fixture: Fixture, leg: Leg, fans: [Fan]) -> Ride fails Misfit {
   }
 
   car = fans[0].offered_car() else fail Misfit.no_car
+  if any at, fan in fans { fans[..at].any(other => other.id == fan.id) } {
+    fail Misfit.already_seated
+  }
+
   if fans.sum(fan => fan.heads()) > car.seats { fail Misfit.too_few_seats }
   at_ground = match leg {
     :out => fixture.arrival()

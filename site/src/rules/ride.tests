@@ -54,3 +54,7 @@ test "only a car that's offered is used" {
     Fan { ..ann, car: Car { is_offered: false } },
   ]) fails Misfit.no_car
 }
+
+test "nobody is in a car twice" {
+  expect Ride.of(test_fixture, :out, [ann, bo]).with_fan(bo) fails Misfit.already_seated
+}

@@ -24,6 +24,10 @@ pub fn Summary.of(club: Club, plan: Plan) -> Summary {
     fan.travel == :absent or plan.is_seated(fan.id) or result.waiting.has(fan)
   }
 
+  // Every car is shown once, with its own bill.
+  claim is_permutation(result.cars.map(car => car.pool), plan.cars)
+  claim every car in result.cars { car.bill == Bill.of(car.pool) }
+
   var cars = plan.cars.map(pool => {
     id = pool.driver.id
     CarSummary { id, pool, note: club.note(id), bill: Bill.of(pool) }
