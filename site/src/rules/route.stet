@@ -6,6 +6,8 @@ import ./fan { Fan, Leg }
 import ./fixture { Fixture }
 import ./sketch { Spot }
 
+part route_proofs
+
 const meters_a_minute = 600
 const minutes_a_stop = 2
 
@@ -31,11 +33,31 @@ pub spec fn length(fixture: Fixture, route: [Fan]) -> Int {
   distance(fixture, route[0].home, start_of(fixture, route[1..])) + length(fixture, route[1..])
 }
 
-// The minutes between the first home and the ground, at 36 km/h and two minutes a stop in town.
+// The minutes between the first home and the ground.
 pub spec fn duration(fixture: Fixture, route: [Fan]) -> Int {
   if route.size == 0 { return fixture.road_minutes }
   hop = distance(fixture, route[0].home, start_of(fixture, route[1..]))
-  (hop * 60).ceil_div(36_000) + 2 + duration(fixture, route[1..])
+  hop_time(hop) + duration(fixture, route[1..])
+}
+
+// It's 36 km/h in town, rounded up to a minute, and two minutes a stop.
+spec fn hop_time(meters: Int) -> Int { (meters * 60).ceil_div(36_000) + 2 }
+
+// Whether the car can arrive on time without collecting anyone before they're ready.
+pub spec fn is_timely(fixture: Fixture, leg: Leg, route: [Fan]) -> Bool {
+  leg == :home or every stop, fan in route {
+    if fan.ready_at is some(ready) {
+      ready <= fixture.kickoff - fixture.minutes_early - duration(fixture, route[stop..])
+    }
+  }
+}
+
+// Whether this is a timely route through just these fans, which starts with the same driver.
+pub spec fn is_order_for(fixture: Fixture, leg: Leg, fans: [Fan], order: [Fan]) -> Bool {
+  fans.size > 0
+    and is_permutation(order, fans)
+    and order[0] == fans[0]
+    and is_timely(fixture, leg, order)
 }
 
 // The time for one hop in town, and for getting in or out of the car.
@@ -85,7 +107,12 @@ pub fn minutes_from_ground(fixture: Fixture, route: [Fan]) -> List<Int> {
 // one. The driver comes first, and stays first.
 pub fn shortest(fixture: Fixture, leg: Leg, fans: [Fan]) -> List<Fan>? {
   require fans.size > 0
-  claim if result is some(route) { is_permutation(route, fans) and route[0] == fans[0] }
+  claim if result is some(route) { is_order_for(fixture, leg, fans, route) }
+  claim every order: List<Fan> {
+    if is_order_for(fixture, leg, fans, order) {
+      result is some(route) and length(fixture, route) <= length(fixture, order)
+    }
+  }
 
   // Sorting settles any tie in the same way, whoever joined the car first.
   var route = [fans[0]] + fans[1..].sorted_by(fan => Int(fan.id))
@@ -97,6 +124,12 @@ pub fn shortest(fixture: Fixture, leg: Leg, fans: [Fan]) -> List<Fan>? {
   }
 
   search(fixture, leg, edit route, route.size - 1, road, edit best)
+  prove every order: List<Fan> {
+    if is_order_for(fixture, leg, fans, order) { is_no_longer(fixture, best, order) }
+  } by {
+    prove is_option(fixture, leg, route, route.size - 1, order) by { unfold is_option }
+  }
+
   best?.route
 }
 
@@ -106,6 +139,10 @@ type Found { route: List<Fan>, meters: Int }
 type Tail { start: Spot, meters: Int, minute: Int }
 
 fn Tail.after(self, fixture: Fixture, fan: Fan) -> Tail {
+  spec meters = distance(fixture, fan.home, @start)
+  claim result.start == fan.home and result.meters == @meters + meters
+  claim result.minute == @minute - hop_time(meters)
+
   hop = fixture.meters(fan.home, @start)
   Tail { start: fan.home, meters: @meters + hop, minute: @minute - hop_minutes(hop) }
 }
@@ -121,23 +158,41 @@ fn search(
   edit best: Found?,
 ) {
   require 0 <= last < route.size
+  proved require is_tail(fixture, leg, route[last + 1..], tail)
   claim route == old route
-  claim best == old best
-    or (best is some(found) and is_permutation(found.route, route) and found.route[0] == route[0])
+  claim best == old best or improves(fixture, leg, route, old best, best)
+  claim every order: List<Fan> {
+    if is_option(fixture, leg, route, last, order) { is_no_longer(fixture, best, order) }
+  }
 
+  // Going straight from the driver's home to the tail is as short and as quick as any order can be.
   straight = tail.after(fixture, route[0])
+  proof straight_is_best(fixture, leg, route, last)
   if best is some(found) and found.meters <= straight.meters { return }
   if leg == :out and not route[0].is_ready_at(straight.minute) { return }
   if last == 0 {
+    proof one_more_stop(fixture, leg, route, 0)
     best = Found { route, meters: straight.meters }
     return
   }
 
-  for stop in 1..=last {
+  for stop in 1..last + 1 {
+    invariant route == old route
+    invariant best == old best or improves(fixture, leg, route, old best, best)
+    invariant every order: List<Fan> {
+      if is_option(fixture, leg, route, last, order) and route[1..stop].has(order[last]) {
+        is_no_longer(fixture, best, order)
+      }
+    }
+
     longer = tail.after(fixture, route[stop])
+    proof options_with_stop(fixture, leg, route, last, stop)
     if leg == :out and not route[stop].is_ready_at(longer.minute) { continue }
     route.swap(stop, last)
+    proof one_more_stop(fixture, leg, route, last)
     search(fixture, leg, edit route, last - 1, longer, edit best)
     route.swap(stop, last)
   }
+
+  proof some_stop_is_last(fixture, leg, route, last)
 }

@@ -39,6 +39,39 @@ pub fn Spot.units_to(self, other: Spot) -> Int {
   if root * root == squared { root } else { root + 1 }
 }
 
+pub proof fn no_short_cuts(start: Spot, stop: Spot, end: Spot) {
+  claim start.units_to(end) <= start.units_to(stop) + stop.units_to(end)
+
+  triangle(
+    stop.x - start.x,
+    stop.y - start.y,
+    start.units_to(stop),
+    end.x - stop.x,
+    end.y - stop.y,
+    stop.units_to(end),
+  )
+}
+
+// If a step of (x, y) is at most `first` long, and one of (u, v) at most `second`, then the two
+// together are at most their sum.
+proof fn triangle(x: Int, y: Int, first: Int, u: Int, v: Int, second: Int) {
+  require first >= 0 and x * x + y * y <= first * first
+  require second >= 0 and u * u + v * v <= second * second
+  claim (x + u) * (x + u) + (y + v) * (y + v) <= (first + second) * (first + second)
+
+  dot = x * u + y * v
+  cross = x * v - y * u
+  prove dot * dot + cross * cross == (x * x + y * y) * (u * u + v * v)
+  products_keep_order(x * x + y * y, first * first, u * u + v * v, second * second)
+  prove dot * dot <= (first * second) * (first * second)
+  prove dot <= first * second
+}
+
+proof fn products_keep_order(small: Int, large: Int, low: Int, high: Int) {
+  require 0 <= small <= large and 0 <= low <= high
+  claim small * low <= large * high
+}
+
 expect Spot { x: 10, y: 50 }.units_to(Spot { x: 40, y: 10 }) == 50
 expect Spot { x: 0, y: 0 }.units_to(Spot { x: 1, y: 1 }) == 2
 

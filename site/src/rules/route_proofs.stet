@@ -1,0 +1,176 @@
+// Why the search for a route misses nothing. It all rests on one fact: leaving out some stops never
+// makes a route longer or slower.
+part of route
+
+proof fn no_short_cuts(fixture: Fixture, start: Spot, stop: Spot, end: Spot) {
+  spec (direct, first, second) =
+    (distance(fixture, start, end), distance(fixture, start, stop), distance(fixture, stop, end))
+  claim direct <= first + second
+  claim hop_time(direct) <= hop_time(first) + hop_time(second)
+
+  sketch.no_short_cuts(start, stop, end)
+  prove direct <= first + second by { unfold distance }
+}
+
+// What putting one stop in front of a route does to it.
+proof fn first_stop(fixture: Fixture, leg: Leg, fan: Fan, rest: [Fan]) {
+  spec hop = distance(fixture, fan.home, start_of(fixture, rest))
+  claim length(fixture, [fan] + rest) == hop + length(fixture, rest)
+  claim duration(fixture, [fan] + rest) == hop_time(hop) + duration(fixture, rest)
+  claim is_timely(fixture, leg, [fan] + rest)
+    == (is_in_time(fixture, leg, fan, duration(fixture, [fan] + rest))
+      and is_timely(fixture, leg, rest))
+
+  route = [fan] + rest
+  prove route[1..] == rest and route[0..] == route
+  prove every stop in 0..rest.size {
+    route[stop + 1] == rest[stop] and route[stop + 1..] == rest[stop..]
+  }
+
+  prove every stop in 1..route.size {
+    route[stop] == rest[stop - 1] and route[stop..] == rest[stop - 1..]
+  }
+}
+
+spec fn is_in_time(fixture: Fixture, leg: Leg, fan: Fan, minutes: Int) -> Bool {
+  leg == :home
+    or if fan.ready_at is some(ready) {
+      ready <= fixture.kickoff - fixture.minutes_early - minutes
+    } else {
+      true
+    }
+}
+
+spec fn is_as_good(fixture: Fixture, leg: Leg, fewer: [Fan], more: [Fan]) -> Bool {
+  length(fixture, fewer) <= length(fixture, more)
+    and duration(fixture, fewer) <= duration(fixture, more)
+    and (is_timely(fixture, leg, fewer) or not is_timely(fixture, leg, more))
+}
+
+proof fn without_stop(fixture: Fixture, leg: Leg, route: [Fan], stop: Int) {
+  require 1 <= stop < route.size
+  claim is_as_good(fixture, leg, route.without(stop), route)
+
+  (first, rest) = (route[0], route[1..])
+  prove route == [first] + rest and route.without(stop) == [first] + rest.without(stop - 1)
+  first_stop(fixture, leg, first, rest)
+  first_stop(fixture, leg, first, rest.without(stop - 1))
+  if stop == 1 {
+    prove rest == [route[1]] + rest.without(0)
+    first_stop(fixture, leg, route[1], rest.without(0))
+    no_short_cuts(fixture, first.home, route[1].home, start_of(fixture, rest.without(0)))
+  } else {
+    without_stop(fixture, leg, rest, stop - 1)
+  }
+}
+
+proof fn without_stops_up_to(fixture: Fixture, leg: Leg, route: [Fan], last: Int) {
+  require 0 <= last < route.size
+  decreases last
+  claim is_as_good(fixture, leg, [route[0]] + route[last + 1..], route)
+
+  if last == 0 {
+    prove [route[0]] + route[1..] == route
+  } else {
+    fewer = route.without(last)
+    without_stop(fixture, leg, route, last)
+    without_stops_up_to(fixture, leg, fewer, last - 1)
+    prove [fewer[0]] + fewer[last..] == [route[0]] + route[last + 1..]
+  }
+}
+
+spec fn is_tail(fixture: Fixture, leg: Leg, stops: [Fan], tail: Tail) -> Bool {
+  tail.start == start_of(fixture, stops)
+    and tail.meters == length(fixture, stops)
+    and tail.minute == fixture.kickoff - fixture.minutes_early - duration(fixture, stops)
+    and is_timely(fixture, leg, stops)
+}
+
+// The orders that a search up to `last` has to cover.
+spec fn is_option(fixture: Fixture, leg: Leg, route: [Fan], last: Int, order: [Fan]) -> Bool {
+  opaque
+
+  claim if result { 0 <= last < route.size and order.size == route.size }
+
+  0 <= last < route.size
+    and is_order_for(fixture, leg, route, order)
+    and order[last + 1..] == route[last + 1..]
+}
+
+spec fn is_no_longer(fixture: Fixture, best: Found?, order: [Fan]) -> Bool {
+  best is some(found) and found.meters <= length(fixture, order)
+}
+
+spec fn improves(fixture: Fixture, leg: Leg, route: [Fan], before: Found?, after: Found?) -> Bool {
+  after is some(found)
+    and is_order_for(fixture, leg, route, found.route)
+    and found.meters == length(fixture, found.route)
+    and found.meters <= (before?.meters else found.meters)
+}
+
+// The minutes from this fan's home to the ground, if the car goes on by `rest`.
+spec fn duration_from(fixture: Fixture, fan: Fan, rest: [Fan]) -> Int {
+  hop_time(distance(fixture, fan.home, start_of(fixture, rest))) + duration(fixture, rest)
+}
+
+proof fn one_more_stop(fixture: Fixture, leg: Leg, route: [Fan], stop: Int) {
+  require 0 <= stop < route.size
+
+  spec (fan, rest) = (route[stop], route[stop + 1..])
+  claim length(fixture, route[stop..])
+    == distance(fixture, fan.home, start_of(fixture, rest)) + length(fixture, rest)
+  claim duration(fixture, route[stop..]) == duration_from(fixture, fan, rest)
+  claim is_timely(fixture, leg, route[stop..])
+    == (is_in_time(fixture, leg, fan, duration_from(fixture, fan, rest))
+      and is_timely(fixture, leg, rest))
+
+  prove route[stop..] == [fan] + rest
+  first_stop(fixture, leg, fan, rest)
+}
+
+proof fn straight_is_best(fixture: Fixture, leg: Leg, route: [Fan], last: Int) {
+  require 0 <= last < route.size
+
+  spec rest = route[last + 1..]
+  claim every order: List<Fan> {
+    if is_option(fixture, leg, route, last, order) {
+      distance(fixture, route[0].home, start_of(fixture, rest)) + length(fixture, rest)
+          <= length(fixture, order)
+        and is_in_time(fixture, leg, route[0], duration_from(fixture, route[0], rest))
+    }
+  } by {
+    unfold is_option
+    without_stops_up_to(fixture, leg, order, last)
+    first_stop(fixture, leg, route[0], rest)
+  }
+}
+
+// The options that call at this stop just before the tail are those of the next search down.
+proof fn options_with_stop(fixture: Fixture, leg: Leg, route: [Fan], last: Int, stop: Int) {
+  require 1 <= stop <= last < route.size
+  claim every order: List<Fan> {
+    if is_option(fixture, leg, route, last, order) and order[last] == route[stop] {
+      is_in_time(fixture, leg, route[stop], duration_from(fixture, route[stop], route[last + 1..]))
+        and is_option(fixture, leg, route.swapped(stop, last), last - 1, order)
+    }
+  } by {
+    unfold is_option
+    one_more_stop(fixture, leg, order, last)
+    permutation_swapped(route, stop, last)
+    prove order[last..] == [route[stop]] + route[last + 1..]
+    prove route.swapped(stop, last)[last..] == [route[stop]] + route[last + 1..]
+  }
+}
+
+proof fn some_stop_is_last(fixture: Fixture, leg: Leg, route: [Fan], last: Int) {
+  require 1 <= last < route.size
+  claim every order: List<Fan> {
+    if is_option(fixture, leg, route, last, order) { route[1..last + 1].has(order[last]) }
+  } by {
+    unfold is_option
+    prove order == [route[0]] + order[1..last + 1] + route[last + 1..]
+    prove route == [route[0]] + route[1..last + 1] + route[last + 1..]
+    permutation_count_of(order, route, order[last])
+    prove order[1..last + 1].count_of(order[last]) > 0
+  }
+}
