@@ -1,7 +1,7 @@
 // One car's whole day.
 import ./fan { Fan, FanId, Leg }
 import ./fixture { Fixture }
-import ./ride { Misfit, Ride }
+import ./ride as rides { Misfit, Ride }
 
 pub type Carpool { pub readonly driver: Fan, out: Ride?, home: Ride? }
   // The car goes wherever its driver goes, so it's never left at the ground by mistake.
@@ -19,8 +19,19 @@ pub spec fn Carpool.is_for(self, fixture: Fixture) -> Bool {
   (@out is none or @out?.fixture == fixture) and (@home is none or @home?.fixture == fixture)
 }
 
+pub spec fn can_drive(fixture: Fixture, driver: Fan) -> Bool {
+  driver.travel != :absent
+    and (not driver.wants(:out) or rides.can_share(fixture, :out, [driver]))
+    and (not driver.wants(:home) or rides.can_share(fixture, :home, [driver]))
+}
+
+pub spec fn Carpool.can_take(self, leg: Leg, fan: Fan) -> Bool {
+  @ride(leg) is some(ride) and rides.can_share(ride.fixture, leg, ride.fans + [fan])
+}
+
 // A car with only its driver, and the driver's children.
 pub fn Carpool.start(fixture: Fixture, driver: Fan) -> Carpool fails Misfit {
+  claim succeeds == can_drive(fixture, driver)
   claim if succeeds {
     result.driver == driver and result.is_for(fixture) and every leg: Leg {
       result.aboard(leg) == if driver.wants(leg) { [driver] } else { [] }
@@ -48,6 +59,13 @@ pub fn Carpool.aboard(self, leg: Leg) -> [Fan] {
 pub fn Carpool.carries(self, leg: Leg, id: FanId) -> Bool { @aboard(leg).any(fan => fan.id == id) }
 
 pub fn Carpool.with_fan(self, leg: Leg, fan: Fan) -> Carpool fails Misfit {
+  claim succeeds == @can_take(leg, fan)
+  claim if succeeds {
+    every fixture: Fixture { result.is_for(fixture) == @is_for(fixture) }
+  }
+
+  // Taking someone in never makes room for anyone else.
+  claim if succeeds { has_no_more_room(self, result) }
   claim if succeeds {
     result.driver == @driver
       and is_permutation(result.aboard(leg), @aboard(leg) + [fan])
@@ -55,9 +73,21 @@ pub fn Carpool.with_fan(self, leg: Leg, fan: Fan) -> Carpool fails Misfit {
   }
 
   ride = (@ride(leg) else fail Misfit.no_car).with_fan(fan)
+  prove every other: Fan {
+    if rides.can_share(ride.fixture, leg, ride.fans + [other]) { @can_take(leg, other) }
+  } by {
+    rides.fewer_can_share(ride.fixture, leg, @aboard(leg) + [other], fan, ride.fans + [other])
+  }
+
   match leg {
     :out => Carpool { ..self, out: ride }
     :home => Carpool { ..self, home: ride }
+  }
+}
+
+pub spec fn has_no_more_room(before: Carpool, after: Carpool) -> Bool {
+  after.driver == before.driver and every leg: Leg {
+    every fan: Fan { before.can_take(leg, fan) or not after.can_take(leg, fan) }
   }
 }
 

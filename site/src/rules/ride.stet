@@ -3,6 +3,8 @@ import ./fan { Fan, FanId, Leg }
 import ./fixture { Fixture }
 import ./route
 
+part ride_proofs
+
 // Why some fans can't share a car, in the order in which that's checked.
 pub type Misfit = no_car | already_seated | too_few_seats | leaving_times | not_ready | too_far
 
@@ -39,6 +41,12 @@ pub type Ride {
       if fan.ready_at is some(ready) { ready <= @times[stop] }
     }
   }
+  // The car leaves the ground as soon as the last of them is willing.
+  claim if @leg == :home {
+    any fan in @fans {
+      @at_ground == @fixture.kickoff + @fixture.match_minutes + fan.leaving.earliest
+    }
+  }
   // Nobody leaves the ground sooner or later than they said they would.
   claim if @leg == :home {
     every fan in @fans {
@@ -48,9 +56,57 @@ pub type Ride {
     }
   }
 
+// `can_share` asks for no more than a Ride's own rules do, so it can't hide a needless refusal.
+pub proof fn any_ride_is_allowed(ride: Ride) {
+  require ride.fans[0].travel != :absent
+  claim can_share(ride.fixture, ride.leg, ride.fans)
+
+  unfold can_share
+  prove is_within_detour(
+    ride.fixture,
+    ride.leg,
+    ride.fans,
+    ride.fans,
+    ride.fans[0].car?.detour_km else 0,
+  )
+}
+
+// Whether these fans, of whom the first drives, could make this trip together and break no rule.
+pub spec fn can_share(fixture: Fixture, leg: Leg, fans: [Fan]) -> Bool {
+  opaque
+
+  if fans.size == 0 or fans[0].travel == :absent { return false }
+  car = fans[0].car else return false
+  car.is_offered
+    and fans.all_distinct(fan => fan.id)
+    and fans.sum(fan => 1 + fan.children.count(child => child.is_coming)) <= car.seats
+    and (leg == :out or can_leave_together(fans))
+    and any order: List<Fan> { is_within_detour(fixture, leg, fans, order, car.detour_km) }
+}
+
+spec fn can_leave_together(fans: [Fan]) -> Bool {
+  every one in fans {
+    every other in fans { one.leaving.earliest <= other.leaving.latest }
+  }
+}
+
+spec fn is_within_detour(fixture: Fixture, leg: Leg, fans: [Fan], order: [Fan], km: Int) -> Bool {
+  route.is_order_for(fixture, leg, fans, order)
+    and route.length(fixture, order) - route.length(fixture, fans[..1]) <= km * 1000
+}
+
 // The best ride for these fans, of whom the first drives.
 pub fn Ride.of(fixture: Fixture, leg: Leg, fans: [Fan]) -> Ride fails Misfit {
   require fans.size > 0
+  claim succeeds == can_share(fixture, leg, fans) by { unfold can_share }
+  claim if succeeds {
+    every order: List<Fan> {
+      if route.is_order_for(fixture, leg, fans, order) {
+        route.length(fixture, result.fans) <= route.length(fixture, order)
+      }
+    }
+  }
+
   claim if succeeds {
     result.fixture == fixture
       and result.leg == leg
@@ -76,16 +132,19 @@ pub fn Ride.of(fixture: Fixture, leg: Leg, fans: [Fan]) -> Ride fails Misfit {
 
   times = route.minutes_from_ground(fixture, stops)
     .map(minutes => if leg == :out { at_ground - minutes } else { at_ground + minutes })
-  if leg == :out and any stop, fan in stops { not fan.is_ready_at(times[stop]) } {
-    fail Misfit.not_ready
-  }
-
   meters = town_meters + fixture.road_km * 1000
   Ride { fixture, leg, fans: stops, times, at_ground, meters, detour_meters }
 }
 
 // The soonest after full time that all of these fans are willing to leave.
 fn shared_wait(fans: [Fan]) -> Int? {
+  require fans.size > 0
+  claim (result is not none) == can_leave_together(fans)
+  claim if result is some(wait) {
+    fans.any(fan => fan.leaving.earliest == wait)
+      and fans.all(fan => fan.leaving.earliest <= wait <= fan.leaving.latest)
+  }
+
   wait = try fans.map(fan => fan.leaving.earliest).max()
   if fans.all(fan => wait <= fan.leaving.latest) { wait } else { none }
 }

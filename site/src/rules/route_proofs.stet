@@ -41,13 +41,13 @@ spec fn is_in_time(fixture: Fixture, leg: Leg, fan: Fan, minutes: Int) -> Bool {
     }
 }
 
-spec fn is_as_good(fixture: Fixture, leg: Leg, fewer: [Fan], more: [Fan]) -> Bool {
+pub spec fn is_as_good(fixture: Fixture, leg: Leg, fewer: [Fan], more: [Fan]) -> Bool {
   length(fixture, fewer) <= length(fixture, more)
     and duration(fixture, fewer) <= duration(fixture, more)
     and (is_timely(fixture, leg, fewer) or not is_timely(fixture, leg, more))
 }
 
-proof fn without_stop(fixture: Fixture, leg: Leg, route: [Fan], stop: Int) {
+pub proof fn without_stop(fixture: Fixture, leg: Leg, route: [Fan], stop: Int) {
   require 1 <= stop < route.size
   claim is_as_good(fixture, leg, route.without(stop), route)
 
