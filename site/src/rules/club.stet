@@ -54,6 +54,7 @@ pub fn Club.new() -> Club { Club { fans: [] } }
 
 pub fn Club.plan(self) -> Plan {
   claim result.fixture == @fixture and plans.has_only(result.cars, @fans)
+  claim every booking in @bookings { plans.is_settled(@fixture, result.cars, @fans, booking) }
 
   Plan.from_bookings(@fixture, @fans, @bookings)
 }
@@ -151,6 +152,8 @@ pub fn Club.replan(edit self) {
 
 // The plan as it would be if this fan gave up their seats.
 pub fn Club.plan_without(self, id: FanId) -> Plan {
+  claim result.fixture == @fixture and not result.is_seated(id)
+
   Plan.from_bookings(@fixture, @fans, @bookings.filter(booking => booking.fan != id))
 }
 
@@ -158,6 +161,9 @@ pub fn Club.plan_without(self, id: FanId) -> Plan {
 pub fn Club.reseat(edit self, booking: Booking) fails Misfit {
   claim if fails { identical(self, old self) }
   claim @fans == old @fans
+  claim if (old self).fan(booking.fan) is some(fan) {
+    succeeds == plans.fits(@fixture, (old self).plan_without(fan.id).cars, fan, booking)
+  }
 
   var plan = @plan_without(booking.fan)
   plan.book(@fan(booking.fan) else return, booking)

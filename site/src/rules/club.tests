@@ -160,3 +160,21 @@ test "someone in a pinned car keeps their other ride, even if two people could u
   club.replan()
   expect cars(club) == [" / Ed Gus", "Ann / Ann"]
 }
+
+test "a move by hand puts a passenger where they were sent, and moves nobody else" (seed: u32) {
+  set_time_limit(120s)
+  var rng = random.new(seed)
+  club = planned_club(random_fans(edit rng, 7))
+  before = club.plan()
+  drivers = before.cars.map(car => car.driver.id)
+  for fan in club.fans.filter(it => not drivers.has(it.id)) {
+    for (out, home) in drivers.flat_map(out => drivers.map(home => (out, home))) {
+      var moved = copy club
+      moved.reseat(Booking { fan: fan.id, out, home }) catch _ { continue }
+      after = moved.plan()
+      expect after.booking_of(fan.id).out == if fan.wants(:out) { some(out) } else { none }
+      expect after.booking_of(fan.id).home == if fan.wants(:home) { some(home) } else { none }
+      expect club.fans.all(it => it == fan or after.booking_of(it.id) == before.booking_of(it.id))
+    }
+  }
+}
