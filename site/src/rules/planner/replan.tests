@@ -1,0 +1,162 @@
+// Compares a replan, after pins and a cancellation, with every plan that the pins allow. It uses
+// none of the planner's code.
+import random
+import ../club { Club }
+import ../fan { Fan, FanId, Leg }
+import ../helpers { driver, leaving_within, planned_club, random_fans, seating }
+import ../plan { Booking, Plan }
+
+// A planned club in which a driver has just canceled. Most of the other cars that their passengers
+// use are pinned, so that places are often being kept.
+fn after_a_cancellation(seed: Int) -> Club {
+  var rng = random.new(seed)
+  var fans = random_fans(edit rng, 7)
+  for edit fan in fans {
+    if edit fan.car is some(car) { car.detour_km += 10 }
+  }
+
+  var club = planned_club(fans)
+  plan = club.plan()
+  quitter = rng.choice(plan.cars) else return club
+  for car in plan.cars {
+    shares_someone = car.everyone().any(fan => quitter.everyone().has(fan))
+    club.set_pinned(car.driver.id, rng.chance(if shares_someone { 0.8 } else { 0.4 }))
+  }
+
+  if rng.chance(0.5) {
+    club.change_fan(quitter.driver.id, fan => fan.withdraw_car())
+  } else {
+    club.change_fan(quitter.driver.id, fan => fan.travel = :absent)
+  }
+
+  // A volunteer who keeps the same hours can often bring the stranded back into their pinned cars.
+  if rng.chance(0.6) {
+    volunteer = driver(7, "Gus", rng.below(9) * 100, seats: rng.between(2, 5), detour_km: 30)
+    club.save_fan(Fan {
+      ..volunteer,
+      travel: quitter.driver.travel,
+      leaving: quitter.driver.leaving,
+    })
+  }
+
+  club
+}
+
+// Someone's place in a pinned car. It's either taken, or being kept for them.
+data Pin { fan: FanId, leg: Leg, driver: FanId, is_taken: Bool }
+
+fn pins_of(club: Club) -> List<Pin> {
+  plan = club.plan()
+  var pins = List<Pin>()
+  for car in plan.cars.filter(it => club.note(it.driver.id).is_pinned) {
+    for leg in Leg.all {
+      for fan in car.aboard(leg) + club.held_for(plan, car.driver.id, leg) {
+        pins.push(Pin { fan: fan.id, leg, driver: car.driver.id, is_taken: plan.is_seated(fan.id) })
+      }
+    }
+  }
+
+  pins
+}
+
+fn may_ride(pins: [Pin], fan: Fan, leg: Leg, car: FanId) -> Bool {
+  if not fan.wants(leg) { return true }
+  match pins.first_where(pin => pin.fan == fan.id and pin.leg == leg) {
+    some(pin) => pin.driver == car
+    none => not pins.any(pin => pin.driver == car)
+  }
+}
+
+fn with_booking(take plan: Plan, pins: [Pin], fan: Fan, out: FanId, home: FanId) -> List<Plan> {
+  if not may_ride(pins, fan, :out, out) or not may_ride(pins, fan, :home, home) { return [] }
+  plan.book(fan, Booking { fan: fan.id, out, home }) catch _ { return [] }
+  [plan]
+}
+
+fn allowed_plans(club: Club) -> List<Plan> {
+  pins = pins_of(club)
+  coming = club.fans.filter(fan => fan.travel != :absent)
+  var plans: List<Plan> = [Plan(club.fixture)]
+  for fan in coming {
+    plans = plans.flat_map(plan => [plan] + with_booking(plan, pins, fan, fan.id, fan.id))
+  }
+
+  for fan in coming {
+    plans = plans.flat_map(plan => {
+      drivers = plan.cars.map(car => car.driver.id)
+      choices = drivers
+        .flat_map(out => drivers.map(home => (out, home)))
+        .filter(((out, home)) => fan.travel == :both or out == home)
+      [plan] + choices.flat_map(((out, home)) => with_booking(plan, pins, fan, out, home))
+    })
+  }
+
+  plans.filter(plan => pins.all(pin => not pin.is_taken or plan.is_seated(pin.fan)))
+}
+
+// The people who are left, and then the adults among them who had a seat before the replan.
+fn shortfall(club: Club, before: Plan, plan: Plan) -> (Int, Int) {
+  left = club.fans.filter(fan => fan.travel != :absent and not plan.is_seated(fan.id))
+  (left.sum(fan => fan.heads()), left.count(fan => before.is_seated(fan.id)))
+}
+
+// A car counts as five earlier drives.
+fn turns(club: Club, plan: Plan) -> Int {
+  able = club.fans.filter(
+    fan => not with_booking(Plan(club.fixture), [], fan, fan.id, fan.id).is_empty()
+      and fan.travel != :absent
+  )
+  fewest = able.map(fan => fan.drives).min() else 0
+  plan.cars.sum(car => 5 + car.driver.drives - fewest)
+}
+
+fn expect_the_best_replan(club: Club) {
+  var replanned = copy club
+  replanned.replan()
+  (before, after) = (club.plan(), replanned.plan())
+  allowed = allowed_plans(club)
+  expect allowed.any(
+    plan => club.fans.all(fan => plan.booking_of(fan.id) == after.booking_of(fan.id))
+  )
+
+  (least, fairest) = allowed.map(plan => (shortfall(club, before, plan), turns(club, plan))).min()
+    else panic("the present plan is allowed")
+  expect shortfall(club, before, after) == least
+
+  // An earlier drive is priced at 40 km, so on this wide map a much shorter route can outweigh one.
+  expect turns(club, after) <= fairest + 1
+
+  // A place that was being kept is either taken up or still kept.
+  expect pins_of(club)
+    .all(pin => pins_of(replanned).has(Pin { ..pin, is_taken: after.is_seated(pin.fan) }))
+}
+
+test "a replan after a cancellation seats as many as the pins allow, with turns about as fair" (
+  seed: u32,
+) {
+  set_time_limit(120s)
+  expect_the_best_replan(after_a_cancellation(seed))
+}
+
+test "so does one in which places are being kept" {
+  set_time_limit(120s)
+  clubs = List
+    .filled_by(200, seed => after_a_cancellation(seed))
+    .filter(club => pins_of(club).any(pin => not pin.is_taken))
+  expect clubs.size >= 20
+  for club in clubs { expect_the_best_replan(club) }
+}
+
+test "someone whose place is being kept isn't asked to drive, until the car is unpinned" {
+  ann = driver(1, "Ann", 100)
+  di = Fan { ..leaving_within(driver(2, "Di", 500), 120, 180), drives: 1 }
+  ed = Fan { ..leaving_within(driver(3, "Ed", 200), 120, 180), travel: :home_only }
+  var club = planned_club([ann, di, ed])
+  club.set_pinned(ann.id, true)
+  club.remove_fan(ed.id)
+  club.replan()
+  expect seating(club.plan()) == ["Ann / Ann"]
+  club.set_pinned(ann.id, false)
+  club.replan()
+  expect seating(club.plan()).sorted() == ["Ann / Ann", "Di / Di"]
+}
