@@ -143,7 +143,9 @@ pub fn Club.set_pinned(edit self, driver: FanId, is_pinned: Bool) {
 }
 
 pub fn Club.replan(edit self) {
-  pinned = @notes.filter(note => note.is_pinned).map(note => note.driver)
+  // A file that was edited by hand may have bookings that the plan doesn't bear out.
+  @tidy()
+  pinned = @notes.map(note => note.driver).filter(driver => @note(driver).is_pinned)
   proposed = planner.propose(@fixture, @fans, @bookings, pinned)
   @bookings = proposed + @bookings.filter(old_one => not proposed.any(it => it.fan == old_one.fan))
   @tidy()

@@ -178,3 +178,27 @@ test "a move by hand puts a passenger where they were sent, and moves nobody els
     }
   }
 }
+
+test "pins hold in a file whose bookings and notes were edited by hand" (seed: u32) {
+  set_time_limit(120s)
+  var rng = random.new(seed)
+  var club = planned_club(random_fans(edit rng, 7))
+  for edit note in club.notes { note.is_pinned = rng.chance(0.6) }
+  for _ in 0..4 {
+    (fan, out, home) = (FanId(rng.below(8)), FanId(rng.below(8)), FanId(rng.below(8)))
+    club.bookings.insert(rng.below(club.bookings.size + 1), Booking { fan, out, home })
+  }
+
+  club.notes.push(CarNote { driver: FanId(rng.below(8)), number: 1, is_pinned: true })
+  expect_pins_to_hold(edit club)
+}
+
+test "a stray booking in a file doesn't take someone out of their pinned car" {
+  gus = driver(7, "Gus", 100)
+  var club = planned_club([ann, bo])
+  club.set_pinned(ann.id, true)
+  club.save_fan(gus)
+  club.bookings.insert(0, Booking { fan: bo.id, out: gus.id, home: gus.id })
+  club.replan()
+  expect cars(club) == ["Ann Bo / Ann Bo", "Gus / Gus"]
+}

@@ -29,7 +29,12 @@ pub fn Puzzle.new(fixture: Fixture, fans: [Fan], bookings: [Booking], pinned: [F
   plan = Plan.from_bookings(fixture, fans, bookings)
   fewest_drives = coming.filter(fan => can_drive(fixture, fan)).map(fan => fan.drives).min() else 0
   var parties = coming.map(fan => {
-    booking = bookings.first_where(it => it.fan == fan.id) else Booking { fan: fan.id }
+    booking = if plan.is_seated(fan.id) {
+      plan.booking_of(fan.id)
+    } else {
+      bookings.first_where(it => it.fan == fan.id) else Booking { fan: fan.id }
+    }
+
     Party {
       fan,
       heads: fan.heads(),
