@@ -5,6 +5,7 @@ import json { Json }
 import ./fan { Child, Fan, FanId, Leg, max_drives }
 import ./fixture { Fixture }
 import ./money { Currency }
+import ./pins
 import ./plan as plans { Booking, Plan }
 import ./planner/planner
 import ./ride { Misfit }
@@ -68,6 +69,10 @@ pub fn Club.note(self, driver: FanId) -> CarNote {
   var number = 1
   while @notes.any(note => note.number == number) { number += 1 }
   CarNote { driver, number }
+}
+
+fn Club.is_pinned(self, driver: FanId) -> Bool {
+  @notes.first_where(note => note.driver == driver)?.is_pinned else false
 }
 
 // Adds a fan, or replaces the one with their id.
@@ -142,10 +147,32 @@ pub fn Club.set_pinned(edit self, driver: FanId, is_pinned: Bool) {
   @tidy()
 }
 
+// The search isn't proved, so its answer is checked. A page undoes a change that panics.
 pub fn Club.replan(edit self) {
+  claim @fans == old @fans and @fixture == old @fixture
+  claim every car in (old self).plan().cars {
+    if (old self).is_pinned(car.driver.id) {
+      @is_pinned(car.driver.id) and pins.is_kept(car, @plan().cars, old @bookings)
+    }
+  }
+
+  before = copy self
+  @take_proposal()
+  plan = @plan()
+  for car in before.plan().cars {
+    if not before.is_pinned(car.driver.id) { continue }
+    if not @is_pinned(car.driver.id) or not pins.check(car, plan.cars, before.bookings) {
+      panic("the planner changed a pinned car")
+    }
+  }
+}
+
+fn Club.take_proposal(edit self) {
+  claim @fans == old @fans and @fixture == old @fixture
+
   // A file that was edited by hand may have bookings that the plan doesn't bear out.
   @tidy()
-  pinned = @notes.map(note => note.driver).filter(driver => @note(driver).is_pinned)
+  pinned = @notes.map(note => note.driver).filter(driver => @is_pinned(driver))
   proposed = planner.propose(@fixture, @fans, @bookings, pinned)
   @bookings = proposed + @bookings.filter(old_one => not proposed.any(it => it.fan == old_one.fan))
   @tidy()
@@ -236,7 +263,7 @@ fn Club.held_part(self, plan: Plan, booking: Booking) -> Booking? {
 
 fn Club.holder(self, plan: Plan, fan: Fan, leg: Leg, driver: FanId?) -> FanId? {
   car = try plan.cars.first_where(it => it.driver.id == driver)
-  if not fan.wants(leg) or not @note(car.driver.id).is_pinned { return none }
+  if not fan.wants(leg) or not @is_pinned(car.driver.id) { return none }
   _ = car.with_fan(leg, fan) catch _ { return none }
   driver
 }
