@@ -1,7 +1,10 @@
-import test_tabs { css }
-import ../page_helpers { in_car, open_club, open_small_club, stops, waiting }
+import json
+import test_tabs { BrowserTab, css, open_tab }
+import ../page_helpers { in_car, open_club, open_small_club, replan, stops, waiting }
+import ../rules/club { Club }
 import ../rules/fan { Fan }
 import ../rules/helpers { driver, planned_club, walker }
+import ../rules/message_model { expected_messages }
 
 with test_tabs
 
@@ -62,6 +65,28 @@ test "a car's message has its times, addresses, other cars and shares" {
 
   tab.reload()
   expect tab.texts(in_car("Ann", ".badge")) == ["Copied"] and tab.count(in_car("Bo", ".badge")) == 0
+}
+
+fn expect_every_message(tab: BrowserTab) {
+  club = json.decode<Club>(tab.stored(:local, "club") else "")
+  expected = expected_messages(club)
+  expect expected.size > 1 and expected.size == tab.count(css(".car"))
+  for at, car in club.plan().cars {
+    tab.click("Copy message for {car.driver.name}'s car")
+    expect tab.copied() == expected[at]
+  }
+}
+
+test "every car in the sample copies its own whole message, before and after a cancellation" {
+  set_time_limit(120s)
+  tab = open_tab("/")
+  tab.click("Pin Gita's car")
+  expect_every_message(tab)
+  tab.click("Bill cancels")
+  tab.click("Can't drive, but needs a ride")
+  expect_every_message(tab)
+  replan(tab)
+  expect_every_message(tab)
 }
 
 test "a message can be read without copying it" {
