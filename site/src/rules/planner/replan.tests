@@ -160,3 +160,19 @@ test "someone whose place is being kept isn't asked to drive, until the car is u
   club.replan()
   expect seating(club.plan()).sorted() == ["Ann / Ann", "Di / Di"]
 }
+
+test "in a club of forty with most cars pinned, a cancellation is mended round them" {
+  set_time_limit(120s)
+  var rng = random.new(each(0..12))
+  var club = planned_club(random_fans(edit rng, 40))
+  for car in club.plan().cars { club.set_pinned(car.driver.id, rng.chance(0.7)) }
+  quitter = rng.choice(club.plan().cars) else panic("someone of forty can drive")
+  club.change_fan(quitter.driver.id, fan => fan.withdraw_car())
+  (before, pins) = (club.plan(), pins_of(club))
+  club.replan()
+  after = club.plan()
+  expect pins.all(pin => after.is_seated(pin.fan) or not pin.is_taken)
+  expect pins_of(club).map(pin => (Int(pin.fan), Int(pin.leg), Int(pin.driver))).sorted()
+    == pins.map(pin => (Int(pin.fan), Int(pin.leg), Int(pin.driver))).sorted()
+  expect shortfall(club, before, after) <= shortfall(club, before, before)
+}
