@@ -8,11 +8,21 @@ data Trips { driver: Fan, out: List<Fan>, home: List<Fan> }
 
 // They're in the order of the plan's cars.
 pub fn expected_messages(club: Club) -> List<Text> {
-  cars = club.plan().cars.map(car => Trips { driver: car.driver, out: car.aboard(:out), home: car.aboard(:home) })
+  cars = club.plan().cars
+    .map(car => Trips { driver: car.driver, out: car.aboard(:out), home: car.aboard(:home) })
   cars.map(car => {
-    title = if club.fixture.opponent == "" { "The next away match" } else { "Away at {club.fixture.opponent}" }
+    title = if club.fixture.opponent == "" {
+      "The next away match"
+    } else {
+      "Away at {club.fixture.opponent}"
+    }
+
     lines = ["{car.driver.name}'s car", "{title}, kick-off {when(club.fixture.kickoff)}", "", "Out"]
-      + out_lines(club, cars, car) + ["", "Home"] + home_lines(club, cars, car) + [""] + fuel_lines(club, car)
+      + out_lines(club, cars, car)
+      + ["", "Home"]
+      + home_lines(club, cars, car)
+      + [""]
+      + fuel_lines(club, car)
     lines.join("\n")
   })
 }
@@ -36,7 +46,8 @@ fn out_lines(club: Club, cars: [Trips], car: Trips) -> List<Text> {
 }
 
 fn home_lines(club: Club, cars: [Trips], car: Trips) -> List<Text> {
-  wait = car.home.map(fan => fan.leaving.earliest).max() else return ["This car doesn't make this trip."]
+  wait =
+    car.home.map(fan => fan.leaving.earliest).max() else return ["This car doesn't make this trip."]
   var minute = club.fixture.kickoff + club.fixture.match_minutes + wait
   var lines: List<Text> = ["{when(minute)} Leave the ground"]
   minute += club.fixture.road_minutes
@@ -70,7 +81,9 @@ fn fuel_lines(club: Club, car: Trips) -> List<Text> {
   meters = trips.sum(route => hops(club, route).sum() + club.fixture.road_km * 1000)
   cents = nearest(meters * (car.driver.car?.cents_per_100_km else 0), 100_000)
   tenths = nearest(meters, 100)
-  var lines: List<Text> = ["Fuel: {money(club, cents)} for {(tenths / 10).with_commas()}.{tenths % 10} km"]
+  var lines: List<Text> = [
+    "Fuel: {money(club, cents)} for {(tenths / 10).with_commas()}.{tenths % 10} km",
+  ]
 
   // Each pays what brings the total up to the seats so far, rounded down.
   riders = car.out + car.home
@@ -110,6 +123,11 @@ fn when(minute: Int) -> Text {
 }
 
 fn money(club: Club, cents: Int) -> Text {
-  sign = match club.currency { :pound => "£"; :euro => "€"; :dollar => "$" }
+  sign = match club.currency {
+    :pound => "£"
+    :euro => "€"
+    :dollar => "$"
+  }
+
   "{sign}{(cents / 100).with_commas()}.{cents / 10 % 10}{cents % 10}"
 }
