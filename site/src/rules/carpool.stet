@@ -122,4 +122,8 @@ proof fn is_listed_once(fans: [Fan], id: FanId) {
   if fans.size > 0 { is_listed_once(fans[..fans.size - 1], id) }
 }
 
-pub fn Carpool.gives_a_lift(self) -> Bool { @everyone().size > 1 }
+pub fn Carpool.gives_a_lift(self) -> Bool {
+  claim result == (@aboard(:out).size > 1 or @aboard(:home).size > 1)
+
+  @everyone().size > 1
+}

@@ -213,8 +213,18 @@ pub fn Club.held_for(self, plan: Plan, driver: FanId, leg: Leg) -> List<Fan> {
 }
 
 pub fn Club.finish_match(edit self) {
-  if @bookings.is_empty() { return }
-  drivers = @plan().cars.filter(car => car.gives_a_lift()).map(car => car.driver)
+  // Those who drove another adult get one more drive, up to the limit, and nobody else does.
+  claim @fans.size == (old @fans).size and every at, fan in old @fans {
+    gave_a_lift = any car in (old self).plan().cars { car.driver == fan and car.gives_a_lift() }
+    @fans[at].drives == if gave_a_lift and fan.drives < 999 { fan.drives + 1 } else { fan.drives }
+  }
+
+  // Nobody's wish to go one way is carried over, where it would strand them.
+  claim (old self).plan().cars.is_empty() or every fan in @fans { fan.travel is :both | :absent }
+
+  cars = @plan().cars
+  if cars.is_empty() { return }
+  drivers = cars.filter(car => car.gives_a_lift()).map(car => car.driver)
   @past.push(PastMatch { title: @fixture.title(), drivers: drivers.map(fan => fan.name).sorted() })
   for edit fan in @fans {
     if drivers.has(fan) { fan.drives = min(fan.drives + 1, max_drives) }
