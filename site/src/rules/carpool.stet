@@ -108,7 +108,6 @@ pub fn Carpool.everyone(self) -> List<Fan> {
       and home_only.count(fan => fan.id == id)
         == (if @carries(:home, id) and not @carries(:out, id) { 1 } else { 0 })
   } by {
-    is_listed_once(@aboard(:out), id)
     is_listed_once(home_only, id)
   }
 

@@ -60,7 +60,7 @@ fn cost(car: Carpool) -> Size {
 fn seats_taken(car: Carpool, id: FanId) -> Size {
   claim result == seats_on(car, :out, id) + seats_on(car, :home, id)
 
-  (car.aboard(:out) + car.aboard(:home)).filter(fan => fan.id == id).sum(fan => fan.heads())
+  (car.aboard(:out) + car.aboard(:home)).sum(fan => if fan.id == id { fan.heads() } else { 0 })
 }
 
 spec fn is_fair(share: Share, cents: Int, all_seats: Int) -> Bool {
@@ -82,9 +82,8 @@ fn split(cents: Size, unpaid: [Share]) -> List<Share> {
 
   all_seats = unpaid.sum(share => share.seats)
   var shares = List<Share>(), carry = 0
-  for at, share in unpaid {
+  for share in unpaid {
     invariant 0 <= carry < all_seats
-    invariant shares.sum(it => it.seats) == unpaid[..at].sum(it => it.seats)
     invariant shares.sum(it => it.cents) * all_seats + carry == cents * shares.sum(it => it.seats)
 
     due = cents * share.seats + carry

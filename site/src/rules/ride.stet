@@ -60,15 +60,6 @@ pub type Ride {
 pub proof fn any_ride_is_allowed(ride: Ride) {
   require ride.fans[0].travel != :absent
   claim can_share(ride.fixture, ride.leg, ride.fans)
-
-  unfold can_share
-  prove is_within_detour(
-    ride.fixture,
-    ride.leg,
-    ride.fans,
-    ride.fans,
-    ride.fans[0].car?.detour_km else 0,
-  )
 }
 
 // Whether these fans, of whom the first drives, could make this trip together and break no rule.

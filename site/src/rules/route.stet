@@ -124,12 +124,6 @@ pub fn shortest(fixture: Fixture, leg: Leg, fans: [Fan]) -> List<Fan>? {
   }
 
   search(fixture, leg, edit route, route.size - 1, road, edit best)
-  prove every order: List<Fan> {
-    if is_order_for(fixture, leg, fans, order) { is_no_longer(fixture, best, order) }
-  } by {
-    prove is_option(fixture, leg, route, route.size - 1, order) by { unfold is_option }
-  }
-
   best?.route
 }
 
@@ -171,7 +165,6 @@ fn search(
   if best is some(found) and found.meters <= straight.meters { return }
   if leg == :out and not route[0].is_ready_at(straight.minute) { return }
   if last == 0 {
-    proof one_more_stop(fixture, leg, route, 0)
     best = Found { route, meters: straight.meters }
     return
   }
@@ -189,7 +182,6 @@ fn search(
     proof options_with_stop(fixture, leg, route, last, stop)
     if leg == :out and not route[stop].is_ready_at(longer.minute) { continue }
     route.swap(stop, last)
-    proof one_more_stop(fixture, leg, route, last)
     search(fixture, leg, edit route, last - 1, longer, edit best)
     route.swap(stop, last)
   }

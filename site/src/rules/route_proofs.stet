@@ -9,7 +9,6 @@ proof fn no_short_cuts(fixture: Fixture, start: Spot, stop: Spot, end: Spot) {
   claim hop_time(direct) <= hop_time(first) + hop_time(second)
 
   sketch.no_short_cuts(start, stop, end)
-  prove direct <= first + second by { unfold distance }
 }
 
 // What putting one stop in front of a route does to it.
@@ -20,16 +19,6 @@ proof fn first_stop(fixture: Fixture, leg: Leg, fan: Fan, rest: [Fan]) {
   claim is_timely(fixture, leg, [fan] + rest)
     == (is_in_time(fixture, leg, fan, duration(fixture, [fan] + rest))
       and is_timely(fixture, leg, rest))
-
-  route = [fan] + rest
-  prove route[1..] == rest and route[0..] == route
-  prove every stop in 0..rest.size {
-    route[stop + 1] == rest[stop] and route[stop + 1..] == rest[stop..]
-  }
-
-  prove every stop in 1..route.size {
-    route[stop] == rest[stop - 1] and route[stop..] == rest[stop - 1..]
-  }
 }
 
 spec fn is_in_time(fixture: Fixture, leg: Leg, fan: Fan, minutes: Int) -> Bool {
@@ -52,12 +41,9 @@ pub proof fn without_stop(fixture: Fixture, leg: Leg, route: [Fan], stop: Int) {
   claim is_as_good(fixture, leg, route.without(stop), route)
 
   (first, rest) = (route[0], route[1..])
-  prove route == [first] + rest and route.without(stop) == [first] + rest.without(stop - 1)
   first_stop(fixture, leg, first, rest)
   first_stop(fixture, leg, first, rest.without(stop - 1))
   if stop == 1 {
-    prove rest == [route[1]] + rest.without(0)
-    first_stop(fixture, leg, route[1], rest.without(0))
     no_short_cuts(fixture, first.home, route[1].home, start_of(fixture, rest.without(0)))
   } else {
     without_stop(fixture, leg, rest, stop - 1)
@@ -69,13 +55,10 @@ proof fn without_stops_up_to(fixture: Fixture, leg: Leg, route: [Fan], last: Int
   decreases last
   claim is_as_good(fixture, leg, [route[0]] + route[last + 1..], route)
 
-  if last == 0 {
-    prove [route[0]] + route[1..] == route
-  } else {
+  if last > 0 {
     fewer = route.without(last)
     without_stop(fixture, leg, route, last)
     without_stops_up_to(fixture, leg, fewer, last - 1)
-    prove [fewer[0]] + fewer[last..] == [route[0]] + route[last + 1..]
   }
 }
 
@@ -113,21 +96,7 @@ spec fn duration_from(fixture: Fixture, fan: Fan, rest: [Fan]) -> Int {
   hop_time(distance(fixture, fan.home, start_of(fixture, rest))) + duration(fixture, rest)
 }
 
-proof fn one_more_stop(fixture: Fixture, leg: Leg, route: [Fan], stop: Int) {
-  require 0 <= stop < route.size
-
-  spec (fan, rest) = (route[stop], route[stop + 1..])
-  claim length(fixture, route[stop..])
-    == distance(fixture, fan.home, start_of(fixture, rest)) + length(fixture, rest)
-  claim duration(fixture, route[stop..]) == duration_from(fixture, fan, rest)
-  claim is_timely(fixture, leg, route[stop..])
-    == (is_in_time(fixture, leg, fan, duration_from(fixture, fan, rest))
-      and is_timely(fixture, leg, rest))
-
-  prove route[stop..] == [fan] + rest
-  first_stop(fixture, leg, fan, rest)
-}
-
+// No option is shorter or quicker than going straight from the driver's home to the tail.
 proof fn straight_is_best(fixture: Fixture, leg: Leg, route: [Fan], last: Int) {
   require 0 <= last < route.size
 
@@ -139,9 +108,7 @@ proof fn straight_is_best(fixture: Fixture, leg: Leg, route: [Fan], last: Int) {
         and is_in_time(fixture, leg, route[0], duration_from(fixture, route[0], rest))
     }
   } by {
-    unfold is_option
     without_stops_up_to(fixture, leg, order, last)
-    first_stop(fixture, leg, route[0], rest)
   }
 }
 
@@ -153,24 +120,16 @@ proof fn options_with_stop(fixture: Fixture, leg: Leg, route: [Fan], last: Int, 
       is_in_time(fixture, leg, route[stop], duration_from(fixture, route[stop], route[last + 1..]))
         and is_option(fixture, leg, route.swapped(stop, last), last - 1, order)
     }
-  } by {
-    unfold is_option
-    one_more_stop(fixture, leg, order, last)
-    permutation_swapped(route, stop, last)
-    prove order[last..] == [route[stop]] + route[last + 1..]
-    prove route.swapped(stop, last)[last..] == [route[stop]] + route[last + 1..]
   }
 }
 
+// Every option has one of the remaining stops just before the tail, so the loop covers them all.
 proof fn some_stop_is_last(fixture: Fixture, leg: Leg, route: [Fan], last: Int) {
   require 1 <= last < route.size
   claim every order: List<Fan> {
     if is_option(fixture, leg, route, last, order) { route[1..last + 1].has(order[last]) }
   } by {
-    unfold is_option
     prove order == [route[0]] + order[1..last + 1] + route[last + 1..]
-    prove route == [route[0]] + route[1..last + 1] + route[last + 1..]
     permutation_count_of(order, route, order[last])
-    prove order[1..last + 1].count_of(order[last]) > 0
   }
 }

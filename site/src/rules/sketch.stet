@@ -64,12 +64,17 @@ proof fn triangle(x: Int, y: Int, first: Int, u: Int, v: Int, second: Int) {
   prove dot * dot + cross * cross == (x * x + y * y) * (u * u + v * v)
   products_keep_order(x * x + y * y, first * first, u * u + v * v, second * second)
   prove dot * dot <= (first * second) * (first * second)
-  prove dot <= first * second
+  roots_keep_order(dot, first * second)
 }
 
 proof fn products_keep_order(small: Int, large: Int, low: Int, high: Int) {
   require 0 <= small <= large and 0 <= low <= high
   claim small * low <= large * high
+}
+
+proof fn roots_keep_order(small: Int, large: Int) {
+  require large >= 0 and small * small <= large * large
+  claim small <= large
 }
 
 expect Spot { x: 10, y: 50 }.units_to(Spot { x: 40, y: 10 }) == 50
