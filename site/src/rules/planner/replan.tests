@@ -3,7 +3,7 @@
 import random
 import ../club { Club }
 import ../fan { Fan, FanId, Leg }
-import ../helpers { driver, leaving_within, planned_club, random_fans, seating }
+import ../helpers { driver, leaving_within, planned_club, random_fans, seating, walker }
 import ../plan { Booking, Plan }
 
 // A planned club in which a driver has just canceled. Most of the other cars that their passengers
@@ -175,4 +175,11 @@ test "in a club of forty with most cars pinned, a cancellation is mended round t
   expect pins_of(club).map(pin => (Int(pin.fan), Int(pin.leg), Int(pin.driver))).sorted()
     == pins.map(pin => (Int(pin.fan), Int(pin.leg), Int(pin.driver))).sorted()
   expect shortfall(club, before, after) <= shortfall(club, before, before)
+}
+
+test "nobody loses their seat to a newcomer who merely lives nearer the way" {
+  var club = planned_club([driver(1, "Ann", 500, seats: 2), walker(2, "Bo", 400)])
+  club.save_fan(walker(3, "Cy", 600))
+  club.replan()
+  expect seating(club.plan()) == ["Ann Bo / Ann Bo"]
 }
