@@ -57,7 +57,7 @@ pub spec fn has_only(cars: [Carpool], fans: [Fan]) -> Bool {
 
 // Whether a booking breaks no rule, given the cars as they are.
 pub spec fn fits(fixture: Fixture, cars: [Carpool], fan: Fan, booking: Booking) -> Bool {
-  if booking.is_driving() { return can_drive(fixture, fan) }
+  if booking.out == booking.fan or booking.home == booking.fan { return can_drive(fixture, fan) }
   (not fan.wants(:out) or has_room(cars, :out, booking.out, fan))
     and (not fan.wants(:home) or has_room(cars, :home, booking.home, fan))
 }

@@ -41,6 +41,12 @@ pub type Ride {
       if fan.ready_at is some(ready) { ready <= @times[stop] }
     }
   }
+  // No other order that keeps to everyone's times is shorter.
+  claim every order: List<Fan> {
+    if route.is_order_for(@fixture, @leg, @fans, order) {
+      route.length(@fixture, @fans) <= route.length(@fixture, order)
+    }
+  }
   // The car leaves the ground as soon as the last of them is willing.
   claim if @leg == :home {
     any fan in @fans {
@@ -90,14 +96,6 @@ spec fn is_within_detour(fixture: Fixture, leg: Leg, fans: [Fan], order: [Fan], 
 pub fn Ride.of(fixture: Fixture, leg: Leg, fans: [Fan]) -> Ride fails Misfit {
   require fans.size > 0
   claim succeeds == can_share(fixture, leg, fans) by { unfold can_share }
-  claim if succeeds {
-    every order: List<Fan> {
-      if route.is_order_for(fixture, leg, fans, order) {
-        route.length(fixture, result.fans) <= route.length(fixture, order)
-      }
-    }
-  }
-
   claim if succeeds {
     result.fixture == fixture
       and result.leg == leg
