@@ -39,24 +39,52 @@ by hand or a damaged file.
 - No car carries more adults and children than it has seats.
 - Children travel with their named adult. They're part of that adult's record, and a plan holds only
   whole records from the club's list, so it has no way to part them.
-- Each car's fuel shares add up exactly to its cost. None is negative, and each is within a cent of
-  its part of the seats taken. Working out the cost, and counting who took which seats, are only
-  tested.
 - A car goes only if it's offered, and makes just the trips that its driver makes.
-- No car's detour is over its driver's limit, nobody is collected before they're ready, and nobody
-  leaves the ground outside their own times. Working out the distances and times is only tested.
+- A car's distance, detour and times are those of its route, worked out from the homes on the map.
+  No detour is over its driver's limit, nobody is collected before they're ready, and nobody leaves
+  the ground outside their own times.
+- Each trip is put together in the shortest order that keeps to everyone's times.
+- A booking that breaks none of those rules is accepted. Nobody is left out whose booking could be
+  added to the finished plan, and nobody is put in a car that they weren't booked in. Which bookings
+  are made, and which are saved after an edit, is only tested.
+- A car's fuel costs its driver's rate over its distance, to the nearest cent, and the shares add up
+  exactly to that. Each adult who rode has exactly one share, and nobody else has one. None is
+  negative, and each is within a cent of the part of the seats that they and their children took.
 - Anyone who's coming and has no seat is on the list of those waiting.
 
-An empty plan would keep all of those rules, and no proof says what the page draws. So these are
-**only tested**:
+**Proved, for edits**
+
+- No edit loses or doubles a child. Saving a supporter's form puts each child on it with the adult
+  that it names, and leaves the other adults' children alone. Removing a supporter takes only the
+  children whom their form opened with. Planning, pins, cancellations, moves and changes to the
+  match or the season keep every child with their adult. Undo, Redo and opening another club replace
+  the whole club. Those are only tested, as are the form's own fields and buttons, and that a good
+  form is accepted.
+- A move by hand is refused only if it breaks a rule. Which cars its dialog offers, and that it
+  moves nobody else, are only tested.
+- Finishing a match adds one drive, up to 999, for each driver who took another adult, and for
+  nobody else. Nobody is left asking for one way.
+
+The proofs are about calls that return, so they don't rule out a panic. They stop at the figures:
+none says what the page draws, or what a message says.
+
+**Checked on every replan**
+
+- A pinned car still goes and stays pinned. It loses nobody, and gains only those whose places it
+  was keeping. The check is proved to be right, but the planner isn't proved to pass it. If it ever
+  didn't, the page would report a fault and keep the plan that it had.
+
+**Only tested**
 
 - The planner seats people well. It's a search that can miss the best plan. On random clubs of six
-  it's compared with every possible plan, and seats as many.
+  it's compared with every possible plan, and seats as many. After a cancellation in clubs of seven
+  or eight, with pins and kept places, it's compared with every plan that those allow.
 - It favors those who have driven less. It prefers to leave people where they are, though a
   cancellation can change any car that isn't pinned.
-- A replan takes nobody out of a pinned car, and adds only those whose places it was keeping.
-- Each car's stops are in the shortest order that keeps to everyone's times.
-- The cards, map, tables and messages show the plan's own figures.
+- A pinned car keeps the place of someone who has lost their other ride.
+- Each car's whole message is right. It's compared with a separate model, which works out the times
+  and shares for itself, for random clubs and for what each of the sample's cars copies.
+- The cards, map and tables show the plan's own figures, and the reasons for waiting are true.
 
 ## Where the brief was silent
 
@@ -67,12 +95,15 @@ An empty plan would keep all of those rules, and no proof says what the page dra
   the child does too, and the page asks you to choose another adult.
 - **A supporter's form** can't be saved, or remove them, once their details have changed in another
   tab. That could lose a child, or give one two adults.
-- **The planner** first seats as many people as it can. Then it weighs each car as 200 km of
-  driving, and adds 40 km for each time that its driver has driven more than the one who has driven
-  least. So the only driver in a far village may still drive every week.
+- **The planner** first seats as many people as it can, and in a tie prefers those who had seats.
+  Then it weighs each car as 200 km of driving, and adds 40 km for each time that its driver has
+  driven more than the one who has driven least. So the only driver in a far village may still drive
+  every week.
 - **A drive** is counted only for a driver who took another adult.
 - **A pin** stops the planner, but not your own edits. Someone in a pinned car who loses their other
-  ride is taken off both trips, and the pinned car keeps their place.
+  ride is taken off both trips, and the pinned car keeps their place. Until it's unpinned, the
+  planner won't move them to another car on that trip or ask them to drive, even if that leaves them
+  waiting.
 - **Fuel** is split by seats, over both trips. The driver pays a share, and adults pay for their
   children.
 - **A car** has up to nine seats, and leaves the ground as soon as everyone in it is willing.
@@ -82,8 +113,9 @@ An empty plan would keep all of those rules, and no proof says what the page dra
 ## The code
 
 In site/src, rules/ has no vars or views. Start at `plan.stet`, `ride.stet` and `fuel.stet`, which
-have the claims, and `planner/`, which only proposes. `state.stet` keeps the club, and views/ draws
-it.
+have the main claims, and `planner/`, which only proposes. The claims about edits are in `club.stet`
+and `fan_form.stet`, and the longer proofs are in the `_proofs.stet` files. `state.stet` keeps the
+club, and views/ draws it.
 
 It uses Stet's look, data tables, zoomable frame, dragging, undo, dialogs, menus, tabs, toasts,
 tooltips, shortcuts, icons and file button. These parts were left:
