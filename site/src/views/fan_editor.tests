@@ -1,6 +1,7 @@
 import test_tabs { BrowserTab, css, open_tab }
-import ../page_helpers { open_club, open_small_club, replan, stops, totals, waiting }
+import ../page_helpers { drivers, open_club, open_small_club, replan, stops, totals, waiting }
 import ../rules/club { Club }
+import ../rules/helpers { driver, planned_club, walker }
 
 with test_tabs
 
@@ -144,4 +145,29 @@ test "removing an adult doesn't take a child whom another tab has just given the
   first.click("Remove")
   expect first.has_text(css("dialog .alert"), "Their details have changed")
   expect stops(second, "Ann", "out")[1..3] == ["12:19 Ed with Kit", "12:26 Cy"]
+}
+
+test "a child who's meant for someone who has since been removed doesn't go to a newcomer" {
+  first = open_small_club()
+  second = open_tab("/")
+  edit_fan(first, "Cy")
+  first.type("Adult for child 1", "with Ed")
+  edit_fan(second, "Ed")
+  second.click("Remove")
+  start_adding(second, "Gus")
+  second.click("Save")
+  expect mistake(first) == "Choose an adult for Kit." and waiting(first) == ["Gus"]
+}
+
+test "a newcomer doesn't take over the copied message of a driver who was removed" {
+  tab = open_club(planned_club([walker(1, "Bo", 600), driver(2, "Ann", 100)]))
+  tab.click("Copy message for Ann's car")
+  edit_fan(tab, "Ann")
+  tab.click("Remove")
+  start_adding(tab, "Gus")
+  tab.click("Has a car")
+  tab.click("Save")
+  replan(tab)
+  expect tab.is_visible("I've told everyone in Ann's car")
+  expect drivers(tab) == ["Gus's car"] and tab.count(css(".car .badge")) == 0
 }
