@@ -1,6 +1,9 @@
+import json
+import random
 import test_tabs { BrowserTab, css, open_tab }
 import ../page_helpers { drivers, open_club, open_small_club, replan, stops, totals, waiting }
 import ../rules/club { Club }
+import ../rules/fan { Fan, FanId }
 import ../rules/helpers { driver, planned_club, walker }
 
 with test_tabs
@@ -170,4 +173,34 @@ test "a newcomer doesn't take over the copied message of a driver who was remove
   replan(tab)
   expect tab.is_visible("I've told everyone in Ann's car")
   expect drivers(tab) == ["Gus's car"] and tab.count(css(".car .badge")) == 0
+}
+
+type Step = add | remove_last | undo | reload
+
+fn saved_fans(tab: BrowserTab) -> List<Fan> {
+  json.decode<Club>(tab.stored(:local, "club") else "").fans
+}
+
+test "whoever comes and goes, an id only ever stands for one person" {
+  set_time_limit(120s)
+  var rng = random.new(each(0..6))
+  tab = open_small_club()
+  var names = Map<FanId, Text>()
+  for at in 0..25 {
+    for fan in saved_fans(tab) { names[fan.id] = fan.name }
+    match Step.all[rng.below(Step.all.size)] {
+      :add => {
+        start_adding(tab, "Newcomer {at}")
+        expect mistake(tab) == ""
+      }
+      :remove_last => {
+        edit_fan(tab, (saved_fans(tab).last_where(fan => fan.heads() == 1) else continue).name)
+        tab.click("Remove")
+      }
+      :undo => tab.press("ctrl+z")
+      :reload => tab.reload()
+    }
+
+    expect saved_fans(tab).all(fan => (names.get(fan.id) else fan.name) == fan.name)
+  }
 }
