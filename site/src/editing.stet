@@ -27,5 +27,5 @@ pub fn edit_piece(piece: Piece) {
 }
 
 pub fn add_fan(home: Spot) {
-  open(:fan(Fan { id: state.club.next_id(), name: "", home, leaving: Mood.easy.leaving }))
+  open(:fan(Fan { id: FanId(state.new_id()), name: "", home, leaving: Mood.easy.leaving }))
 }

@@ -20,7 +20,7 @@ fn planned() -> Club {
     map_km: 22,
   })
 
-  for fan in fans() { sample.save_fan(Fan { ..fan, id: sample.next_id() }) }
+  for at, fan in fans() { sample.save_fan(Fan { ..fan, id: FanId(at + 1) }) }
   sample.replan()
   sample
 }

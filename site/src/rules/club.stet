@@ -62,8 +62,6 @@ pub fn Club.plan(self) -> Plan {
 
 pub fn Club.fan(self, id: FanId) -> read Fan? { @fans.first_where(fan => fan.id == id) }
 
-pub fn Club.next_id(self) -> FanId { FanId((@fans.map(fan => Int(fan.id)).max() else 0) + 1) }
-
 pub fn Club.note(self, driver: FanId) -> CarNote {
   if @notes.first_where(note => note.driver == driver) is some(note) { return note }
   var number = 1

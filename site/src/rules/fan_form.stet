@@ -212,11 +212,3 @@ fn FanForm.to_car(self) -> Car fails Mistake {
 
   Car { seats, detour_km, cents_per_100_km: fuel.units, is_offered: @is_offered }
 }
-
-pub fn FanForm.renumber(edit self, id: FanId) {
-  for edit row in @children {
-    if row.adult == Int(@id) { row.adult = Int(id) }
-  }
-
-  @id = id
-}

@@ -15,8 +15,6 @@ pub view FanEditor(fan: Fan) {
   live title = if @is_new { "New supporter" } else { fan.name }
 
   fn save() {
-    // Another tab may have given this id to someone else since the dialog opened.
-    if @is_new { @form.renumber(state.club.next_id()) }
     saved = @form.saved_in(copy state.club) catch mistake {
       @problem = mistake.text
       return
