@@ -28,6 +28,12 @@ pub fn open_club(club: Club) -> BrowserTab {
 
 pub fn open_small_club() -> BrowserTab { open_club(planned_club(small_fans())) }
 
+pub fn open_file(tab: BrowserTab, contents: Str) {
+  tab.add_file("club.json", "application/json", contents.bytes)
+  tab.click("Club")
+  tab.type(css("input[type=file]"), "club.json")
+}
+
 // How many are seated, the cars, the kilometers and the fuel.
 pub fn totals(tab: BrowserTab) -> List<Text> { tab.texts(css(".scoreboard dd")) }
 

@@ -1,13 +1,7 @@
-import test_tabs { BrowserTab, css, open_tab }
-import ../page_helpers { open_small_club, stops, totals }
+import test_tabs { css, open_tab }
+import ../page_helpers { open_file, open_small_club, stops, totals }
 
 with test_tabs
-
-fn open_file(tab: BrowserTab, contents: Str) {
-  tab.add_file("club.json", "application/json", contents.bytes)
-  tab.click("Club")
-  tab.type(css("input[type=file]"), "club.json")
-}
 
 test "a later, longer trip moves every time and cost" {
   tab = open_small_club()
