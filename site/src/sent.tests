@@ -1,5 +1,10 @@
+import json
+import random
 import test_tabs { BrowserTab, css }
-import ./page_helpers { in_car, open_file, open_small_club }
+import ./page_helpers { in_car, open_club, open_file, open_small_club, replan, small_fans }
+import ./rules/club { Club }
+import ./rules/helpers { planned_club }
+import ./rules/message
 
 with test_tabs
 
@@ -49,4 +54,64 @@ test "so does a club that was replaced, whether by Undo or from its file" {
   expect tab.count(css(".reminder")) == 0
   if each(true, false) { tab.click("Undo") } else { open_file(tab, file) }
   expect_warnings_when_bo_cancels(tab)
+}
+
+type Step = send | cancel | plan | finish | empty | save | open | undo | redo
+
+// In this test, a match is told from the others by its club's name and the matches before it.
+data Copied { club: Text, matches_before: Int, driver: Text }
+
+fn expect_true_marks(tab: BrowserTab, club: Club, copied: Map<Copied, Text>) {
+  var going = List<Copied>()
+  for car in club.plan().cars {
+    whose = Copied { club: club.name, matches_before: club.past.size, driver: car.driver.name }
+    going.push(whose)
+    marks: List<Text> = match copied.get(whose) {
+      none => []
+      some(text) if text == message.for_car(club, club.plan(), car) => ["Copied"]
+      some(_) => ["Changed since copied"]
+    }
+
+    expect tab.texts(in_car(car.driver.name, ".badge")) == marks
+  }
+
+  expect tab.count(css(".reminder")) == copied.count((it, _) => {
+    it.club == club.name and it.matches_before == club.past.size and not going.has(it)
+  })
+}
+
+test "however a match is left and got back, the page knows just what was copied for it" {
+  set_time_limit(120s)
+  var rng = random.new(each(0..6))
+  var club = planned_club(small_fans())
+  club.name = "Upton"
+  tab = open_club(club)
+  var file = json.encode(club), copied = Map<Copied, Text>()
+  for _ in 0..40 {
+    name = rng.choice(club.plan().cars)?.driver.name
+    match (Step.all[rng.below(Step.all.size)], name) {
+      (:send, some(driver)) => {
+        tab.click("Copy message for {driver}'s car")
+        copied[Copied { club: club.name, matches_before: club.past.size, driver }] =
+          tab.copied() else ""
+      }
+      (:cancel, some(driver)) => {
+        tab.click("{driver} cancels")
+        tab.click("Can't drive, but needs a ride")
+      }
+      (:finish, some(_)) => finish_match(tab)
+      (:empty, _) => start_empty_club(tab)
+      (:save, some(_)) => file = json.encode(club)
+      (:open, _) => {
+        open_file(tab, file)
+        confirm_replacing(tab)
+      }
+      (:undo, _) => tab.press("ctrl+z")
+      (:redo, _) => tab.press("ctrl+shift+z")
+      else => if not club.fans.is_empty() { replan(tab) }
+    }
+
+    club = json.decode<Club>(tab.stored(:local, "club") else "")
+    expect_true_marks(tab, club, copied)
+  }
 }
