@@ -1,5 +1,5 @@
 // An invented club of forty, for a first visit.
-import ./rules/club { Club }
+import ./rules/club { Club, MatchId }
 import ./rules/fan { Car, Child, Fan, FanId, Travel }
 import ./rules/fan_form { Mood }
 import ./rules/fixture { Fixture }
@@ -9,7 +9,8 @@ import ./rules/sketch { Place, Spot }
 pub const wexcombe = planned()
 
 fn planned() -> Club {
-  var sample = Club()
+  // Clubs in older saves count their matches from 0.
+  var sample = Club(match_id: MatchId(1_000_000))
   sample.name = "Wexcombe Town"
   sample.places = places()
   sample.set_fixture(Fixture {

@@ -3,7 +3,7 @@ import random
 import test_tabs { BrowserTab, css }
 import ./page_helpers { in_car, open_club, open_file, open_small_club, replan, small_fans }
 import ./rules/club { Club }
-import ./rules/helpers { planned_club }
+import ./rules/helpers { driver, planned_club }
 import ./rules/message
 
 with test_tabs
@@ -88,15 +88,15 @@ test "however a match is left and got back, the page knows just what was copied 
   tab = open_club(club)
   var file = json.encode(club), copied = Map<Copied, Text>()
   for _ in 0..40 {
-    name = rng.choice(club.plan().cars)?.driver.name
-    match (Step.all[rng.below(Step.all.size)], name) {
-      (:send, some(driver)) => {
-        tab.click("Copy message for {driver}'s car")
-        copied[Copied { club: club.name, matches_before: club.past.size, driver }] =
+    someone = rng.choice(club.plan().cars)?.driver.name
+    match (Step.all[rng.below(Step.all.size)], someone) {
+      (:send, some(name)) => {
+        tab.click("Copy message for {name}'s car")
+        copied[Copied { club: club.name, matches_before: club.past.size, driver: name }] =
           tab.copied() else ""
       }
-      (:cancel, some(driver)) => {
-        tab.click("{driver} cancels")
+      (:cancel, some(name)) => {
+        tab.click("{name} cancels")
         tab.click("Can't drive, but needs a ride")
       }
       (:finish, some(_)) => finish_match(tab)
@@ -113,5 +113,36 @@ test "however a match is left and got back, the page knows just what was copied 
 
     club = json.decode<Club>(tab.stored(:local, "club") else "")
     expect_true_marks(tab, club, copied)
+  }
+}
+
+test "messages that were copied before matches had ids are still known" {
+  tab = open_small_club()
+  club = tab.stored(:local, "club") else ""
+  expect club.contains(`"match_id":0,`)
+  tab.store(:local, "club", club.replace(`"match_id":0,`, ""))
+  tab.store(:local, "copied", `{"by_driver":[[1,"Ann's car"]]}`)
+  tab.reload()
+  expect tab.texts(css(".car .badge")) == ["Changed since copied"]
+  tab.click("Copy message for Bo's car")
+  tab.reload()
+  expect tab.texts(css(".car .badge")) == ["Changed since copied", "Copied"]
+}
+
+test "the messages of the last thirty matches are kept" {
+  set_time_limit(120s)
+  tab = open_club(planned_club([driver(1, "Ann", 100)]))
+  var files = List<Text>()
+  for _ in 0..31 {
+    files.push(tab.stored(:local, "club") else "")
+    tab.click("Copy message for Ann's car")
+    finish_match(tab)
+    replan(tab)
+  }
+
+  for (at, marks) in [(0, 0), (1, 1), (30, 1)] {
+    open_file(tab, files[at])
+    confirm_replacing(tab)
+    expect tab.count(css(".car .badge")) == marks
   }
 }

@@ -16,6 +16,9 @@ pub data CarNote is Json { driver: FanId, number: Int, is_pinned: Bool = false }
 
 pub data PastMatch is Json { title: Text, drivers: List<Text> }
 
+// Tells one match from another, whether they're of the same club or not.
+pub type MatchId = distinct Int
+
 // Something that stands on the map.
 pub type Piece = home(FanId) | place(Int) | road_out
 
@@ -23,6 +26,7 @@ pub type Club {
   pub name: Text = "",
   pub currency: Currency = :pound,
   pub places: List<Place> = [],
+  pub readonly match_id: MatchId = MatchId(0),
   pub readonly fixture: Fixture = Fixture {},
   pub readonly fans: List<Fan>,
   pub readonly past: List<PastMatch> = [],
@@ -51,7 +55,7 @@ pub spec fn have_same_children(before: [Fan], after: [Fan]) -> Bool {
   }
 }
 
-pub fn Club.new() -> Club { Club { fans: [] } }
+pub fn Club.new(match_id: MatchId = MatchId(0)) -> Club { Club { match_id, fans: [] } }
 
 pub fn Club.plan(self) -> Plan {
   claim result.fixture == @fixture and plans.has_only(result.cars, @fans)
@@ -229,6 +233,7 @@ pub fn Club.finish_match(edit self) {
     fan.reset_for_next_match()
   }
 
+  @match_id = MatchId(Int(@match_id) + 1)
   @fixture.opponent = ""
   @bookings.clear()
   @unsettle()

@@ -6,11 +6,10 @@ import uploads
 import widgets/dialog
 import widgets/toasts
 import ../editing
-import ../rules/club { Club }
+import ../rules/club { Club, MatchId }
 import ../rules/fixture { Fixture, MapKm }
 import ../rules/money { Currency }
 import ../sample
-import ../sent
 import ../state
 
 pub view ClubEditor() {
@@ -78,7 +77,7 @@ view Copies() {
       >
         "Open a file"
       </uploads.FileButton>
-      <button type="button" class="small" on.click={await switch_to(Club())}>
+      <button type="button" class="small" on.click={await start_empty_club()}>
         "Start an empty club"
       </button>
       <button type="button" class="small" on.click={await switch_to(sample.wexcombe)}>
@@ -99,8 +98,10 @@ action open_file(file: File) {
   }
 }
 
+pub fn start_empty_club() { await switch_to(Club(match_id: MatchId(state.new_id()))) }
+
 // It only asks first if there's work to lose.
-pub fn switch_to(other: Club) {
+fn switch_to(other: Club) {
   if state.club != sample.wexcombe and not state.club.fans.is_empty() {
     detail = "Its supporters, plan and season will go, unless you've saved them to a file."
     is_sure = await dialog.confirm(
@@ -113,6 +114,5 @@ pub fn switch_to(other: Club) {
   }
 
   state.replace_club(other)
-  sent.forget_all()
   editing.close()
 }

@@ -1,8 +1,7 @@
 // What the organizer should know about the club that's open.
-import ../rules/club { Club }
 import ../sample
 import ../state
-import ./club_editor { switch_to }
+import ./club_editor { start_empty_club }
 
 pub view Notices() {
   if state.is_unreadable {
@@ -12,7 +11,7 @@ pub view Notices() {
   } else if state.club.name == sample.wexcombe.name {
     <p class="sample">
       "Wexcombe Town is made up, so try anything: pin a car, have a driver cancel, then replan. "
-      <button class="link" on.click={await switch_to(Club())}>"Start your own club"</button>
+      <button class="link" on.click={await start_empty_club()}>"Start your own club"</button>
     </p>
   }
 }

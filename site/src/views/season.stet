@@ -7,7 +7,6 @@ import ../editing
 import ../rules/carpool { Carpool }
 import ../rules/fan { Fan }
 import ../rules/words
-import ../sent
 import ../state
 
 // More drives than this are shown only as a number.
@@ -109,7 +108,6 @@ fn finish_match() {
   }
 
   state.change(club => club.finish_match())
-  sent.forget_all()
   editing.open(:match_details)
 }
 
