@@ -96,6 +96,21 @@ test "a message can be read without copying it" {
   expect tab.count(css(".car .badge")) == 0
 }
 
+test "a message that's copied from its box counts as copied, but part of one doesn't" {
+  tab = open_small_club()
+  tab.click("Read message for Bo's car")
+  tab.press_in("Message text", "ctrl+home")
+  tab.press("shift+end")
+  tab.press("ctrl+c")
+  expect tab.count(css(".car .badge")) == 0
+  tab.press("ctrl+a")
+  tab.press("ctrl+c")
+  tab.click("Close")
+  tab.click("Ann cancels")
+  tab.click("Isn't coming at all")
+  expect tab.texts(in_car("Bo", ".badge")) == ["Changed since copied"]
+}
+
 test "pointing at a car dims the other routes" {
   tab = open_small_club()
   tab.click("Trip home")
