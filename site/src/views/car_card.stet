@@ -174,6 +174,11 @@ view MessageButtons(car: CarSummary) {
     }
   }
 
+  // Copying just an address from the box mustn't hide that the message has changed.
+  fn note_copy(selection: (Int, Int)?) {
+    if selection == (0, @text.size) { sent.record(car.id, @text) }
+  }
+
   <div class="copy">
     match @status {
       :not_copied => {}
@@ -199,7 +204,7 @@ view MessageButtons(car: CarSummary) {
   if @is_reading {
     <dialog.Dialog aria-label="Message" on.close={@is_reading = false}>
       <h2>"Message for {car.pool.driver.name}'s car"</h2>
-      <textarea aria-label="Message text" readonly value={@text}></textarea>
+      <textarea aria-label="Message text" readonly value={@text} on.copy={note_copy(event.selection)}></textarea>
       <footer><button on.click={@is_reading = false}>"Close"</button></footer>
     </dialog.Dialog>
   }

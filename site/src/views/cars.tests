@@ -99,8 +99,8 @@ test "a message can be read without copying it" {
 test "a message that's copied from its box counts as copied, but part of one doesn't" {
   tab = open_small_club()
   tab.click("Read message for Bo's car")
-  tab.press_in("Message text", "ctrl+home")
-  tab.press("shift+end")
+  tab.press_in("Message text", "ctrl+a")
+  tab.press("shift+left")
   tab.press("ctrl+c")
   expect tab.count(css(".car .badge")) == 0
   tab.press("ctrl+a")
