@@ -1,5 +1,5 @@
 // Which dialog is open, and whether a click on the map adds someone.
-import ./rules/club { Piece }
+import ./rules/club { Club, Piece }
 import ./rules/fan { Fan, FanId }
 import ./rules/fan_form { Mood }
 import ./rules/sketch { Place, Spot }
@@ -10,9 +10,21 @@ pub type Editor = fan(Fan) | seats(Fan) | place(Place?) | match_details | club_s
 pub var editor: Editor? = none
 pub var is_placing = false
 
-pub fn open(chosen: Editor) { @editor = chosen }
+// Only another tab can change the club while a dialog is open.
+var club_when_opened = Club()
+pub live is_stale = state.club != @club_when_opened
+
+pub fn open(chosen: Editor) { (@editor, @club_when_opened) = (chosen, state.club) }
 
 pub fn close() { @editor = none }
+
+// Saves a dialog, unless its fields could write over another tab's work. A supporter's form holds
+// more typing, so it has a finer check of its own.
+pub fn save<E>(make_change: fn(edit Club) fails E) fails E {
+  if @is_stale { return }
+  state.change(make_change)
+  close()
+}
 
 pub fn set_placing(is_on: Bool) { @is_placing = is_on }
 

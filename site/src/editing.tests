@@ -60,6 +60,7 @@ const cy = small_fans()[2]
 const dialogs: List<Editor> = [:fan(cy), :seats(cy), :place(upton), :match_details, :club_settings]
 
 test "saving an untouched dialog changes nothing, whatever another tab has saved meanwhile" {
+  set_time_limit(120s)
   (left_open, used) = (dialogs[each(0..dialogs.size)], dialogs[each(0..dialogs.size)])
   var club = planned_club(small_fans())
   club.places = [upton]

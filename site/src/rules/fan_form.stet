@@ -20,8 +20,10 @@ pub table Mood | label: Str   | leaving: Leaving {
 pub data ChildRow { key row: Int, name: Text = "", is_coming: Bool = true, adult: Int }
 
 // `opened` is the club's record of them when the form was opened, and is none for someone new.
+// `full_time` is the one that the leaving times were filled in from.
 pub data FanForm {
   opened: Fan?,
+  full_time: Int,
   id: FanId,
   home: Spot,
   name: Text,
@@ -52,6 +54,7 @@ pub fn FanForm.of(club: Club, fan: Fan) -> FanForm {
   car = fan.car else Car {}
   FanForm {
     opened: club.fan(fan.id),
+    full_time: fixture.full_time(),
     id: fan.id,
     home: fan.home,
     name: fan.name,
@@ -100,6 +103,10 @@ pub fn FanForm.saved_in(self, take club: Club) -> Club fails Mistake {
   }
 
   @check_is_current(club)
+  if club.fixture.full_time() != @full_time {
+    fail Mistake { text: "Full time has moved since you opened this. Cancel, and look again." }
+  }
+
   club.save_fan(@to_fan(club))
   spec saved = club
   for at, row in @children {

@@ -204,7 +204,12 @@ view MessageButtons(car: CarSummary) {
   if @is_reading {
     <dialog.Dialog aria-label="Message" on.close={@is_reading = false}>
       <h2>"Message for {car.pool.driver.name}'s car"</h2>
-      <textarea aria-label="Message text" readonly value={@text} on.copy={note_copy(event.selection)}></textarea>
+      <textarea
+        aria-label="Message text"
+        readonly
+        value={@text}
+        on.copy={note_copy(event.selection)}
+      ></textarea>
       <footer><button on.click={@is_reading = false}>"Close"</button></footer>
     </dialog.Dialog>
   }

@@ -11,6 +11,7 @@ import ../rules/fixture { Fixture, MapKm }
 import ../rules/money { Currency }
 import ../sample
 import ../state
+import ./stale_notice { StaleNotice }
 
 pub view ClubEditor() {
   var name = state.club.name
@@ -19,12 +20,10 @@ pub view ClubEditor() {
 
   fn save() {
     (new_name, new_currency, width) = (unicode.trim(@name), @currency, @map_km else return)
-    state.change(club => {
+    editing.save(club => {
       (club.name, club.currency) = (new_name, new_currency)
       club.set_fixture(Fixture { ..club.fixture, map_km: width })
     })
-
-    editing.close()
   }
 
   <dialog.AlertDialog class="editor" aria-label="Club settings" on.close={editing.close()}>
@@ -46,6 +45,7 @@ pub view ClubEditor() {
       </div>
       <Copies/>
       <div class="ending">
+        <StaleNotice/>
         <footer>
           <button type="button" on.click={editing.close()}>"Cancel"</button>
           <button class="primary">"Save"</button>

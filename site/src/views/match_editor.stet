@@ -6,6 +6,7 @@ import ../editing
 import ../rules/clock
 import ../rules/fixture { Fixture, Minutes, RoadKm }
 import ../state
+import ./stale_notice { StaleNotice }
 
 pub view MatchEditor() {
   var opponent = state.club.fixture.opponent
@@ -29,8 +30,7 @@ pub view MatchEditor() {
 
   fn save() {
     changed = entered() else return
-    state.change(club => club.set_fixture(changed))
-    editing.close()
+    editing.save(club => club.set_fixture(changed))
   }
 
   <dialog.AlertDialog class="editor" aria-label="Match" on.close={editing.close()}>
@@ -59,6 +59,7 @@ pub view MatchEditor() {
         </div>
       </fieldset>
       <div class="ending">
+        <StaleNotice/>
         <footer>
           <button type="button" on.click={editing.close()}>"Cancel"</button>
           <button class="primary">"Save"</button>

@@ -3,16 +3,13 @@ import unicode
 import widgets/dialog
 import ../editing
 import ../rules/sketch { Place }
-import ../state
+import ./stale_notice { StaleNotice }
 
 // `place` is none for a new name, which starts in the middle of the map.
 pub view PlaceEditor(place: Place?) {
   var name = place?.name else ""
 
-  fn finish(kept: Place?) {
-    state.change(club => club.replace_place(place, kept))
-    editing.close()
-  }
+  fn finish(kept: Place?) { editing.save(club => club.replace_place(place, kept)) }
 
   <dialog.Dialog class="editor" aria-label="Place name" on.close={editing.close()}>
     <form
@@ -27,6 +24,7 @@ pub view PlaceEditor(place: Place?) {
         "It helps you find your way round the map. Drag it to where it belongs."
       </small>
       <div class="ending">
+        <StaleNotice/>
         <footer>
           if place is not none {
             <button type="button" class="ghost danger remove" on.click={finish(none)}>

@@ -6,6 +6,7 @@ import ../rules/fan { Fan, FanId, Leg }
 import ../rules/plan { Booking, Plan }
 import ../rules/words
 import ../state
+import ./stale_notice { StaleNotice }
 
 pub view SeatEditor(fan: Fan) {
   var out = state.plan.booking_of(fan.id).out.map(id => Int(id))
@@ -19,14 +20,9 @@ pub view SeatEditor(fan: Fan) {
   }
 
   fn book(chosen: Booking) {
-    var changed = copy state.club
-    changed.reseat(chosen) catch misfit {
+    editing.save(club => club.reseat(chosen)) catch misfit {
       @problem = "That won't work: {advice.misfit_text(misfit)}."
-      return
     }
-
-    state.replace_club(changed)
-    editing.close()
   }
 
   fn save() {
@@ -37,10 +33,7 @@ pub view SeatEditor(fan: Fan) {
     }
   }
 
-  fn unseat() {
-    state.change(club => club.unseat(fan.id))
-    editing.close()
-  }
+  fn unseat() { editing.save(club => club.unseat(fan.id)) }
 
   <dialog.Dialog class="editor" aria-label="Seats for {fan.name}" on.close={editing.close()}>
     <form on.submit={save()} on.input={@problem = none}>
@@ -72,6 +65,7 @@ pub view SeatEditor(fan: Fan) {
         }
       </div>
       <div class="ending">
+        <StaleNotice/>
         if @problem is some(text) { <p class="alert danger" role="alert">{text}</p> }
         <footer>
           <button type="button" on.click={editing.close()}>"Cancel"</button>
