@@ -43,6 +43,21 @@ test "unpinning a car gives up the places that it was keeping" {
   expect club.held_for(club.plan(), ann.id, :out).is_empty()
 }
 
+test "a pinned car doesn't keep one seat for two people" {
+  jo = Fan { ..di, id: FanId(7), name: "Jo" }
+  var club = planned_club([ann, di, jo, Fan { ..ed, car: ann.car }])
+  club.set_pinned(ann.id, true)
+  club.remove_fan(ed.id)
+  club.save_fan(bo)
+  club.reseat(Booking { fan: bo.id, out: ann.id, home: ann.id })
+  expect club.held_for(club.plan(), ann.id, :out) == [di]
+
+  // Jo is free to go with someone else.
+  club.save_fan(leaving_within(driver(8, "Gus", 100), 120, 180))
+  club.replan()
+  expect cars(club) == ["Ann Bo Di / Ann Bo", "Gus Jo / Gus Di Jo"]
+}
+
 test "whoever brings one child too many loses their own seat, and nobody else's" {
   for parent in [bo, cy] {
     var club = planned_club([ann, bo, cy])
