@@ -1,10 +1,12 @@
 // Compares a replan, after pins and a cancellation, with every plan that the pins allow. It uses
 // none of the planner's code.
 import random
+import ../carpool { Carpool }
 import ../club { Club }
-import ../fan { Fan, FanId, Leg }
+import ../fan { Car, Child, Fan, FanId, Leg }
 import ../helpers { driver, leaving_within, planned_club, random_fans, seating, walker }
 import ../plan { Booking, Plan }
+import ../ride { Ride }
 
 // A planned club in which a driver has just canceled. Most of the other cars that their passengers
 // use are pinned, so that places are often being kept.
@@ -145,6 +147,36 @@ test "so does one in which places are being kept" {
     .filter(club => pins_of(club).any(pin => not pin.is_taken))
   expect clubs.size >= 20
   for club in clubs { expect_the_best_replan(club) }
+}
+
+// Each of these edits may leave a car with less room.
+fn tightened(club: Club, car: Carpool) -> List<Club> {
+  id = car.driver.id
+  var clubs = List.filled(4, club)
+  own = car.driver.car else panic("a driver has a car")
+  clubs[0].change_fan(id, fan => fan.car = Car { ..own, seats: max(own.seats - 1, 1) })
+  clubs[1].change_fan(id, fan => fan.car = Car { ..own, detour_km: own.detour_km / 2 })
+  clubs[2].add_child(id, Child { name: "Kit" })
+  clubs[3].save_fan(Fan { ..car.driver, id: FanId(99), car: none, children: [] })
+  clubs[3].reseat(Booking { fan: FanId(99), out: id, home: id }) catch _ {}
+  clubs
+}
+
+test "whatever is done to a pinned car, all the places that it keeps can be taken up together" {
+  set_time_limit(120s)
+  var trips_keeping_several = 0
+  for club in List.filled_by(300, seed => after_a_cancellation(seed)) {
+    for edited in club.plan().cars.flat_map(car => tightened(club, car)) {
+      plan = edited.plan()
+      for ride in plan.cars.flat_map(car => Leg.all.filter_map(leg => car.ride(leg))) {
+        kept = edited.held_for(plan, ride.driver().id, ride.leg)
+        expect Ride.of(edited.fixture, ride.leg, ride.fans + kept) succeeds
+        if kept.size > 1 { trips_keeping_several += 1 }
+      }
+    }
+  }
+
+  expect trips_keeping_several >= 10
 }
 
 test "someone whose place is being kept isn't asked to drive, until the car is unpinned" {
