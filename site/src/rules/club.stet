@@ -2,6 +2,7 @@
 // isn't saved, but is made again from the bookings, so no edit or damaged file can get round its
 // rules.
 import json { Json }
+import ./carpool { Carpool }
 import ./fan { Child, Fan, FanId, Leg, max_drives }
 import ./fixture { Fixture }
 import ./money { Currency }
@@ -261,22 +262,28 @@ fn Club.tidy(edit self) {
   }
 
   seated = @bookings.filter(booking => plan.is_seated(booking.fan))
-  unseated = @bookings.filter(booking => not plan.is_seated(booking.fan))
-  @bookings = seated.map(booking => plan.booking_of(booking.fan))
-    + unseated.filter_map(booking => @held_part(plan, booking))
+  @bookings = seated.map(booking => plan.booking_of(booking.fan)) + @held_bookings(plan)
 }
 
 // Someone who loses the ride on one leg is taken off both. But a pinned car keeps their place on
 // the other leg, so that a replan can put them back in it.
-fn Club.held_part(self, plan: Plan, booking: Booking) -> Booking? {
-  fan = try @fan(booking.fan)
-  (out, home) = (@holder(plan, fan, :out, booking.out), @holder(plan, fan, :home, booking.home))
-  if out is none and home is none { none } else { Booking { fan: fan.id, out, home } }
+fn Club.held_bookings(self, plan: Plan) -> List<Booking> {
+  var pinned = plan.cars.filter(car => @is_pinned(car.driver.id))
+  var held = List<Booking>()
+  for booking in @bookings.filter(it => not plan.is_seated(it.fan)) {
+    fan = @fan(booking.fan) else continue
+    out = hold(edit pinned, fan, :out, booking.out)
+    home = hold(edit pinned, fan, :home, booking.home)
+    if out is not none or home is not none { held.push(Booking { fan: fan.id, out, home }) }
+  }
+
+  held
 }
 
-fn Club.holder(self, plan: Plan, fan: Fan, leg: Leg, driver: FanId?) -> FanId? {
-  car = try plan.cars.first_where(it => it.driver.id == driver)
-  if not fan.wants(leg) or not @is_pinned(car.driver.id) { return none }
-  _ = car.with_fan(leg, fan) catch _ { return none }
+// Puts a fan in their driver's car if there's room, so that it isn't kept for anyone else too.
+fn hold(edit cars: List<Carpool>, fan: Fan, leg: Leg, driver: FanId?) -> FanId? {
+  if not fan.wants(leg) { return none }
+  at = try cars.find_where(car => car.driver.id == driver)
+  cars[at] = cars[at].with_fan(leg, fan) catch _ { return none }
   driver
 }

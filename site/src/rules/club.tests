@@ -55,7 +55,7 @@ test "a pinned car doesn't keep one seat for two people" {
   // Jo is free to go with someone else.
   club.save_fan(leaving_within(driver(8, "Gus", 100), 120, 180))
   club.replan()
-  expect cars(club) == ["Ann Bo Di / Ann Bo", "Gus Jo / Gus Di Jo"]
+  expect cars(club) == ["Ann Bo Di / Ann Bo", "Gus Jo / Gus Jo Di"]
 }
 
 test "whoever brings one child too many loses their own seat, and nobody else's" {

@@ -149,6 +149,17 @@ test "so does one in which places are being kept" {
   for club in clubs { expect_the_best_replan(club) }
 }
 
+// Ann takes people out and Bo brings them home. One of the two cancels, and the other is pinned.
+fn with_a_carful_waiting(seed: Int) -> Club {
+  var rng = random.new(seed)
+  ann = Fan { ..driver(10, "Ann", 300, detour_km: 15), travel: :out_only }
+  bo = Fan { ..driver(11, "Bo", 300, detour_km: 15), travel: :home_only }
+  var club = planned_club([ann, bo] + random_fans(edit rng, 5).map(fan => Fan { ..fan, car: none }))
+  for id in [ann.id, bo.id] { club.set_pinned(id, true) }
+  club.remove_fan(if rng.chance(0.5) { ann.id } else { bo.id })
+  club
+}
+
 // Each of these edits may leave a car with less room.
 fn tightened(club: Club, car: Carpool) -> List<Club> {
   id = car.driver.id
@@ -165,7 +176,9 @@ fn tightened(club: Club, car: Carpool) -> List<Club> {
 test "whatever is done to a pinned car, all the places that it keeps can be taken up together" {
   set_time_limit(120s)
   var trips_keeping_several = 0
-  for club in List.filled_by(300, seed => after_a_cancellation(seed)) {
+  clubs = List.filled_by(300, seed => after_a_cancellation(seed))
+    + List.filled_by(60, seed => with_a_carful_waiting(seed))
+  for club in clubs {
     for edited in club.plan().cars.flat_map(car => tightened(club, car)) {
       plan = edited.plan()
       for ride in plan.cars.flat_map(car => Leg.all.filter_map(leg => car.ride(leg))) {
