@@ -33,3 +33,27 @@ test "a pin that's in the way is named" {
   club.set_pinned(ann.id, false)
   expect why(club, bo) == "There's room for them now, so replan."
 }
+
+test "a car that's left at home because its driver is in a pinned one isn't called taken" {
+  cy = Fan { ..driver(3, "Cy", 500), drives: 1 }
+  var club = planned_club([ann, cy])
+  club.set_pinned(ann.id, true)
+  club.save_fan(bo)
+  club.replan()
+  expect why(club, bo) == "No ride out: Cy could drive them, but has a place in Ann's pinned car."
+}
+
+test "someone who could drive is told that it's their kept place that stops them" {
+  di = Fan { ..leaving_within(driver(2, "Di", 600), 120, 180), drives: 1 }
+  ed = Fan { ..leaving_within(driver(3, "Ed", 200), 120, 180), travel: :home_only }
+  var club = planned_club([ann, di, ed])
+  club.set_pinned(ann.id, true)
+  club.remove_fan(ed.id)
+  club.replan()
+  expect why(club, di) == "They could drive, but Ann's pinned car is keeping a place for them."
+}
+
+test "a car isn't called taken when its driver can't get to the match in time" {
+  expect why_last([Fan { ..ann, ready_at: 13 * 60 }, Fan { ..bo, travel: :home_only }])
+    == "No ride home: no car could wait until everyone's ready and still arrive on time."
+}
