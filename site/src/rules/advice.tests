@@ -1,4 +1,9 @@
-import ./helpers { driver, leaving_within, planned_club, walker, with_children }
+import ./fan { FanId }
+import ./helpers {
+  after_a_cancellation, driver, leaving_within, planned_club, walker, with_children,
+}
+import ./plan { Booking }
+import ./summary { Summary }
 
 const ann = driver(1, "Ann", 500, seats: 2)
 const bo = walker(2, "Bo", 600)
@@ -56,4 +61,61 @@ test "someone who could drive is told that it's their kept place that stops them
 test "a car isn't called taken when its driver can't get to the match in time" {
   expect why_last([Fan { ..ann, ready_at: 13 * 60 }, Fan { ..bo, travel: :home_only }])
     == "No ride home: no car could wait until everyone's ready and still arrive on time."
+}
+
+// The plan after the organizer has had this adult drive, or none if they can't.
+fn with_driving(club: Club, id: FanId) -> Plan? {
+  var changed = copy club
+  changed.reseat(Booking { fan: id, out: id, home: id }) catch _ { return none }
+  changed.plan()
+}
+
+// The drivers with whom a fan could be put by hand, whether they're driving yet or not.
+fn drivers_with_room(club: Club, leg: Leg, fan: Fan) -> List<Fan> {
+  club.fans.filter(other => {
+    car = with_driving(club, other.id)?.car_with(leg, other.id) else return false
+    _ = car.with_fan(leg, fan) catch _ { return false }
+    true
+  })
+}
+
+fn expect_a_true_reason(club: Club, fan: Fan) {
+  reason = why(club, fan)
+  blames_a_pin = reason.contains("pinned")
+  if blames_a_pin {
+    expect club.fans.any(it => club.note(it.id).is_pinned and reason.contains("{it.name}'s"))
+  }
+
+  can_drive = with_driving(club, fan.id) is not none
+  expect reason.starts_with("They could drive") == can_drive
+  if can_drive { return }
+  leg = Leg.all.first_where(it => reason.starts_with("No ride {it.name}")) else {
+    expect Leg.all.all(it => not fan.wants(it) or not drivers_with_room(club, it, fan).is_empty())
+    return
+  }
+
+  // Nobody is told that there's no room when there is, or sent to unpin a car for nothing.
+  with_room = drivers_with_room(club, leg, fan)
+  expect fan.wants(leg) and blames_a_pin == not with_room.is_empty()
+  if blames_a_pin { expect with_room.any(it => reason.contains(": {it.name}")) }
+  if reason.contains("taken up by others") {
+    expect club.plan().cars.any(car => car.aboard(leg).size > 1)
+  }
+}
+
+test "whoever is waiting after a replan is given a reason that moves by hand bear out" {
+  set_time_limit(120s)
+  var reasons = List<Text>()
+  for seed in 0..400 {
+    var club = after_a_cancellation(seed)
+    club.replan()
+    for fan in Summary.of(club, club.plan()).waiting {
+      expect_a_true_reason(club, fan)
+      reasons.push(why(club, fan))
+    }
+  }
+
+  for kind in ["They could drive", "could drive them", "but it's pinned", "taken up by others"] {
+    expect reasons.any(reason => reason.contains(kind))
+  }
 }

@@ -87,3 +87,39 @@ pub fn planned_club(fans: [Fan]) -> Club {
   club.replan()
   club
 }
+
+// A planned club in which a driver has just canceled. Most of the other cars that their passengers
+// use are pinned, so that places are often being kept.
+pub fn after_a_cancellation(seed: Int) -> Club {
+  var rng = random.new(seed)
+  var fans = random_fans(edit rng, 7)
+  for edit fan in fans {
+    if edit fan.car is some(car) { car.detour_km += 10 }
+  }
+
+  var club = planned_club(fans)
+  plan = club.plan()
+  quitter = rng.choice(plan.cars) else return club
+  for car in plan.cars {
+    shares_someone = car.everyone().any(fan => quitter.everyone().has(fan))
+    club.set_pinned(car.driver.id, rng.chance(if shares_someone { 0.8 } else { 0.4 }))
+  }
+
+  if rng.chance(0.5) {
+    club.change_fan(quitter.driver.id, fan => fan.withdraw_car())
+  } else {
+    club.change_fan(quitter.driver.id, fan => fan.travel = :absent)
+  }
+
+  // A volunteer who keeps the same hours can often bring the stranded back into their pinned cars.
+  if rng.chance(0.6) {
+    volunteer = driver(7, "Gus", rng.below(9) * 100, seats: rng.between(2, 5), detour_km: 30)
+    club.save_fan(Fan {
+      ..volunteer,
+      travel: quitter.driver.travel,
+      leaving: quitter.driver.leaving,
+    })
+  }
+
+  club
+}
