@@ -3,26 +3,46 @@ import ./carpool { Carpool }
 import ./club { Club }
 import ./fan { Fan, Leg }
 import ./plan { Plan }
-import ./ride { Misfit, Ride }
+import ./ride { Misfit }
 import ./words
 
 pub fn why_waiting(club: Club, plan: Plan, fan: Fan) -> Text {
+  if why_not_driving(club, fan) is none and pinned_car_with(club, plan, fan) is some(pinned) {
+    return "They could drive, but {pinned.driver.name}'s pinned car is keeping a place for them."
+  }
+
   legs = Leg.all.filter(leg => fan.wants(leg))
   reasons = legs.filter_map(leg => why_nobody_could(club, leg, fan))
     + legs.filter_map(leg => why_nobody_does(club, plan, leg, fan))
   reasons.first() else "There's room for them now, so replan."
 }
 
-fn misfit_of(club: Club, leg: Leg, fans: [Fan]) -> Misfit? {
-  _ = Ride.of(club.fixture, leg, fans) catch misfit { return misfit }
+// The planner won't ask anyone to drive who has a place in a pinned car, even a kept one.
+fn pinned_car_with(club: Club, plan: Plan, fan: Fan) -> read Carpool? {
+  plan.cars.first_where(car => {
+    club.note(car.driver.id).is_pinned
+      and Leg.all.any(
+        leg => car.carries(leg, fan.id) or club.held_for(plan, car.driver.id, leg).has(fan)
+      )
+  })
+}
+
+fn why_not_driving(club: Club, fan: Fan) -> Misfit? {
+  _ = Carpool.start(club.fixture, fan) catch misfit { return misfit }
   none
+}
+
+// What would stop this driver from taking a fan if they took nobody else.
+fn misfit_with(club: Club, leg: Leg, driver: Fan, fan: Fan) -> Misfit? {
+  car = Carpool.start(club.fixture, driver) catch misfit { return misfit }
+  misfit_in(car, leg, fan)
 }
 
 // A reason that would hold even if every car were empty.
 fn why_nobody_could(club: Club, leg: Leg, fan: Fan) -> Text? {
   drivers =
     club.fans.filter(it => it.id != fan.id and it.wants(leg) and it.offered_car() is not none)
-  misfits = drivers.filter_map(driver => misfit_of(club, leg, [driver, copy fan]))
+  misfits = drivers.filter_map(driver => misfit_with(club, leg, driver, fan))
   if misfits.size < drivers.size { return none }
 
   // The misfits are in the order in which they're checked, so the last is the nearest miss.
@@ -43,11 +63,20 @@ fn why_nobody_does(club: Club, plan: Plan, leg: Leg, fan: Fan) -> Text? {
     not club.note(car.driver.id).is_pinned or club.held_for(plan, car.driver.id, leg).has(fan)
   })
 
-  if is_open_to_them { return none }
-  match with_room.first() {
-    some(car) => "No ride {leg.name}: {car.driver.name}'s car has room, but it's pinned."
-    none => "No ride {leg.name}: the cars that could take them are taken up by others."
+  resting = club.fans.filter(it => {
+    not plan.cars.any(car => car.driver.id == it.id) and misfit_with(club, leg, it, fan) is none
+  })
+
+  if is_open_to_them or resting.any(it => pinned_car_with(club, plan, it) is none) { return none }
+  reason = if with_room.first() is some(car) {
+    "{car.driver.name}'s car has room, but it's pinned"
+  } else if resting.first() is some(driver) and pinned_car_with(club, plan, driver) is some(car) {
+    "{driver.name} could drive them, but has a place in {car.driver.name}'s pinned car"
+  } else {
+    "the cars that could take them are taken up by others"
   }
+
+  "No ride {leg.name}: {reason}."
 }
 
 // What stops a fan from joining a car as it is now.
