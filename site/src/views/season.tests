@@ -1,4 +1,4 @@
-import test_tabs { BrowserTab, css }
+import test_tabs { BrowserTab, css, open_tab }
 import ../page_helpers { drivers, open_club, open_small_club, replan }
 import ../rules/helpers { driver, planned_club }
 
@@ -43,4 +43,16 @@ test "the next match starts with no message copied" {
   count_drives(tab)
   replan(tab)
   expect drivers(tab).has("Ann's car") and tab.count(css(".car .badge, .reminder")) == 0
+}
+
+test "a question that was left open doesn't finish the next match as well" {
+  first = open_small_club()
+  second = open_tab("/")
+  first.click("Season")
+  first.click("Finish this match")
+  count_drives(second)
+  replan(second)
+  first.click("Count the drives")
+  expect first.texts(css(".count")) == ["1", "1", "2"] and drivers(second).size == 2
+  expect first.is_visible("Another tab has moved on to a different match, so nothing was counted.")
 }
