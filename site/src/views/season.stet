@@ -3,6 +3,7 @@ import fields
 import icons { Icon }
 import extra/data_table { column }
 import widgets/dialog
+import widgets/toasts
 import ../editing
 import ../rules/carpool { Carpool }
 import ../rules/fan { Fan }
@@ -102,8 +103,14 @@ view PastMatches() {
 }
 
 fn finish_match() {
+  asked_about = state.club.match_id
   detail = "Each driver who gave a lift gets one more drive, and the cars are cleared. One-way trips go back to both ways, and every car is on offer again."
   if not await dialog.confirm("Finish this match?", detail: detail, accept: "Count the drives") {
+    return
+  }
+
+  if state.club.match_id != asked_about {
+    toasts.show("Another tab has moved on to a different match, so nothing was counted.")
     return
   }
 
