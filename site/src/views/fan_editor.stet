@@ -29,7 +29,7 @@ pub view FanEditor(fan: Fan) {
 
     children = words.list(fan.children.map(child => child.name))
     if not fan.children.is_empty() {
-      detail = "That also removes {children}. To keep a child, first give them another adult."
+      detail = "That also removes {children}. To keep a child, first give them another adult and press Save."
       if not await dialog.confirm(
         "Remove {fan.name}?",
         detail: detail,

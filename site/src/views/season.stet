@@ -104,7 +104,7 @@ view PastMatches() {
 
 fn finish_match() {
   asked_about = state.club.match_id
-  detail = "Each driver who gave a lift gets one more drive, and the cars are cleared. One-way trips go back to both ways, and every car is on offer again."
+  detail = "Each driver who gave a lift gets one more drive, and the cars are cleared. One-way trips go back to both ways, and cars are on offer again. Anyone who's marked as not coming stays that way."
   if not await dialog.confirm("Finish this match?", detail: detail, accept: "Count the drives") {
     return
   }
