@@ -20,7 +20,7 @@ pub fn close() { @editor = none }
 
 // Saves a dialog, unless its fields could write over another tab's work. A supporter's form holds
 // more typing, so it has a finer check of its own.
-pub fn save<E>(make_change: fn(edit Club) fails E) fails E {
+pub fn save<E: Copy>(make_change: fn(edit Club) fails E) fails E {
   if @is_stale { return }
   state.change(make_change)
   close()

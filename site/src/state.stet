@@ -41,7 +41,7 @@ pub fn replace_club(changed: Club) {
   @saved.set(changed)
 }
 
-pub fn change<E>(make_change: fn(edit Club) fails E) fails E {
+pub fn change<E: Copy>(make_change: fn(edit Club) fails E) fails E {
   // Only a supporter's form may add, move or remove a child.
   claim before replace_club(changed) { clubs.have_same_children(old @club.fans, changed.fans) }
 
