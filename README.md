@@ -11,6 +11,21 @@ It's written in Stet, whose pages are experimental, and has only been tried in C
     stet prove          # proves the claims
     stet release        # writes the site to site/dist
 
+## Questions for the owner
+
+1. **Should a pin give way when it leaves people at home?** Today nobody with a place in a pinned
+   car is asked to drive, even if that place is only being kept for them. Pin all the sample's cars
+   and have Stu drop out, and seven people wait, two of whom have cars. The page names the pin.
+   The planner could call on those two, but a pinned car would then lose a passenger.
+2. **Should "Not coming" last for just one match?** Today it lasts until it's changed, as does a
+   child's "Coming". So a driver who dropped out once is left out of the next plan, while the page
+   says that everyone has a seat. Resetting it would bring back those who are away for months.
+3. **Do turns matter more than fewer cars?** Today a fairer turn has to outweigh an extra car. Over
+   19 matches with the sample, three drivers go every time, and one never does. One of the three is
+   the minibus, which could rest if nine cars went in place of eight.
+4. **Should a replan change as few cars as it can?** Today it looks for the best plan, so one
+   cancellation in the sample changes from three to all of the other seven cars, unless pinned.
+
 ## Using it
 
 It opens on an invented club of forty. **Start your own club** clears that.
@@ -21,7 +36,7 @@ It opens on an invented club of forty. **Start your own club** clears that.
    cars making their rounds, and a click on a passenger moves them to another car by hand.
 4. **Pin** the cars that are settled. When a driver **Cancels**, press **Replan**.
 5. **Copy message** gives a car's times, addresses and fuel shares. The page marks a message that
-   has changed since you copied it.
+   has changed since you copied it, with that button or whole from **Read**.
 6. Afterward, **Finish this match** under Season counts the drives.
 
 Changes to the club can be undone, and **Club** saves it all to a file.
@@ -58,8 +73,8 @@ by hand or a damaged file.
   that it names, and leaves the other adults' children alone. Removing a supporter takes only the
   children whom their form opened with. Planning, pins, cancellations, moves and changes to the
   match or the season keep every child with their adult. Undo, Redo and opening another club replace
-  the whole club. Those are only tested, as are the form's own fields and buttons, and that a good
-  form is accepted.
+  the whole club. Those are only tested, as are the form's own fields and buttons, that a good form
+  is accepted, and that a newcomer is never mistaken for an adult who was removed.
 - A move by hand is refused only if it breaks a rule. Which cars its dialog offers, and that it
   moves nobody else, are only tested.
 - Finishing a match adds one drive, up to 999, for each driver who took another adult, and for
@@ -81,10 +96,14 @@ none says what the page draws, or what a message says.
   or eight, with pins and kept places, it's compared with every plan that those allow.
 - It favors those who have driven less. It prefers to leave people where they are, though a
   cancellation can change any car that isn't pinned.
-- A pinned car keeps the place of someone who has lost their other ride.
+- A pinned car keeps the place of someone who has lost their other ride, and has room for all whose
+  places it keeps.
 - Each car's whole message is right. It's compared with a separate model, which works out the times
   and shares for itself, for random clubs and for what each of the sample's cars copies.
-- The cards, map and tables show the plan's own figures, and the reasons for waiting are true.
+- The cards, map and tables show the plan's own figures.
+- The reasons for waiting are true. They're compared with what moves by hand could do.
+- The marks on copied messages are right, through Undo, finished matches and other clubs.
+- No form saves over another tab's work.
 
 ## Where the brief was silent
 
@@ -93,8 +112,10 @@ none says what the page draws, or what a message says.
   counted for each trip.
 - **A child** is collected at their adult's home, and makes the same trips. If the adult drops out,
   the child does too, and the page asks you to choose another adult.
-- **A supporter's form** can't be saved, or remove them, once their details have changed in another
-  tab. That could lose a child, or give one two adults.
+- **With two tabs open,** a dialog can't be saved once the other tab has changed the club. A
+  supporter's form is refused only if their own details or full time have changed.
+- **What was copied** is remembered in this browser for the last thirty matches, so it's still known
+  when Undo or a file brings a match back. It isn't in the club's file.
 - **The planner** first seats as many people as it can, and in a tie prefers those who had seats.
   Then it weighs each car as 200 km of driving, and adds 40 km for each time that its driver has
   driven more than the one who has driven least. So the only driver in a far village may still drive
@@ -103,12 +124,12 @@ none says what the page draws, or what a message says.
 - **A pin** stops the planner, but not your own edits. Someone in a pinned car who loses their other
   ride is taken off both trips, and the pinned car keeps their place. Until it's unpinned, the
   planner won't move them to another car on that trip or ask them to drive, even if that leaves them
-  waiting.
+  waiting. A move by hand can take a kept place.
 - **Fuel** is split by seats, over both trips. The driver pays a share, and adults pay for their
   children.
 - **A car** has up to nine seats, and leaves the ground as soon as everyone in it is willing.
 - **Leaving times** move with full time. Finishing a match puts one-way trips back to both ways,
-  and canceled cars back on offer.
+  and canceled cars back on offer. Anyone who isn't coming stays that way.
 
 ## The code
 
