@@ -4,7 +4,9 @@ import random
 import ../carpool { Carpool }
 import ../club { Club }
 import ../fan { Car, Child, Fan, FanId, Leg }
-import ../helpers { after_a_cancellation, driver, leaving_within, planned_club, random_fans, seating, walker }
+import ../helpers {
+  after_a_cancellation, driver, leaving_within, planned_club, random_fans, seating, walker,
+}
 import ../plan { Booking, Plan }
 import ../ride { Ride }
 
