@@ -20,7 +20,7 @@ pub spec fn Carpool.is_for(self, fixture: Fixture) -> Bool {
 }
 
 pub spec fn can_drive(fixture: Fixture, driver: Fan) -> Bool {
-  driver.travel != :absent
+  driver.is_coming()
     and (not driver.wants(:out) or rides.can_share(fixture, :out, [driver]))
     and (not driver.wants(:home) or rides.can_share(fixture, :home, [driver]))
 }

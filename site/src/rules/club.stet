@@ -223,7 +223,8 @@ pub fn Club.finish_match(edit self) {
   }
 
   // Nobody's wish to go one way is carried over, where it would strand them.
-  claim (old self).plan().cars.is_empty() or every fan in @fans { fan.travel is :both | :absent }
+  claim (old self).plan().cars.is_empty()
+    or every fan in @fans { fan.travel is :both | :absent | :away }
 
   cars = @plan().cars
   if cars.is_empty() { return }

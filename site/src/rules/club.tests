@@ -2,6 +2,7 @@ import random
 import ./helpers {
   driver, leaving_within, planned_club, random_fans, seating, walker, with_children,
 }
+import ./summary { Summary }
 
 const ann = driver(1, "Ann", 100, seats: 3)
 const bo = walker(2, "Bo", 300)
@@ -216,4 +217,18 @@ test "a stray booking in a file doesn't take someone out of their pinned car" {
   club.bookings.insert(0, Booking { fan: bo.id, out: gus.id, home: gus.id })
   club.replan()
   expect cars(club) == ["Ann Bo / Ann Bo", "Gus / Gus"]
+}
+
+test "within a match, being away is just like not coming" (seed: u32, who: Who) {
+  set_time_limit(120s)
+  var rng = random.new(seed)
+  var absent = planned_club(random_fans(edit rng, 7))
+  var away = copy absent
+  absent.change_fan(FanId(who), fan => fan.travel = :absent)
+  away.change_fan(FanId(who), fan => fan.travel = :away)
+  expect away.plan() == absent.plan()
+  absent.replan()
+  away.replan()
+  expect away.plan() == absent.plan()
+  expect Summary.of(away, away.plan()).waiting == Summary.of(absent, absent.plan()).waiting
 }

@@ -16,6 +16,7 @@ pub table Travel | label: Str {
   out_only       | "Out only"
   home_only      | "Home only"
   absent         | "Not coming"
+  away           | "Away until further notice"
 }
 
 pub const max_seats = 9
@@ -54,6 +55,12 @@ pub data Fan is Json {
   drives: Drives = 0,
 }
 
+pub fn Fan.is_coming(self) -> Bool {
+  claim result == (@wants(:out) or @wants(:home))
+
+  @travel is not :absent | :away
+}
+
 pub fn Fan.wants(self, leg: Leg) -> Bool {
   match leg {
     :out => @travel is :both | :out_only
@@ -69,12 +76,12 @@ pub fn Fan.is_ready_at(self, minute: Int) -> Bool { minute >= (@ready_at else re
 // Their car, if it can be used for this match.
 pub fn Fan.offered_car(self) -> Car? {
   car = try @car
-  if car.is_offered and @travel != :absent { car } else { none }
+  if car.is_offered and @is_coming() { car } else { none }
 }
 
 // A wish to go one way mustn't carry over to the next match, where it would leave them stranded.
 pub fn Fan.reset_for_next_match(edit self) {
-  if @travel != :absent { @travel = :both }
+  if @is_coming() { @travel = :both }
   if edit @car is some(car) { car.is_offered = true }
 }
 

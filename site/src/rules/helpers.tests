@@ -53,7 +53,7 @@ pub fn random_fans(edit rng: random.Rng, count: Int) -> List<Fan> {
       }
     }
 
-    if rng.chance(0.3) { fan.travel = Travel.all[rng.below(4)] }
+    if rng.chance(0.3) { fan.travel = Travel.all[rng.below(Travel.all.size)] }
     if rng.chance(0.3) { fan.ready_at = rng.between(11 * 60 + 45, 12 * 60 + 45) }
     for child in 0..rng.below(5) - 2 {
       fan.children.push(Child { name: "Child {id}.{child}", is_coming: rng.chance(0.8) })

@@ -69,7 +69,7 @@ spec fn has_room(cars: [Carpool], leg: Leg, driver: FanId?, fan: Fan) -> Bool {
 // Whether this booking's fan has seats, or else there's a reason that they haven't.
 pub spec fn is_settled(fixture: Fixture, cars: [Carpool], fans: [Fan], booking: Booking) -> Bool {
   fan = fans.first_where(it => it.id == booking.fan) else return true
-  fan.travel == :absent or has_a_place(cars, fan.id) or not fits(fixture, cars, fan, booking)
+  not fan.is_coming() or has_a_place(cars, fan.id) or not fits(fixture, cars, fan, booking)
 }
 
 spec fn has_a_place(cars: [Carpool], id: FanId) -> Bool {

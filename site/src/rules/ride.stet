@@ -64,7 +64,7 @@ pub type Ride {
 
 // `can_share` asks for no more than a Ride's own rules do, so it can't hide a needless refusal.
 pub proof fn any_ride_is_allowed(ride: Ride) {
-  require ride.fans[0].travel != :absent
+  require ride.fans[0].is_coming()
   claim can_share(ride.fixture, ride.leg, ride.fans)
 }
 
@@ -72,7 +72,7 @@ pub proof fn any_ride_is_allowed(ride: Ride) {
 pub spec fn can_share(fixture: Fixture, leg: Leg, fans: [Fan]) -> Bool {
   opaque
 
-  if fans.size == 0 or fans[0].travel == :absent { return false }
+  if fans.size == 0 or not fans[0].is_coming() { return false }
   car = fans[0].car else return false
   car.is_offered
     and fans.all_distinct(fan => fan.id)

@@ -21,7 +21,7 @@ pub data Summary {
 pub fn Summary.of(club: Club, plan: Plan) -> Summary {
   // Anyone who's coming and has no seat is pointed out.
   claim every fan in club.fans {
-    fan.travel == :absent or plan.is_seated(fan.id) or result.waiting.has(fan)
+    not fan.is_coming() or plan.is_seated(fan.id) or result.waiting.has(fan)
   }
 
   // Every car is shown once, with its own bill.
@@ -34,7 +34,7 @@ pub fn Summary.of(club: Club, plan: Plan) -> Summary {
   })
 
   cars.sort_by(car => car.note.number)
-  coming = club.fans.filter(fan => fan.travel != :absent)
+  coming = club.fans.filter(fan => fan.is_coming())
   waiting = coming.filter(fan => not plan.is_seated(fan.id))
   people_coming = coming.sum(fan => fan.heads())
   Summary {

@@ -36,7 +36,7 @@ view Standing() {
 
 // These are the people whom a change could otherwise leave waiting at the curb.
 view Reminders() {
-  for fan in state.club.fans.filter(it => it.travel == :absent and it.heads() > 1) {
+  for fan in state.club.fans.filter(it => not it.is_coming() and it.heads() > 1) {
     <p class="reminder">
       "{fan.name} isn't coming, so there's no seat for {words.children(fan)}."
       " "

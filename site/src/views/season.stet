@@ -23,8 +23,8 @@ fn row_of(fan: Fan) -> Row {
     "Driving"
   } else if car is not none {
     "Driving, with no passengers"
-  } else if fan.travel == :absent {
-    "Not coming"
+  } else if not fan.is_coming() {
+    fan.travel.label
   } else if fan.offered_car() is none {
     "Can't drive"
   } else {

@@ -1,5 +1,5 @@
 import test_tabs { BrowserTab, css, open_tab }
-import ../page_helpers { drivers, open_club, open_small_club, replan }
+import ../page_helpers { drivers, open_club, open_small_club, replan, totals }
 import ../rules/helpers { driver, planned_club }
 
 with test_tabs
@@ -55,4 +55,19 @@ test "a question that was left open doesn't finish the next match as well" {
   first.click("Count the drives")
   expect first.texts(css(".count")) == ["1", "1", "2"] and drivers(second).size == 2
   expect first.is_visible("Another tab has moved on to a different match, so nothing was counted.")
+}
+
+test "Supporters and Season tell someone who's away from someone who isn't coming" {
+  tab = open_small_club()
+  tab.press_in("Ed's home", "enter")
+  tab.type("Trips", "Away until further notice")
+  tab.click("Save")
+  tab.click("Supporters")
+  tab.type("Trips for Bo", "Not coming")
+  tab.reload()
+  tab.click("Supporters")
+  expect tab.value("Trips for Bo") == "absent" and tab.value("Trips for Ed") == "away"
+  expect tab.count(css("td .badge", text: "Needs a ride")) == 1 and totals(tab)[0] == "3/4"
+  tab.click("Season")
+  expect cells(tab)[3..] == ["Bo", "0", "Not coming", "Ed", "2", "Away until further notice"]
 }

@@ -31,7 +31,7 @@ fn details(fan: Fan) -> Text {
 }
 
 fn ride(fan: Fan) -> Text {
-  if fan.travel == :absent { return "" }
+  if not fan.is_coming() { return "" }
   drivers = Leg.all.filter_map(leg => state.plan.car_with(leg, fan.id)?.driver)
   first = drivers.first() else return "Needs a ride"
   if first.id == fan.id { return "Driving" }

@@ -63,7 +63,7 @@ test "every booking that's proposed is accepted, and pinned cars stay as they ar
 
 // How many people are left, and then how many cars go, with five extra drives counting as a car.
 fn score(plan: Plan, fans: [Fan]) -> (Int, Int) {
-  left = fans.filter(fan => fan.travel != :absent and not plan.is_seated(fan.id))
+  left = fans.filter(fan => fan.is_coming() and not plan.is_seated(fan.id))
   able =
     fans.filter(fan => not Plan.from_bookings(test_fixture, [fan], [own_car(fan)]).cars.is_empty())
   fewest = able.map(fan => fan.drives).min() else 0
@@ -87,7 +87,7 @@ fn best_score(fans: [Fan]) -> (Int, Int) {
 }
 
 fn with_passenger(plan: Plan, fan: Fan) -> List<Plan> {
-  if plan.is_seated(fan.id) or fan.travel == :absent { return [] }
+  if plan.is_seated(fan.id) or not fan.is_coming() { return [] }
   drivers = plan.cars.map(car => car.driver.id)
   drivers.flat_map(out => {
     drivers.flat_map(home => with_booking(plan, fan, Booking { fan: fan.id, out, home }))

@@ -25,7 +25,7 @@ pub data Party {
 pub type Puzzle { pub readonly parties: List<Party>, fixture: Fixture, distances: List<List<Int>> }
 
 pub fn Puzzle.new(fixture: Fixture, fans: [Fan], bookings: [Booking], pinned: [FanId]) -> Puzzle {
-  coming = fans.filter(fan => fan.travel != :absent)
+  coming = fans.filter(fan => fan.is_coming())
   plan = Plan.from_bookings(fixture, fans, bookings)
   fewest_drives = coming.filter(fan => can_drive(fixture, fan)).map(fan => fan.drives).min() else 0
   var parties = coming.map(fan => {

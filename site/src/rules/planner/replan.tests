@@ -43,7 +43,7 @@ fn with_booking(take plan: Plan, pins: [Pin], fan: Fan, out: FanId, home: FanId)
 
 fn allowed_plans(club: Club) -> List<Plan> {
   pins = pins_of(club)
-  coming = club.fans.filter(fan => fan.travel != :absent)
+  coming = club.fans.filter(fan => fan.is_coming())
   var plans: List<Plan> = [Plan(club.fixture)]
   for fan in coming {
     plans = plans.flat_map(plan => [plan] + with_booking(plan, pins, fan, fan.id, fan.id))
@@ -64,7 +64,7 @@ fn allowed_plans(club: Club) -> List<Plan> {
 
 // The people who are left, and then the adults among them who had a seat before the replan.
 fn shortfall(club: Club, before: Plan, plan: Plan) -> (Int, Int) {
-  left = club.fans.filter(fan => fan.travel != :absent and not plan.is_seated(fan.id))
+  left = club.fans.filter(fan => fan.is_coming() and not plan.is_seated(fan.id))
   (left.sum(fan => fan.heads()), left.count(fan => before.is_seated(fan.id)))
 }
 
@@ -72,7 +72,7 @@ fn shortfall(club: Club, before: Plan, plan: Plan) -> (Int, Int) {
 fn turns(club: Club, plan: Plan) -> Int {
   able = club.fans.filter(
     fan => not with_booking(Plan(club.fixture), [], fan, fan.id, fan.id).is_empty()
-      and fan.travel != :absent
+      and fan.is_coming()
   )
   fewest = able.map(fan => fan.drives).min() else 0
   plan.cars.sum(car => 5 + car.driver.drives - fewest)
@@ -109,7 +109,7 @@ test "a replan after a cancellation seats as many as the pins allow, with turns 
 test "so does one in which places are being kept" {
   set_time_limit(120s)
   clubs = List
-    .filled_by(200, seed => after_a_cancellation(seed))
+    .filled_by(250, seed => after_a_cancellation(seed))
     .filter(club => pins_of(club).any(pin => not pin.is_taken))
   expect clubs.size >= 20
   for club in clubs { expect_the_best_replan(club) }
