@@ -50,6 +50,11 @@ pub fn replan(tab: BrowserTab) {
   wait(100ms)
 }
 
+pub fn drop_out(tab: BrowserTab, driver: Str) {
+  tab.click("{driver} cancels")
+  tab.click("Isn't coming at all")
+}
+
 pub fn drivers(tab: BrowserTab) -> List<Text> { tab.texts(css(".car h2")) }
 
 pub fn waiting(tab: BrowserTab) -> List<Text> { tab.texts(css("section.waiting li")) }

@@ -1,5 +1,5 @@
-import test_tabs { BrowserTab, css, open_tab }
-import ../page_helpers { drivers, open_club, open_small_club, replan, totals }
+import test_tabs { BrowserTab, css, in_row, open_tab, wait }
+import ../page_helpers { drivers, drop_out, open_club, open_file, open_small_club, replan, totals }
 import ../rules/helpers { driver, planned_club }
 
 with test_tabs
@@ -70,4 +70,52 @@ test "Supporters and Season tell someone who's away from someone who isn't comin
   expect tab.count(css("td .badge", text: "Needs a ride")) == 1 and totals(tab)[0] == "3/4"
   tab.click("Season")
   expect cells(tab)[3..] == ["Bo", "0", "Not coming", "Ed", "2", "Away until further notice"]
+}
+
+test "someone who misses one match has a seat for the next" {
+  set_time_limit(120s)
+  tab = open_tab("/")
+  drop_out(tab, "Stu")
+  replan(tab)
+  expect totals(tab)[0] == "39/39"
+  count_drives(tab)
+  expect tab.texts(in_row("Stu", css("td"))) == ["Stu", "1", "Resting"]
+  tab.click("Supporters")
+  tab.type("Find a supporter", "Stu")
+  wait(1s)
+  expect tab.value("Trips for Stu") == "both"
+  replan(tab)
+  expect totals(tab)[0] == "40/40"
+}
+
+test "so does a child" {
+  tab = open_small_club()
+  tab.press_in("Cy's home", "enter")
+  tab.click("Coming")
+  tab.click("Save")
+  expect totals(tab)[0] == "5/5"
+  count_drives(tab)
+  replan(tab)
+  expect totals(tab)[0] == "6/6" and tab.has_text(css(".cars"), "Cy with Kit")
+}
+
+// The page saved this before anyone could be marked as away.
+const older_file =
+  `{"name":"","currency":"pound","places":[],"match_id":0,"fixture":{"opponent":"Rovers",`
+    + `"kickoff":900,"minutes_early":60,"match_minutes":120,"road_out":{"x":1000,"y":300},`
+    + `"road_km":70,"road_minutes":60,"map_km":30},"fans":[{"id":1,"name":"Ann",`
+    + `"home":{"x":100,"y":300},"address":"","travel":"both","leaving":{"earliest":0,"latest":60},`
+    + `"children":[],"car":{"seats":3,"detour_km":10,"cents_per_100_km":1000,"is_offered":true},`
+    + `"drives":0},{"id":2,"name":"Stu","home":{"x":300,"y":300},"address":"","travel":"absent",`
+    + `"leaving":{"earliest":0,"latest":60},"children":[],"drives":0}],"past":[],"is_planned":true,`
+    + `"bookings":[{"fan":1,"out":1,"home":1}],"notes":[{"driver":1,"number":1,"is_pinned":false}]}`
+
+test "in an older file, someone who isn't coming misses just that match" {
+  tab = open_tab("/")
+  open_file(tab, older_file)
+  tab.click("Supporters")
+  expect tab.value("Trips for Stu") == "absent" and totals(tab)[0] == "1/1"
+  count_drives(tab)
+  tab.click("Supporters")
+  expect tab.value("Trips for Stu") == "both" and totals(tab)[0] == "0/2"
 }
