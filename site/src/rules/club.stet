@@ -49,6 +49,10 @@ pub spec fn Club.children_of(self, id: FanId) -> [Child] {
 
 pub spec fn Club.child_count(self) -> Int { @fans.sum(fan => fan.children.size) }
 
+spec fn all_coming(children: [Child]) -> [Child] {
+  children.map(child => Child { name: child.name, is_coming: true })
+}
+
 // The same adults are listed, and each has just the children that they had.
 pub spec fn have_same_children(before: [Fan], after: [Fan]) -> Bool {
   after.size == before.size and every at, fan in after {
@@ -222,9 +226,14 @@ pub fn Club.finish_match(edit self) {
     @fans[at].drives == if gave_a_lift and fan.drives < 999 { fan.drives + 1 } else { fan.drives }
   }
 
-  // Nobody's wish to go one way is carried over, where it would strand them.
-  claim (old self).plan().cars.is_empty()
-    or every fan in @fans { fan.travel is :both | :absent | :away }
+  // Everyone is coming to the next match both ways, with all their children, unless they're away.
+  claim (old self).plan().cars.is_empty() or every at, fan in old @fans {
+    if fan.travel == :away {
+      @fans[at].travel == :away and @fans[at].children == fan.children
+    } else {
+      @fans[at].travel == :both and @fans[at].children == all_coming(fan.children)
+    }
+  }
 
   cars = @plan().cars
   if cars.is_empty() { return }
