@@ -17,13 +17,10 @@ It's written in Stet, whose pages are experimental, and has only been tried in C
    car is asked to drive, even if that place is only being kept for them. Pin all the sample's cars
    and have Stu drop out, and seven people wait, two of whom have cars. The page names the pin.
    The planner could call on those two, but a pinned car would then lose a passenger.
-2. **Should "Not coming" last for just one match?** Today it lasts until it's changed, as does a
-   child's "Coming". So a driver who dropped out once is left out of the next plan, while the page
-   says that everyone has a seat. Resetting it would bring back those who are away for months.
-3. **Do turns matter more than fewer cars?** Today a fairer turn has to outweigh an extra car. Over
+2. **Do turns matter more than fewer cars?** Today a fairer turn has to outweigh an extra car. Over
    19 matches with the sample, three drivers go every time, and one never does. One of the three is
    the minibus, which could rest if nine cars went in place of eight.
-4. **Should a replan change as few cars as it can?** Today it looks for the best plan, so one
+3. **Should a replan change as few cars as it can?** Today it looks for the best plan, so one
    cancellation in the sample changes from three to all of the other seven cars, unless pinned.
 
 ## Using it
@@ -78,7 +75,8 @@ by hand or a damaged file.
 - A move by hand is refused only if it breaks a rule. Which cars its dialog offers, and that it
   moves nobody else, are only tested.
 - Finishing a match adds one drive, up to 999, for each driver who took another adult, and for
-  nobody else. Nobody is left asking for one way.
+  nobody else. Afterward, every adult who isn't away until further notice is coming both ways, with
+  all their children, and those who are away still are.
 
 The proofs are about calls that return, so they don't rule out a panic. They stop at the figures:
 none says what the page draws, or what a message says.
@@ -128,8 +126,11 @@ none says what the page draws, or what a message says.
 - **Fuel** is split by seats, over both trips. The driver pays a share, and adults pay for their
   children.
 - **A car** has up to nine seats, and leaves the ground as soon as everyone in it is willing.
-- **Leaving times** move with full time. Finishing a match puts one-way trips back to both ways,
-  and canceled cars back on offer. Anyone who isn't coming stays that way.
+- **Leaving times** move with full time.
+- **"Not coming"** lasts for one match, for an adult or a child, and in a club that was saved by an
+  earlier version too. So do one-way trips, and a car that's off offer.
+- **"Away until further notice"** works in the same way within a match, but lasts through finished
+  matches and new seasons until you change it. Meanwhile their children stay as they're marked.
 
 ## The code
 

@@ -43,7 +43,7 @@ pub fn replace_club(changed: Club) {
 
 pub fn change<E: Copy>(make_change: fn(edit Club) fails E) fails E {
   // Only a supporter's form may add, move or remove a child.
-  claim before replace_club(changed) { clubs.have_same_children(old @club.fans, changed.fans) }
+  claim before replace_club(changed) { clubs.have_same_children(old @club, changed) }
 
   var changed = copy @club
   make_change(edit changed)

@@ -53,10 +53,14 @@ spec fn all_coming(children: [Child]) -> [Child] {
   children.map(child => Child { name: child.name, is_coming: true })
 }
 
-// The same adults are listed, and each has just the children that they had.
-pub spec fn have_same_children(before: [Fan], after: [Fan]) -> Bool {
-  after.size == before.size and every at, fan in after {
-    fan.id == before[at].id and fan.children == before[at].children
+// The same adults are listed, and each has just the children that they had. A new match may mark
+// them all as coming.
+pub spec fn have_same_children(before: Club, after: Club) -> Bool {
+  after.fans.size == before.fans.size and every at, fan in after.fans {
+    had = before.fans[at].children
+    fan.id == before.fans[at].id
+      and (fan.children == had
+        or (after.match_id != before.match_id and fan.children == all_coming(had)))
   }
 }
 

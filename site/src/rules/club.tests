@@ -125,13 +125,13 @@ fn expect_pins_to_hold(edit club: Club) {
   }
 }
 
-test "a wish to go one way, and a canceled car, last for just one match" {
+test "not coming, a wish to go one way and a canceled car last for just one match" {
   var club =
     planned_club([ann, Fan { ..bo, travel: :out_only }, Fan { ..cy, travel: :absent }, ed, flo])
   club.change_fan(flo.id, fan => fan.withdraw_car())
   club.unseat(flo.id)
   club.finish_match()
-  expect club.fans.map(fan => fan.travel) == [:both, :both, :absent, :both, :both]
+  expect club.fans.map(fan => fan.travel) == [:both, :both, :both, :both, :both]
   expect club.fans[4].offered_car() is not none and cars(club).is_empty()
 
   // Ed drove too, but gave nobody a lift.
@@ -231,4 +231,16 @@ test "within a match, being away is just like not coming" (seed: u32, who: Who) 
   away.replan()
   expect away.plan() == absent.plan()
   expect Summary.of(away, away.plan()).waiting == Summary.of(absent, absent.plan()).waiting
+}
+
+test "being away lasts through matches and seasons, and leaves their children as they're marked" {
+  var parent = Fan { ..with_children(bo, ["Kit", "Lou"]), travel: :away }
+  parent.children[1].is_coming = false
+  var club = planned_club([ann, parent])
+  for _ in 0..2 {
+    club.finish_match()
+    club.start_season()
+    club.replan()
+    expect club.fan(bo.id) == parent and cars(club) == ["Ann / Ann"]
+  }
 }

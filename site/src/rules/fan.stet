@@ -79,10 +79,12 @@ pub fn Fan.offered_car(self) -> Car? {
   if car.is_offered and @is_coming() { car } else { none }
 }
 
-// A wish to go one way mustn't carry over to the next match, where it would leave them stranded.
+// Only being away carries over to the next match. Anything else could leave someone behind.
 pub fn Fan.reset_for_next_match(edit self) {
-  if @is_coming() { @travel = :both }
   if edit @car is some(car) { car.is_offered = true }
+  if @travel == :away { return }
+  @travel = :both
+  @children = @children.map(child => Child { ..child, is_coming: true })
 }
 
 pub fn Fan.withdraw_car(edit self) {

@@ -104,7 +104,7 @@ view PastMatches() {
 
 fn finish_match() {
   asked_about = state.club.match_id
-  detail = "Each driver who gave a lift gets one more drive, and the cars are cleared. One-way trips go back to both ways, and cars are on offer again. Anyone who's marked as not coming stays that way."
+  detail = "Each driver who gave a lift gets one more drive, and the cars are cleared. Every car is on offer again, and everyone who isn't away until further notice is marked as coming both ways, with all their children."
   if not await dialog.confirm("Finish this match?", detail: detail, accept: "Count the drives") {
     return
   }

@@ -1,5 +1,7 @@
 import test_tabs { BrowserTab, css, in_row, open_tab, wait }
-import ../page_helpers { drivers, drop_out, open_club, open_file, open_small_club, replan, totals }
+import ../page_helpers {
+  drivers, drop_out, open_club, open_file, open_small_club, replan, small_fans, totals,
+}
 import ../rules/helpers { driver, planned_club }
 
 with test_tabs
@@ -118,4 +120,23 @@ test "in an older file, someone who isn't coming misses just that match" {
   count_drives(tab)
   tab.click("Supporters")
   expect tab.value("Trips for Stu") == "both" and totals(tab)[0] == "0/2"
+}
+
+test "the question says who'll be coming next time, and Undo puts it all back" {
+  var fans = small_fans()
+  fans[2].children[0].is_coming = false
+  (fans[3].travel, fans[4].travel) = (:absent, :away)
+  tab = open_club(planned_club(fans))
+  before = tab.stored(:local, "club")
+  tab.click("Season")
+  tab.click("Finish this match")
+  expect tab.has_text(
+    css("dialog"),
+    "everyone who isn't away until further notice is marked as coming both ways, with all their children.",
+  )
+  tab.click("Count the drives")
+  tab.click("Save")
+  expect totals(tab)[0] == "0/5"
+  tab.click("Undo")
+  expect totals(tab)[0] == "3/3" and tab.stored(:local, "club") == before
 }
