@@ -63,6 +63,8 @@ by hand or a damaged file.
   exactly to that. Each adult who rode has exactly one share, and nobody else has one. None is
   negative, and each is within a cent of the part of the seats that they and their children took.
 - Anyone who's coming and has no seat is on the list of those waiting.
+- One list names just the adults who aren't coming, and the children who stay home while their adult
+  comes. Another names just those who are away. Cars shows each list that has a name in it.
 
 **Proved, for edits**
 

@@ -57,4 +57,6 @@ pub fn drop_out(tab: BrowserTab, driver: Str) {
 
 pub fn drivers(tab: BrowserTab) -> List<Text> { tab.texts(css(".car h2")) }
 
+pub fn absentees(tab: BrowserTab) -> List<Text> { tab.texts(css(".absentees")) }
+
 pub fn waiting(tab: BrowserTab) -> List<Text> { tab.texts(css("section.waiting li")) }

@@ -47,6 +47,43 @@ pub fn Summary.of(club: Club, plan: Plan) -> Summary {
   }
 }
 
+// The names of those who are missing just this match. A child is named only if their adult comes.
+pub fn not_coming(club: Club) -> List<Text> {
+  claim every name: Text {
+    result.has(name) == any fan in club.fans { is_not_coming(fan, name) }
+  }
+
+  var names = List<Text>()
+  for at, fan in club.fans {
+    invariant every name: Text {
+      names.has(name) == any earlier in club.fans[..at] { is_not_coming(earlier, name) }
+    }
+
+    if fan.travel == :absent { names.push(fan.name) }
+    if fan.is_coming() {
+      names += fan.children.filter(child => not child.is_coming).map(child => child.name)
+    }
+  }
+
+  names
+}
+
+spec fn is_not_coming(fan: Fan, name: Str) -> Bool {
+  match fan.travel {
+    :absent => fan.name == name
+    :away => false
+    else => any child in fan.children { child.name == name and not child.is_coming }
+  }
+}
+
+pub fn away(club: Club) -> List<Text> {
+  claim every name: Text {
+    result.has(name) == any fan in club.fans { fan.travel == :away and fan.name == name }
+  }
+
+  club.fans.filter(fan => fan.travel == :away).map(fan => fan.name)
+}
+
 // What a replan did, in a sentence or two.
 pub fn changes(before: Summary, after: Summary) -> Text {
   called_up = drivers_only_in(after, before)

@@ -48,3 +48,5 @@
   border-inline-start: 4px solid var(--amber);
   font-size: 0.875rem;
 }
+
+.absentees { margin: 0; font-size: 0.875rem; overflow-wrap: anywhere }

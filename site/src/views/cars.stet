@@ -2,6 +2,7 @@
 import icons { Icon }
 import ../editing
 import ../rules/advice
+import ../rules/summary
 import ../rules/words
 import ../sent
 import ../state
@@ -10,6 +11,8 @@ import ./car_card { CarCard }
 pub view CarsPanel() {
   <div class="stack">
     <Standing/>
+    <Absentees label="Not coming" names={summary.not_coming(state.club)}/>
+    <Absentees label="Away until further notice" names={summary.away(state.club)}/>
     <Reminders/>
     <div class="cars">
       for car in state.summary.cars { <CarCard car={car}/> }
@@ -32,6 +35,11 @@ view Standing() {
       }
     </p>
   }
+}
+
+view Absentees(label: Str, names: [Text]) {
+  if names.is_empty() { return }
+  <p class="absentees"><strong>"{label}:"</strong>" {words.list(names)}"</p>
 }
 
 // These are the people whom a change could otherwise leave waiting at the curb.

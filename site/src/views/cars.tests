@@ -1,8 +1,10 @@
 import json
 import test_tabs { BrowserTab, css, open_tab }
-import ../page_helpers { in_car, open_club, open_small_club, replan, stops, waiting }
+import ../page_helpers {
+  absentees, in_car, open_club, open_small_club, replan, small_fans, stops, waiting,
+}
 import ../rules/club { Club }
-import ../rules/fan { Fan }
+import ../rules/fan { Child, Fan }
 import ../rules/helpers { driver, planned_club, walker }
 import ../rules/message_model { expected_messages }
 
@@ -153,4 +155,23 @@ test "a card shows its driver's earlier drives, and each leg's own detour" {
   tab = open_club(planned_club([ann, Fan { ..walker(2, "Bo", 400), travel: :home_only }]))
   expect tab.texts(in_car("Ann", "hgroup p")) == ["3 drives this season"]
   expect tab.texts(in_car("Ann", ".detour")) == ["0.0 km detour", "6.0 km detour"]
+}
+
+test "those who aren't coming and those who are away are named, even while others wait" {
+  expect absentees(open_small_club()).is_empty()
+  var fans = small_fans()
+  (fans[0].travel, fans[1].travel, fans[4].travel) = (:absent, :away, :away)
+  fans[2].children[0].is_coming = false
+
+  // These two would be staying home even if they were marked as coming.
+  fans[0].children.push(Child { name: "Lou", is_coming: false })
+  fans[1].children.push(Child { name: "Max", is_coming: false })
+  tab = open_club(planned_club(fans))
+  expect absentees(tab) == ["Not coming: Ann and Kit", "Away until further notice: Bo and Ed"]
+  expect waiting(tab).size == 2
+}
+
+test "they're named when nobody is coming too" {
+  tab = open_club(planned_club([Fan { ..walker(1, "Ann", 100), travel: :away }]))
+  expect absentees(tab) == ["Away until further notice: Ann"]
 }

@@ -1,6 +1,6 @@
 import test_tabs { BrowserTab, css, in_row, open_tab, wait }
 import ../page_helpers {
-  drivers, drop_out, open_club, open_file, open_small_club, replan, small_fans, totals,
+  absentees, drivers, drop_out, open_club, open_file, open_small_club, replan, small_fans, totals,
 }
 import ../rules/helpers { driver, planned_club }
 
@@ -79,7 +79,7 @@ test "someone who misses one match has a seat for the next" {
   tab = open_tab("/")
   drop_out(tab, "Stu")
   replan(tab)
-  expect totals(tab)[0] == "39/39"
+  expect totals(tab)[0] == "39/39" and absentees(tab) == ["Not coming: Stu"]
   count_drives(tab)
   expect tab.texts(in_row("Stu", css("td"))) == ["Stu", "1", "Resting"]
   tab.click("Supporters")
@@ -87,7 +87,7 @@ test "someone who misses one match has a seat for the next" {
   wait(1s)
   expect tab.value("Trips for Stu") == "both"
   replan(tab)
-  expect totals(tab)[0] == "40/40"
+  expect totals(tab)[0] == "40/40" and absentees(tab).is_empty()
 }
 
 test "so does a child" {
@@ -99,6 +99,32 @@ test "so does a child" {
   count_drives(tab)
   replan(tab)
   expect totals(tab)[0] == "6/6" and tab.has_text(css(".cars"), "Cy with Kit")
+}
+
+test "someone who's away stays away, while a child who stayed home comes next time" {
+  set_time_limit(120s)
+  tab = open_tab("/")
+  tab.press_in("Aisha's home", "enter")
+  tab.type("Trips", "Away until further notice")
+  tab.click("Save")
+  tab.press_in("Nadia's home", "enter")
+  tab.click(css(".child:has([aria-label='Name of child 2']) [type=checkbox]"))
+  tab.click("Save")
+  replan(tab)
+  expect totals(tab)[0] == "37/37"
+  expect absentees(tab) == ["Not coming: Leila", "Away until further notice: Aisha"]
+  expect tab.has_text(css(".reminder"), "Aisha isn't coming, so there's no seat for Zara.")
+
+  count_drives(tab)
+  replan(tab)
+  expect totals(tab)[0] == "38/38" and absentees(tab) == ["Away until further notice: Aisha"]
+  expect tab.count(css(".passenger", text: "Nadia with Sami and Leila")) == 2
+
+  tab.click("Season")
+  tab.click("Start a new season")
+  tab.click("Reset the drives")
+  tab.click("Cars")
+  expect absentees(tab) == ["Away until further notice: Aisha"]
 }
 
 // The page saved this before anyone could be marked as away.
