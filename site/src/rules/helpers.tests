@@ -123,3 +123,30 @@ pub fn after_a_cancellation(seed: Int) -> Club {
 
   club
 }
+
+// Ann takes people out and Bo brings them home. One of the two cancels, and the other is pinned.
+pub fn with_a_carful_waiting(seed: Int) -> Club {
+  var rng = random.new(seed)
+  ann = Fan { ..driver(10, "Ann", 300, detour_km: 15), travel: :out_only }
+  bo = Fan { ..driver(11, "Bo", 300, detour_km: 15), travel: :home_only }
+  var club = planned_club([ann, bo] + random_fans(edit rng, 5).map(fan => Fan { ..fan, car: none }))
+  for id in [ann.id, bo.id] { club.set_pinned(id, true) }
+  club.remove_fan(if rng.chance(0.5) { ann.id } else { bo.id })
+  club
+}
+
+// The same, but most of the passengers have cars. Someone who has driven far more may volunteer.
+pub fn with_drivers_waiting(seed: Int) -> Club {
+  var club = with_a_carful_waiting(seed)
+  var rng = random.new(seed + 1000)
+  for fan in club.fans.filter(it => it.car is none and rng.chance(0.6)) {
+    club.save_fan(Fan { ..fan, car: Car { seats: rng.between(1, 4), detour_km: rng.below(25) } })
+  }
+
+  if rng.chance(0.5) {
+    gus = driver(12, "Gus", rng.below(9) * 100, seats: rng.between(2, 5), detour_km: 30)
+    club.save_fan(Fan { ..gus, drives: 9 })
+  }
+
+  club
+}

@@ -5,7 +5,8 @@ import ../carpool { Carpool }
 import ../club { Club }
 import ../fan { Car, Child, Fan, FanId, Leg }
 import ../helpers {
-  after_a_cancellation, driver, leaving_within, planned_club, random_fans, seating, walker,
+  after_a_cancellation, driver, planned_club, random_fans, seating, walker, with_a_carful_waiting,
+  with_drivers_waiting,
 }
 import ../plan { Booking, Plan }
 import ../ride { Ride }
@@ -27,6 +28,24 @@ fn pins_of(club: Club) -> List<Pin> {
   pins
 }
 
+fn is_only_kept(pins: [Pin], id: FanId) -> Bool {
+  pins.any(pin => pin.fan == id and not pin.is_taken)
+}
+
+// Those who drive in this plan, though a place was being kept for them.
+fn asked_to_drive(pins: [Pin], plan: Plan) -> List<FanId> {
+  plan.cars.map(car => car.driver.id).filter(id => is_only_kept(pins, id))
+}
+
+// A place that was being kept is either taken up or still kept, unless its owner now drives.
+fn expect_places_to_last(club: Club, replanned: Club) {
+  (pins, after) = (pins_of(club), replanned.plan())
+  lasting = pins
+    .filter(pin => not asked_to_drive(pins, after).has(pin.fan))
+    .map(pin => Pin { ..pin, is_taken: pin.is_taken or after.is_seated(pin.fan) })
+  expect Set.of(pins_of(replanned)) == Set.of(lasting)
+}
+
 fn may_ride(pins: [Pin], fan: Fan, leg: Leg, car: FanId) -> Bool {
   if not fan.wants(leg) { return true }
   match pins.first_where(pin => pin.fan == fan.id and pin.leg == leg) {
@@ -36,7 +55,13 @@ fn may_ride(pins: [Pin], fan: Fan, leg: Leg, car: FanId) -> Bool {
 }
 
 fn with_booking(take plan: Plan, pins: [Pin], fan: Fan, out: FanId, home: FanId) -> List<Plan> {
-  if not may_ride(pins, fan, :out, out) or not may_ride(pins, fan, :home, home) { return [] }
+  is_allowed = if out == fan.id and is_only_kept(pins, fan.id) {
+    true
+  } else {
+    may_ride(pins, fan, :out, out) and may_ride(pins, fan, :home, home)
+  }
+
+  if not is_allowed { return [] }
   plan.book(fan, Booking { fan: fan.id, out, home }) catch _ { return [] }
   [plan]
 }
@@ -62,10 +87,15 @@ fn allowed_plans(club: Club) -> List<Plan> {
   plans.filter(plan => pins.all(pin => not pin.is_taken or plan.is_seated(pin.fan)))
 }
 
-// The people who are left, and then the adults among them who had a seat before the replan.
-fn shortfall(club: Club, before: Plan, plan: Plan) -> (Int, Int) {
+// The people who are left, then the kept places that give way, and then the adults who are left
+// though they had a seat before the replan.
+fn shortfall(club: Club, pins: [Pin], before: Plan, plan: Plan) -> (Int, Int, Int) {
   left = club.fans.filter(fan => fan.is_coming() and not plan.is_seated(fan.id))
-  (left.sum(fan => fan.heads()), left.count(fan => before.is_seated(fan.id)))
+  (
+    left.sum(fan => fan.heads()),
+    asked_to_drive(pins, plan).size,
+    left.count(fan => before.is_seated(fan.id)),
+  )
 }
 
 // A car counts as five earlier drives.
@@ -81,22 +111,21 @@ fn turns(club: Club, plan: Plan) -> Int {
 fn expect_the_best_replan(club: Club) {
   var replanned = copy club
   replanned.replan()
-  (before, after) = (club.plan(), replanned.plan())
+  (pins, before, after) = (pins_of(club), club.plan(), replanned.plan())
   allowed = allowed_plans(club)
   expect allowed.any(
     plan => club.fans.all(fan => plan.booking_of(fan.id) == after.booking_of(fan.id))
   )
 
-  (least, fairest) = allowed.map(plan => (shortfall(club, before, plan), turns(club, plan))).min()
+  (least, fairest) = allowed
+      .map(plan => (shortfall(club, pins, before, plan), turns(club, plan)))
+      .min()
     else panic("the present plan is allowed")
-  expect shortfall(club, before, after) == least
+  expect shortfall(club, pins, before, after) == least
 
   // An earlier drive is priced at 40 km, so on this wide map a much shorter route can outweigh one.
   expect turns(club, after) <= fairest + 1
-
-  // A place that was being kept is either taken up or still kept.
-  expect pins_of(club)
-    .all(pin => pins_of(replanned).has(Pin { ..pin, is_taken: after.is_seated(pin.fan) }))
+  expect_places_to_last(club, replanned)
 }
 
 test "a replan after a cancellation seats as many as the pins allow, with turns about as fair" (
@@ -115,15 +144,19 @@ test "so does one in which places are being kept" {
   for club in clubs { expect_the_best_replan(club) }
 }
 
-// Ann takes people out and Bo brings them home. One of the two cancels, and the other is pinned.
-fn with_a_carful_waiting(seed: Int) -> Club {
-  var rng = random.new(seed)
-  ann = Fan { ..driver(10, "Ann", 300, detour_km: 15), travel: :out_only }
-  bo = Fan { ..driver(11, "Bo", 300, detour_km: 15), travel: :home_only }
-  var club = planned_club([ann, bo] + random_fans(edit rng, 5).map(fan => Fan { ..fan, car: none }))
-  for id in [ann.id, bo.id] { club.set_pinned(id, true) }
-  club.remove_fan(if rng.chance(0.5) { ann.id } else { bo.id })
-  club
+test "so does one in which several whose places are being kept could drive" {
+  set_time_limit(120s)
+  var asked = List<Int>()
+  for seed in 0..80 {
+    var club = with_drivers_waiting(seed)
+    expect_the_best_replan(club)
+    pins = pins_of(club)
+    could_drive = club.fans.any(fan => is_only_kept(pins, fan.id) and fan.offered_car() is not none)
+    club.replan()
+    if could_drive { asked.push(asked_to_drive(pins, club.plan()).size) }
+  }
+
+  expect [0, 1, 2].all(size => asked.count(it => it == size) >= 3)
 }
 
 // Each of these edits may leave a car with less room.
@@ -158,20 +191,6 @@ test "whatever is done to a pinned car, all the places that it keeps can be take
   expect trips_keeping_several >= 10
 }
 
-test "someone whose place is being kept isn't asked to drive, until the car is unpinned" {
-  ann = driver(1, "Ann", 100)
-  di = Fan { ..leaving_within(driver(2, "Di", 500), 120, 180), drives: 1 }
-  ed = Fan { ..leaving_within(driver(3, "Ed", 200), 120, 180), travel: :home_only }
-  var club = planned_club([ann, di, ed])
-  club.set_pinned(ann.id, true)
-  club.remove_fan(ed.id)
-  club.replan()
-  expect seating(club.plan()) == ["Ann / Ann"]
-  club.set_pinned(ann.id, false)
-  club.replan()
-  expect seating(club.plan()).sorted() == ["Ann / Ann", "Di / Di"]
-}
-
 test "in a club of forty with most cars pinned, a cancellation is mended round them" {
   set_time_limit(120s)
   var rng = random.new(each(0..12))
@@ -179,13 +198,11 @@ test "in a club of forty with most cars pinned, a cancellation is mended round t
   for car in club.plan().cars { club.set_pinned(car.driver.id, rng.chance(0.7)) }
   quitter = rng.choice(club.plan().cars) else panic("someone of forty can drive")
   club.change_fan(quitter.driver.id, fan => fan.withdraw_car())
-  (before, pins) = (club.plan(), pins_of(club))
-  club.replan()
-  after = club.plan()
-  expect pins.all(pin => after.is_seated(pin.fan) or not pin.is_taken)
-  expect pins_of(club).map(pin => (Int(pin.fan), Int(pin.leg), Int(pin.driver))).sorted()
-    == pins.map(pin => (Int(pin.fan), Int(pin.leg), Int(pin.driver))).sorted()
-  expect shortfall(club, before, after) <= shortfall(club, before, before)
+  var replanned = copy club
+  replanned.replan()
+  expect_places_to_last(club, replanned)
+  (pins, before, after) = (pins_of(club), club.plan(), replanned.plan())
+  expect shortfall(club, pins, before, after) <= shortfall(club, pins, before, before)
 }
 
 test "nobody loses their seat to a newcomer who merely lives nearer the way" {
