@@ -13,14 +13,10 @@ It's written in Stet, whose pages are experimental, and has only been tried in C
 
 ## Questions for the owner
 
-1. **Should a pin give way when it leaves people at home?** Today nobody with a place in a pinned
-   car is asked to drive, even if that place is only being kept for them. Pin all the sample's cars
-   and have Stu drop out, and seven people wait, two of whom have cars. The page names the pin.
-   The planner could call on those two, but a pinned car would then lose a passenger.
-2. **Do turns matter more than fewer cars?** Today a fairer turn has to outweigh an extra car. Over
+1. **Do turns matter more than fewer cars?** Today a fairer turn has to outweigh an extra car. Over
    19 matches with the sample, three drivers go every time, and one never does. One of the three is
    the minibus, which could rest if nine cars went in place of eight.
-3. **Should a replan change as few cars as it can?** Today it looks for the best plan, so one
+2. **Should a replan change as few cars as it can?** Today it looks for the best plan, so one
    cancellation in the sample changes from three to all of the other seven cars, unless pinned.
 
 ## Using it
@@ -97,11 +93,12 @@ none says what the page draws, or what a message says.
 - It favors those who have driven less. It prefers to leave people where they are, though a
   cancellation can change any car that isn't pinned.
 - A pinned car keeps the place of someone who has lost their other ride, and has room for all whose
-  places it keeps.
+  places it keeps. A replan ends that only by asking them to drive, and only to seat more people.
+  That's judged by the same search, so in a big club it may miss a way to do without them.
 - Each car's whole message is right. It's compared with a separate model, which works out the times
   and shares for itself, for random clubs and for what each of the sample's cars copies.
 - The cards, map and tables show the plan's own figures.
-- The reasons for waiting are true. They're compared with what moves by hand could do.
+- The reasons for waiting are true. They're compared with what moves by hand and a replan could do.
 - The marks on copied messages are right, through Undo, finished matches and other clubs.
 - No form saves over another tab's work.
 
@@ -123,8 +120,12 @@ none says what the page draws, or what a message says.
 - **A drive** is counted only for a driver who took another adult.
 - **A pin** stops the planner, but not your own edits. Someone in a pinned car who loses their other
   ride is taken off both trips, and the pinned car keeps their place. Until it's unpinned, the
-  planner won't move them to another car on that trip or ask them to drive, even if that leaves them
-  waiting. A move by hand can take a kept place.
+  planner won't make them a passenger in another car on that trip. Anyone who's actually riding in a
+  pinned car stays there, and is never asked to drive.
+- **A kept place gives way** if asking its owner to drive seats more people, counting children, than
+  the planner could seat otherwise. Fewer cars, fairer turns and shorter distances are never reason
+  enough, and it asks as few of them as it can. Their kept place then goes, and the planner gives it
+  to nobody else. Anyone who's still waiting keeps theirs. A move by hand can take either kind.
 - **Fuel** is split by seats, over both trips. The driver pays a share, and adults pay for their
   children.
 - **A car** has up to nine seats, and leaves the ground as soon as everyone in it is willing.

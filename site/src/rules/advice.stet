@@ -7,29 +7,23 @@ import ./ride { Misfit }
 import ./words
 
 pub fn why_waiting(club: Club, plan: Plan, fan: Fan) -> Text {
-  if why_not_driving(club, fan) is none and pinned_car_with(club, plan, fan) is some(pinned) {
-    return "They could drive, but {pinned.driver.name}'s pinned car is keeping a place for them."
-  }
-
+  if can_drive(club, fan) { return "They could drive themselves, so replan." }
   legs = Leg.all.filter(leg => fan.wants(leg))
   reasons = legs.filter_map(leg => why_nobody_could(club, leg, fan))
     + legs.filter_map(leg => why_nobody_does(club, plan, leg, fan))
   reasons.first() else "There's room for them now, so replan."
 }
 
-// The planner won't ask anyone to drive who has a place in a pinned car, even a kept one.
+// The planner won't ask anyone to drive who's riding in a pinned car. A kept place doesn't stop it.
 fn pinned_car_with(club: Club, plan: Plan, fan: Fan) -> read Carpool? {
   plan.cars.first_where(car => {
-    club.note(car.driver.id).is_pinned
-      and Leg.all.any(
-        leg => car.carries(leg, fan.id) or club.held_for(plan, car.driver.id, leg).has(fan)
-      )
+    club.note(car.driver.id).is_pinned and Leg.all.any(leg => car.carries(leg, fan.id))
   })
 }
 
-fn why_not_driving(club: Club, fan: Fan) -> Misfit? {
-  _ = Carpool.start(club.fixture, fan) catch misfit { return misfit }
-  none
+fn can_drive(club: Club, fan: Fan) -> Bool {
+  _ = Carpool.start(club.fixture, fan) catch _ { return false }
+  true
 }
 
 // What would stop this driver from taking a fan if they took nobody else.

@@ -1,6 +1,7 @@
 import ./fan { FanId }
 import ./helpers {
   after_a_cancellation, driver, leaving_within, planned_club, walker, with_children,
+  with_drivers_waiting,
 }
 import ./plan { Booking }
 import ./summary { Summary }
@@ -48,14 +49,16 @@ test "a car that's left at home because its driver is in a pinned one isn't call
   expect why(club, bo) == "No ride out: Cy could drive them, but has a place in Ann's pinned car."
 }
 
-test "someone who could drive is told that it's their kept place that stops them" {
+test "a place that's only being kept isn't blamed for keeping a car at home" {
   di = Fan { ..leaving_within(driver(2, "Di", 600), 120, 180), drives: 1 }
   ed = Fan { ..leaving_within(driver(3, "Ed", 200), 120, 180), travel: :home_only }
   var club = planned_club([ann, di, ed])
   club.set_pinned(ann.id, true)
   club.remove_fan(ed.id)
-  club.replan()
-  expect why(club, di) == "They could drive, but Ann's pinned car is keeping a place for them."
+  jo = Fan { ..leaving_within(walker(4, "Jo", 700), 120, 180), travel: :home_only }
+  club.save_fan(jo)
+  expect why(club, di) == "They could drive themselves, so replan."
+  expect why(club, jo) == "There's room for them now, so replan."
 }
 
 test "a car isn't called taken when its driver can't get to the match in time" {
@@ -86,9 +89,9 @@ fn expect_a_true_reason(club: Club, fan: Fan) {
     expect club.fans.any(it => club.note(it.id).is_pinned and reason.contains("{it.name}'s"))
   }
 
-  can_drive = with_driving(club, fan.id) is not none
-  expect reason.starts_with("They could drive") == can_drive
-  if can_drive { return }
+  could_drive = with_driving(club, fan.id) is not none
+  expect reason.starts_with("They could drive") == could_drive
+  if could_drive { return }
   leg = Leg.all.first_where(it => reason.starts_with("No ride {it.name}")) else {
     expect Leg.all.all(it => not fan.wants(it) or not drivers_with_room(club, it, fan).is_empty())
     return
@@ -98,24 +101,42 @@ fn expect_a_true_reason(club: Club, fan: Fan) {
   with_room = drivers_with_room(club, leg, fan)
   expect fan.wants(leg) and blames_a_pin == not with_room.is_empty()
   if blames_a_pin { expect with_room.any(it => reason.contains(": {it.name}")) }
+  if reason.contains("could drive them") {
+    expect with_room.all(it => club.plan().is_seated(it.id))
+  }
+
   if reason.contains("taken up by others") {
     expect club.plan().cars.any(car => car.aboard(leg).size > 1)
   }
 }
 
-test "whoever is waiting after a replan is given a reason that moves by hand bear out" {
+fn true_reasons(club: Club) -> List<Text> {
+  Summary.of(club, club.plan()).waiting.map(fan => {
+    expect_a_true_reason(club, fan)
+    why(club, fan)
+  })
+}
+
+fn people_seated(club: Club) -> Int { Summary.of(club, club.plan()).people_seated }
+
+test "whoever is waiting is given a reason that moves by hand, and a replan, bear out" {
   set_time_limit(120s)
   var reasons = List<Text>()
-  for seed in 0..400 {
-    var club = after_a_cancellation(seed)
-    club.replan()
-    for fan in Summary.of(club, club.plan()).waiting {
-      expect_a_true_reason(club, fan)
-      reasons.push(why(club, fan))
+  clubs = List.filled_by(400, seed => after_a_cancellation(seed))
+    + List.filled_by(100, seed => with_drivers_waiting(seed))
+  for club in clubs {
+    var replanned = copy club
+    replanned.replan()
+    (before, after) = (true_reasons(club), true_reasons(replanned))
+    if before.any(reason => reason.ends_with("so replan.")) {
+      expect people_seated(replanned) > people_seated(club)
     }
+
+    expect not after.any(reason => reason.ends_with("so replan."))
+    reasons += before + after
   }
 
-  for kind in ["They could drive", "could drive them", "but it's pinned", "taken up by others"] {
+  for kind in ["They could drive", "could drive them,", "but it's pinned", "taken up by others"] {
     expect reasons.any(reason => reason.contains(kind))
   }
 }

@@ -5,9 +5,11 @@ import ../plan { Booking, Plan }
 import ./puzzle { Opening, Puzzle }
 
 // Every price is in meters of driving. Seating people comes before all else, and above all those in
-// pinned cars. Then come fewer cars and fairer turns, and last of all shorter detours.
+// pinned cars. Next, nobody should give up a kept place or lose a seat. Then come fewer cars and
+// fairer turns, and last of all shorter detours.
 const price_of_breaking_a_pin = 1_000_000_000_000_000
 const price_of_a_person_left = 1_000_000_000_000
+const price_of_a_kept_place_given_up = 30_000_000_000
 const price_of_a_seat_taken_away = 1_000_000_000
 const price_of_a_car = 200_000
 const price_of_an_earlier_drive = 40_000
@@ -114,6 +116,7 @@ fn change_price(puzzle: Puzzle, leg: Leg, party: Int, driver: Int) -> Int {
 
 pub fn car_price(puzzle: Puzzle, driver: Int) -> Int {
   price_of_a_car + puzzle.parties[driver].extra_drives * price_of_an_earlier_drive
+    + (if puzzle.is_kept_driver(driver) { price_of_a_kept_place_given_up } else { 0 })
 }
 
 pub fn Draft.price(self, puzzle: Puzzle) -> Int {

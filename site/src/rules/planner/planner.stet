@@ -23,11 +23,31 @@ pub fn propose(
   bookings: [Booking],
   pinned: [FanId],
 ) -> List<Booking> {
-  puzzle = Puzzle(fixture, fans, bookings, pinned)
+  var puzzle = Puzzle(fixture, fans, bookings, pinned)
   var rng = random.new(1)
   present = Draft.of(puzzle, Plan.from_bookings(fixture, fans, bookings))
-  rough = improved(puzzle, present, roaming_slack_meters, edit rng)
-  improved(puzzle, rough, tidying_slack_meters, edit rng).bookings(puzzle)
+  var best = searched(puzzle, present, edit rng)
+
+  // Kept places give way only to beat the best that can be done without that.
+  left = people_left(puzzle, best)
+  if left > 0 and everyone(puzzle).any(party => puzzle.is_kept_driver(party)) {
+    puzzle.kept_places_give_way = true
+    fuller = searched(puzzle, best, edit rng)
+    if people_left(puzzle, fuller) < left { best = fuller }
+  }
+
+  best.bookings(puzzle)
+}
+
+fn people_left(puzzle: Puzzle, draft: Draft) -> Int {
+  everyone(puzzle)
+    .filter(party => not draft.is_seated(party))
+    .sum(party => puzzle.parties[party].heads)
+}
+
+fn searched(puzzle: Puzzle, start: Draft, edit rng: Rng) -> Draft {
+  rough = improved(puzzle, start, roaming_slack_meters, edit rng)
+  improved(puzzle, rough, tidying_slack_meters, edit rng)
 }
 
 // The slack shrinks to nothing as the rounds go by.

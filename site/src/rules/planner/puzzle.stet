@@ -22,7 +22,13 @@ pub data Party {
   carriers: List<List<Int>>,
 }
 
-pub type Puzzle { pub readonly parties: List<Party>, fixture: Fixture, distances: List<List<Int>> }
+pub type Puzzle {
+  pub readonly parties: List<Party>,
+  // Whether someone whose place is only being kept may be asked to drive.
+  pub kept_places_give_way: Bool = false,
+  fixture: Fixture,
+  distances: List<List<Int>>,
+}
 
 pub fn Puzzle.new(fixture: Fixture, fans: [Fan], bookings: [Booking], pinned: [FanId]) -> Puzzle {
   coming = fans.filter(fan => fan.is_coming())
@@ -86,9 +92,15 @@ pub fn Puzzle.is_pinned(self, party: Int) -> Bool {
   Leg.all.any(leg => pinned_car(@parties, leg, party) is not none)
 }
 
+// Whether this party could drive, and has a place in a pinned car that's only being kept.
+pub fn Puzzle.is_kept_driver(self, party: Int) -> Bool {
+  @parties[party].can_drive and not @parties[party].is_seated and @is_pinned(party)
+}
+
 // Whether the search is free to make this party drive, or to stop them.
 pub fn Puzzle.is_spare_driver(self, party: Int) -> Bool {
-  @parties[party].can_drive and not @is_pinned(party)
+  (@parties[party].can_drive and not @is_pinned(party))
+    or (@kept_places_give_way and @is_kept_driver(party))
 }
 
 pub fn Puzzle.meters_between(self, from: Int, to: Int) -> Int { @distances[from][to] }

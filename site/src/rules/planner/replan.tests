@@ -147,7 +147,7 @@ test "so does one in which places are being kept" {
 test "so does one in which several whose places are being kept could drive" {
   set_time_limit(120s)
   var asked = List<Int>()
-  for seed in 0..80 {
+  for seed in 0..200 {
     var club = with_drivers_waiting(seed)
     expect_the_best_replan(club)
     pins = pins_of(club)
