@@ -11,14 +11,6 @@ It's written in Stet, whose pages are experimental, and has only been tried in C
     stet prove          # proves the claims
     stet release        # writes the site to site/dist
 
-## Questions for the owner
-
-1. **Do turns matter more than fewer cars?** Today a fairer turn has to outweigh an extra car. Over
-   19 matches with the sample, three drivers go every time, and one never does. One of the three is
-   the minibus, which could rest if nine cars went in place of eight.
-2. **Should a replan change as few cars as it can?** Today it looks for the best plan, so one
-   cancellation in the sample changes from three to all of the other seven cars, unless pinned.
-
 ## Using it
 
 It opens on an invented club of forty. **Start your own club** clears that.
@@ -30,7 +22,8 @@ It opens on an invented club of forty. **Start your own club** clears that.
 4. **Pin** the cars that are settled. When a driver **Cancels**, press **Replan**.
 5. **Copy message** gives a car's times, addresses and fuel shares. The page marks a message that
    has changed since you copied it, with that button or whole from **Read**.
-6. Afterward, **Finish this match** under Season counts the drives.
+6. Afterward, **Finish this match** under Season counts the drives, and marks everyone as coming
+   again, apart from those who are away until further notice.
 
 Changes to the club can be undone, and **Club** saves it all to a file.
 
@@ -90,8 +83,7 @@ none says what the page draws, or what a message says.
 - The planner seats people well. It's a search that can miss the best plan. On random clubs of six
   it's compared with every possible plan, and seats as many. After a cancellation in clubs of seven
   or eight, with pins and kept places, it's compared with every plan that those allow.
-- It favors those who have driven less. It prefers to leave people where they are, though a
-  cancellation can change any car that isn't pinned.
+- It favors those who have driven less. Other things being equal, it leaves people where they are.
 - A pinned car keeps the place of someone who has lost their other ride, and has room for all whose
   places it keeps. A replan ends that only by asking them to drive, and only to seat more people.
   That's judged by the same search, so in a big club it may miss a way to do without them.
@@ -115,8 +107,10 @@ none says what the page draws, or what a message says.
   when Undo or a file brings a match back. It isn't in the club's file.
 - **The planner** first seats as many people as it can, and in a tie prefers those who had seats.
   Then it weighs each car as 200 km of driving, and adds 40 km for each time that its driver has
-  driven more than the one who has driven least. So the only driver in a far village may still drive
-  every week.
+  driven more than the one who has driven least. So turns only even out so far: the only driver in a
+  village, or the owner of a big car, may drive nearly every match. To rest them, take their car off
+  offer, by turning off **Can drive to this match** on their form.
+- **Replan** looks for the best plan, and may change any car that isn't pinned.
 - **A drive** is counted only for a driver who took another adult.
 - **A pin** stops the planner, but not your own edits. Someone in a pinned car who loses their other
   ride is taken off both trips, and the pinned car keeps their place. Until it's unpinned, the
