@@ -1,6 +1,6 @@
 // How the page is laid out, on paper and on screens of different widths.
 import test_tabs { css, open_tab }
-import ../page_helpers { in_car, open_small_club }
+import ../page_helpers { drivers, in_car, open_small_club }
 
 with test_tabs
 
@@ -10,4 +10,17 @@ test "a printout has a car's fuel shares, and no zoom buttons" {
   tab.set_printing(true)
   expect tab.texts(in_car("Bo", ".shares li")) == ["Bo 1 seat £4.70", "Di 1 seat £4.70"]
   expect not tab.is_visible("Zoom in")
+}
+
+test "whatever the map is doing, a printout has none of its controls, and has every share" {
+  set_time_limit(120s)
+  tab = open_tab("/")
+  tab.click(each("Trip home", "Add supporters", "Zoom in"))
+  controls = css(".map-panel :is(button, input, .hint)")
+  expect tab.count(controls) > 0
+  tab.set_printing(true)
+  expect tab.count(controls) == 0
+  for car in drivers(tab) {
+    expect tab.count(css("[aria-label=\"{car}\"] .shares li")) >= 3
+  }
 }
