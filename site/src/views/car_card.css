@@ -131,4 +131,5 @@ textarea { width: 100%; max-height: 60vh; font-size: 0.875rem }
 
 @media print {
   .copy, .car > header :global(button) { display: none }
+  details::details-content { content-visibility: visible }
 }

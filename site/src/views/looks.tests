@@ -9,7 +9,7 @@ test "a printout has a car's fuel shares, and no zoom buttons" {
   expect tab.is_visible("Zoom in") and tab.texts(in_car("Bo", ".shares li")).is_empty()
   tab.set_printing(true)
   expect tab.texts(in_car("Bo", ".shares li")) == ["Bo 1 seat £4.70", "Di 1 seat £4.70"]
-  expect not tab.is_visible("Zoom in")
+  expect not tab.is_visible("Zoom in") and tab.texts(css(".legend li"))[0] == "Trip out"
 }
 
 test "whatever the map is doing, a printout has none of its controls, and has every share" {
@@ -17,10 +17,10 @@ test "whatever the map is doing, a printout has none of its controls, and has ev
   tab = open_tab("/")
   tab.click(each("Trip home", "Add supporters", "Zoom in"))
   controls = css(".map-panel :is(button, input, .hint)")
-  expect tab.count(controls) > 0
+  expect tab.texts(controls).size > 0
   tab.set_printing(true)
-  expect tab.count(controls) == 0
+  expect tab.texts(controls).size == 0
   for car in drivers(tab) {
-    expect tab.count(css("[aria-label=\"{car}\"] .shares li")) >= 3
+    expect tab.texts(css("[aria-label=\"{car}\"] .shares li")).size >= 3
   }
 }

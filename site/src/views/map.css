@@ -57,3 +57,11 @@
   font-size: 0.875rem;
   font-weight: 600;
 }
+
+@media screen {
+  .legend .on-paper { display: none }
+}
+
+@media print {
+  .toolbar, .legend .on-screen, .map-panel :global(.zoomable-buttons) { display: none }
+}

@@ -145,10 +145,11 @@ view Route(car: CarSummary) {
 
 view Legend() {
   <ul class="legend" aria-label="Key">
+    <li class="on-paper"><strong>"Trip {state.leg.name}"</strong></li>
     <li><span class="swatch driver"></span>"Driver"</li>
     <li><span class="swatch rider"></span>"Stop, in order"</li>
     <li><span class="swatch waiting"></span>"Needs a ride"</li>
     <li><span class="swatch away"></span>"Not on this trip"</li>
-    <li>"Drag to move, click to edit"</li>
+    <li class="on-screen">"Drag to move, click to edit"</li>
   </ul>
 }

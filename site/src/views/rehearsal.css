@@ -15,3 +15,7 @@ p {
 .moving path { fill: currentColor; stroke: white; stroke-width: 2.5; stroke-linejoin: round }
 .moving circle { fill: #26302a; stroke: white; stroke-width: 2 }
 .moving text { fill: white; font-size: 16px; font-weight: 700; text-anchor: middle }
+
+@media print {
+  .rehearsal { display: none }
+}
