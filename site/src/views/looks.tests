@@ -1,5 +1,5 @@
 // How the page is laid out, on paper and on screens of different widths.
-import test_tabs { css, open_tab }
+import test_tabs { BrowserTab, css, open_tab }
 import ../page_helpers { drivers, in_car, open_small_club }
 
 with test_tabs
@@ -23,4 +23,16 @@ test "whatever the map is doing, a printout has none of its controls, and has ev
   for car in drivers(tab) {
     expect tab.texts(css("[aria-label=\"{car}\"] .shares li")).size >= 3
   }
+}
+
+// A line of a trip's heading is about 14 pixels high.
+fn expect_whole_headings(tab: BrowserTab, name: Str) {
+  expect tab.bounding_boxes(in_car(name, "h3")).all(box => box.height < 20.0)
+}
+
+test "Bill's seven seats don't break a heading in a narrow card" {
+  tab = open_tab("/")
+  tab.resize(920, 1000)
+  tab.set_printing(true)
+  expect_whole_headings(tab, "Bill")
 }
