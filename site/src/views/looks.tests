@@ -1,6 +1,8 @@
 // How the page is laid out, on paper and on screens of different widths.
 import test_tabs { BrowserTab, css, open_tab }
-import ../page_helpers { drivers, in_car, open_small_club }
+import ../page_helpers { drivers, in_car, open_club, open_small_club }
+import ../rules/fan { max_seats }
+import ../rules/helpers { driver, planned_club, walker }
 
 with test_tabs
 
@@ -35,4 +37,15 @@ test "Bill's seven seats don't break a heading in a narrow card" {
   tab.resize(920, 1000)
   tab.set_printing(true)
   expect_whole_headings(tab, "Bill")
+}
+
+test "at any width, the most seats and a long detour fit under whole headings" {
+  set_time_limit(120s)
+  ann = driver(1, "Ann", 900, seats: max_seats, detour_km: 100)
+  tab = open_club(planned_club([ann, walker(2, "Bo", 0)]))
+  for width in 320..=1400 by 30 {
+    tab.resize(width, 800)
+    expect_whole_headings(tab, "Ann")
+    expect not tab.overflows_horizontally(css(".leg-title"))
+  }
 }
