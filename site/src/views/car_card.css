@@ -36,7 +36,13 @@ hgroup p { margin: 0; color: var(--muted-foreground); font-size: 0.78rem }
   .legs { grid-template-columns: 1fr 1fr }
 }
 
-.leg-title { display: flex; align-items: center; gap: 0.5rem; margin-bottom: 0.25rem }
+.leg-title {
+  display: flex;
+  flex-wrap: wrap;
+  align-items: center;
+  gap: 0 0.5rem;
+  margin-bottom: 0.25rem;
+}
 
 h3 {
   margin: 0;
