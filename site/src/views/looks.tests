@@ -1,5 +1,5 @@
 // How the page is laid out, on paper and on screens of different widths.
-import test_tabs { BrowserTab, css, open_tab }
+import test_tabs { BoundingBox, BrowserTab, css, open_tab }
 import ../page_helpers { drivers, in_car, open_club, open_small_club }
 import ../rules/fan { max_seats }
 import ../rules/helpers { driver, planned_club, walker }
@@ -48,4 +48,15 @@ test "at any width, the most seats and a long detour fit under whole headings" {
     expect_whole_headings(tab, "Ann")
     expect not tab.overflows_horizontally(css(".leg-title"))
   }
+}
+
+fn zoom_buttons(tab: BrowserTab) -> List<BoundingBox> {
+  ["Zoom in", "Zoom out", "Show all"].map(label => tab.bounding_box(label))
+}
+
+test "on a phone, the zoom buttons don't cover Marek" {
+  tab = open_tab("/")
+  tab.resize(390, 800)
+  marek = tab.bounding_box(css(".name", text: "Marek"))
+  expect not zoom_buttons(tab).any(button => button.overlaps(marek))
 }
