@@ -60,3 +60,10 @@ test "on a phone, the zoom buttons don't cover Marek" {
   marek = tab.bounding_box(css(".name", text: "Marek"))
   expect not zoom_buttons(tab).any(button => button.overlaps(marek))
 }
+
+test "since anyone may live anywhere, the zoom buttons keep off the map and what's round it" {
+  tab = open_small_club()
+  tab.resize(each(320, 390, 800, 1280), 800)
+  others = tab.bounding_boxes(css(".zoomable-frame, .rehearsal, .legend li, .desk"))
+  expect not zoom_buttons(tab).any(button => others.any(other => button.overlaps(other)))
+}
