@@ -31,7 +31,7 @@ html, body { background: var(--page) }
 
 @media screen and (min-width: 62rem) {
   /* The map is never wider than lets it all fit in the window. */
-  .app > main { grid-template-columns: min(56%, max(30rem, 143vh - 26rem)) minmax(0, 1fr) }
+  .app > main { grid-template-columns: min(56%, max(30rem, 143vh - 29.5rem)) minmax(0, 1fr) }
 }
 
 /* The forms in dialogs. */

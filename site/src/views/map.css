@@ -5,9 +5,13 @@
 }
 
 .map-panel :global(.zoomable-frame) {
+  height: auto;
   border-radius: var(--radius);
   box-shadow: 0 0 0 1px var(--border), 0 2px 8px #0001;
 }
+
+/* Anyone may live in the map's corner, so the zoom buttons go under it. */
+.map-panel :global(.zoomable-buttons) { position: static; justify-content: end; margin-top: 0.4rem }
 
 #sheet { display: block; width: 100%; user-select: none }
 .paper { fill: var(--paper) }
