@@ -67,3 +67,14 @@ test "since anyone may live anywhere, the zoom buttons keep off the map and what
   others = tab.bounding_boxes(css(".zoomable-frame, .rehearsal, .legend li, .desk"))
   expect not zoom_buttons(tab).any(button => others.any(other => button.overlaps(other)))
 }
+
+test "Drives so far sits over its numbers, at any width and in any order" {
+  tab = open_small_club()
+  tab.resize(each(390, 800, 1600), 800)
+  tab.click("Season")
+  for sorted_by in ["Driver", "Drives so far"] {
+    tab.click(sorted_by)
+    heading = tab.bounding_box("Drives so far")
+    expect tab.bounding_boxes(css(".count")).all(count => (count.x - heading.x).abs() <= 10.0)
+  }
+}
