@@ -3,13 +3,16 @@ h2, p { margin: 0 }
 p { font-size: 0.875rem }
 .list:empty { display: none }
 
+/* A tally grows from its number, so its column isn't aligned at the end as other numbers are. */
+.card :global(.numeric) { text-align: start }
+.card :global(.numeric .table-sort) { flex-direction: row }
+
 .tally {
   display: inline-flex;
   align-items: center;
   gap: 3px;
   width: 11.5rem;
   max-width: 32vw;
-  text-align: start;
 }
 
 .count { min-width: 1.4rem; font-variant-numeric: tabular-nums }
