@@ -78,3 +78,14 @@ test "Drives so far sits over its numbers, at any width and in any order" {
     expect tab.bounding_boxes(css(".count")).all(count => (count.x - heading.x).abs() <= 10.0)
   }
 }
+
+test "the long name for being away pushes no column off its card" {
+  tab = open_tab("/")
+  tab.click("Supporters")
+  tab.type("Trips for Dev", "Away until further notice")
+  for (name, width) in [("Supporters", 1440), ("Season", 390)] {
+    tab.resize(width, 900)
+    tab.click(name)
+    expect not tab.overflows_horizontally(css(":has(> table)"))
+  }
+}

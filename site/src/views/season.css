@@ -2,10 +2,12 @@
 h2, p { margin: 0 }
 p { font-size: 0.875rem }
 .list:empty { display: none }
+.card :global(.wrap) { min-width: 0 }
 
 /* A tally grows from its number, so its column isn't aligned at the end as other numbers are. */
 .card :global(.numeric) { text-align: start }
 .card :global(.numeric .table-sort) { flex-direction: row }
+.card :global(.numeric + *) { padding-inline-start: 0 }
 
 .tally {
   display: inline-flex;

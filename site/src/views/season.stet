@@ -37,7 +37,9 @@ fn row_of(fan: Fan) -> Row {
 pub view SeasonPanel() {
   live rows = state.club.fans.filter(fan => fan.car is not none).map(fan => row_of(fan))
   live columns = [
-    column("name", "Driver"), column("drives", "Drives so far"), column("today", "This match"),
+    column("name", "Driver"),
+    column("drives", "Drives so far"),
+    column("today", "This match", cell_class: "wrap"),
   ]
   live table = data_table.table(@rows, row => "{row.id}", @columns, default_sort: "drives")
 

@@ -115,7 +115,8 @@ fn change_price(puzzle: Puzzle, leg: Leg, party: Int, driver: Int) -> Int {
 }
 
 pub fn car_price(puzzle: Puzzle, driver: Int) -> Int {
-  price_of_a_car + puzzle.parties[driver].extra_drives * price_of_an_earlier_drive
+  price_of_a_car
+    + puzzle.parties[driver].extra_drives * price_of_an_earlier_drive
     + (if puzzle.is_kept_driver(driver) { price_of_a_kept_place_given_up } else { 0 })
 }
 
