@@ -53,7 +53,7 @@ by hand or a damaged file.
   negative, and each is within a cent of the part of the seats that they and their children took.
 - Anyone who's coming and has no seat is on the list of those waiting.
 - One list names just the adults who aren't coming, and the children who stay home while their adult
-  comes. Another names just those who are away. Cars shows each list that has a name in it.
+  comes. Another names just those who are away.
 
 **Proved, for edits**
 
@@ -89,7 +89,8 @@ none says what the page draws, or what a message says.
   That's judged by the same search, so in a big club it may miss a way to do without them.
 - Each car's whole message is right. It's compared with a separate model, which works out the times
   and shares for itself, for random clubs and for what each of the sample's cars copies.
-- The cards, map and tables show the plan's own figures.
+- The cards, map and tables show the plan's own figures, and Cars names who isn't coming and who's
+  away. A printout has each car's fuel shares, and none of the map's controls.
 - The reasons for waiting are true. They're compared with what moves by hand and a replan could do.
 - The marks on copied messages are right, through Undo, finished matches and other clubs.
 - No form saves over another tab's work.
@@ -105,11 +106,12 @@ none says what the page draws, or what a message says.
   supporter's form is refused only if their own details or full time have changed.
 - **What was copied** is remembered in this browser for the last thirty matches, so it's still known
   when Undo or a file brings a match back. It isn't in the club's file.
-- **The planner** first seats as many people as it can, and in a tie prefers those who had seats.
-  Then it weighs each car as 200 km of driving, and adds 40 km for each time that its driver has
-  driven more than the one who has driven least. So turns only even out so far: the only driver in a
-  village, or the owner of a big car, may drive nearly every match. To rest them, take their car off
-  offer, by turning off **Can drive to this match** on their form.
+- **The planner** first seats as many people as it can. In a tie it leaves kept places alone, and
+  next prefers those who had seats. Then it weighs each car as 200 km of driving, and adds 40 km for
+  each time that its driver has driven more than the one who has driven least.
+- **Turns** have a limit: the only driver in a village, or the owner of a big car, may drive nearly
+  every match. To rest them, take their car off offer, by turning off **Can drive to this match** on
+  their form.
 - **Replan** looks for the best plan, and may change any car that isn't pinned.
 - **A drive** is counted only for a driver who took another adult.
 - **A pin** stops the planner, but not your own edits. Someone in a pinned car who loses their other
@@ -119,7 +121,8 @@ none says what the page draws, or what a message says.
 - **A kept place gives way** if asking its owner to drive seats more people, counting children, than
   the planner could seat otherwise. Fewer cars, fairer turns and shorter distances are never reason
   enough, and it asks as few of them as it can. Their kept place then goes, and the planner gives it
-  to nobody else. Anyone who's still waiting keeps theirs. A move by hand can take either kind.
+  to nobody else, though a move by hand may. Anyone who's still waiting keeps their place, unless a
+  move by hand takes it.
 - **Fuel** is split by seats, over both trips. The driver pays a share, and adults pay for their
   children.
 - **A car** has up to nine seats, and leaves the ground as soon as everyone in it is willing.
