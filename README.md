@@ -95,6 +95,27 @@ none says what the page draws, or what a message says.
 - The marks on copied messages are right, through Undo, finished matches and other clubs.
 - No form saves over another tab's work.
 
+## Who to tell, and Cover
+
+- **An adult's arrangements** are, for each trip: whose car they're in, or that they have no seat;
+  their time, at their door going out and leaving the ground coming home; which children are with
+  them; and for a driver, whom they carry, children included.
+- **Everyone's been told** records them all, and asks first if anyone's listed. **Told** records one
+  adult's. Copying records nothing, and Undo takes no record back. A new match starts with none, and
+  an adult who's added afterward counts as told of no seat.
+- **To tell** lists every adult who's coming and whose arrangements differ from the record. A time
+  differs if it's earlier at all, or more than ten minutes later. Fuel shares don't count.
+- **Cover** is offered while there are cars and someone's waiting. It first seats the most people,
+  counting children, then leaves the fewest adults under To tell, and then weighs cars, turns and
+  distance as Replan does. It never takes a seat away or stands a driver down, and offers no change
+  unless it seats more people. It's a search, so it can miss the best plan.
+- **Pins and kept places** bind Cover as they bind Replan, so a kept place never gives way just to
+  save a call. With **Change pinned cars too**, neither binds it, but the cars stay pinned.
+- **With nothing recorded,** Cover takes the plan as it stands for what people know, and accepting
+  records that.
+- **Nothing changes until a cover is accepted,** and one Undo takes it back. It can't be accepted
+  once another tab has changed the club, or what was told.
+
 ## Where the brief was silent
 
 - **Distances** are straight lines on the sketch, at 36 km/h with two minutes a stop, so times are
