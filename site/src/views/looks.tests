@@ -82,7 +82,7 @@ test "Drives so far sits over its numbers, at any width and in any order" {
 test "the long name for being away pushes no column off its card" {
   tab = open_tab("/")
   tab.click("Supporters")
-  tab.type("Trips for Dev", "Away until further notice")
+  tab.type("Trips for Dev", "Away")
   for (name, width) in [("Supporters", 1440), ("Season", 390)] {
     tab.resize(width, 900)
     tab.click(name)

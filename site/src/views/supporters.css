@@ -2,8 +2,3 @@
 .link { font-weight: 600 }
 small { display: block; color: var(--muted-foreground); font-size: 0.75rem; line-height: 1.2 }
 select { min-height: 1.9rem; height: auto; padding-block: 0; font-size: 0.85rem }
-
-/* Beside the map, the longest choice would push the rides out of sight. */
-@media screen and (min-width: 62rem) {
-  select { width: 6.75rem; text-overflow: ellipsis }
-}

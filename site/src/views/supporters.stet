@@ -85,6 +85,11 @@ view TravelCell(row: Row) {
   }
 
   <select aria-label="Trips for {row.name}" value={row.travel} on.change={choose(value)}>
-    for travel in Travel.all { <option value={travel.name}>{travel.label}</option> }
+    for travel in Travel.all {
+      // Beside the map, its full name would push the rides out of sight.
+      <option value={travel.name}>
+        if travel == :away { "Away" } else { {travel.label} }
+      </option>
+    }
   </select>
 }

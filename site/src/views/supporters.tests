@@ -1,5 +1,5 @@
 import test_tabs { BrowserTab, css, wait }
-import ../page_helpers { open_club, open_small_club, totals }
+import ../page_helpers { absentees, open_club, open_small_club, totals }
 import ../rules/club { Club }
 
 with test_tabs
@@ -23,6 +23,16 @@ test "a driver who decides to stay over leaves their passengers needing a ride" 
   tab.type("Trips for Ann", "Out only")
   expect cells(tab, 4) == ["Driving", "Driving", "Needs a ride", "Ann, then Bo", "Needs a ride"]
   expect totals(tab)[0] == "3/6"
+}
+
+test "being away has a short name here, and its full one under Cars" {
+  tab = open_small_club()
+  tab.click("Supporters")
+  expect tab.texts(css(`[aria-label="Trips for Ed"] option`))
+    == ["Both ways", "Out only", "Home only", "Not coming", "Away"]
+  tab.type("Trips for Ed", "Away")
+  tab.click("Cars")
+  expect absentees(tab) == ["Away until further notice: Ed"]
 }
 
 test "searching for a child finds their adult" {
