@@ -1,0 +1,97 @@
+// What each adult has to know about their day, and who has yet to hear of a change to it.
+import json { Json }
+import ./fan { Fan, FanId, Leg }
+import ./plan { Plan }
+import ./ride { Ride }
+
+// A short wait at the door isn't worth a call.
+const most_minutes_late = 10
+
+// An adult and the children who are with them. The name is kept in case they leave the club.
+pub data Rider is Json { id: FanId, name: Text, children: List<Text> }
+
+fn Rider.of(fan: Fan) -> Rider {
+  children = fan.children.filter(child => child.is_coming).map(child => child.name)
+  Rider { id: fan.id, name: fan.name, children }
+}
+
+// One adult's place on one trip. `minute` is when the car is at their door going out, or leaves the
+// ground coming home. Only a driver has `passengers`.
+pub data Seat is Json {
+  driver: FanId,
+  driver_name: Text,
+  minute: Int,
+  children: List<Text>,
+  passengers: List<Rider>,
+}
+
+pub fn Seat.of(ride: Ride, stop: Int) -> Seat {
+  require 0 <= stop < ride.fans.size
+
+  Seat {
+    driver: ride.driver().id,
+    driver_name: ride.driver().name,
+    minute: if ride.leg == :out { ride.times[stop] } else { ride.at_ground },
+    children: Rider.of(ride.fans[stop]).children,
+    passengers: if stop == 0 { ride.fans[1..].map(fan => Rider.of(fan)) } else { [] },
+  }
+}
+
+// Whether someone who was told of one seat has to be told of the other.
+pub fn is_news(told: Seat?, now: Seat?) -> Bool {
+  (some(was), some(seat)) = (told, now) else return (told is none) != (now is none)
+  was.driver != seat.driver
+    or seat.minute < was.minute
+    or seat.minute - most_minutes_late > was.minute
+    or not are_same_children(was.children, seat.children)
+    or not (are_among(was.passengers, seat.passengers)
+      and are_among(seat.passengers, was.passengers))
+}
+
+// A child is known only by name, and two may share one.
+fn are_same_children(these: [Text], those: [Text]) -> Bool { these.sorted() == those.sorted() }
+
+fn are_among(riders: [Rider], others: [Rider]) -> Bool {
+  riders.all(rider => {
+    others.any(other => other.id == rider.id and are_same_children(other.children, rider.children))
+  })
+}
+
+pub data Arrangements is Json { out: Seat? = none, home: Seat? = none }
+
+pub fn Arrangements.of(plan: Plan, id: FanId) -> Arrangements {
+  Arrangements { out: seat_in(plan, :out, id), home: seat_in(plan, :home, id) }
+}
+
+fn seat_in(plan: Plan, leg: Leg, id: FanId) -> Seat? {
+  ride = try plan.car_with(leg, id)?.ride(leg)
+  Seat.of(ride, try ride.fans.find_where(fan => fan.id == id))
+}
+
+pub fn Arrangements.seat(self, leg: Leg) -> read Seat? {
+  match leg {
+    :out => @out
+    :home => @home
+  }
+}
+
+// What each adult was last told about one match.
+pub data Told is Json { by_adult: Map<FanId, Arrangements> = Map() }
+
+// The record once everyone has been told of this plan.
+pub fn Told.all_of(plan: Plan, fans: [Fan]) -> Told {
+  Told { by_adult: Map.of(fans, fan => (fan.id, Arrangements.of(plan, fan.id))) }
+}
+
+// Someone who has joined since counts as told of no seat.
+pub fn Told.to(self, id: FanId) -> Arrangements { @by_adult.get(id) else Arrangements {} }
+
+// Someone to ring.
+pub data Call { fan: Fan, told: Arrangements, now: Arrangements }
+
+pub fn Told.calls(self, plan: Plan, fans: [Fan]) -> List<Call> {
+  fans
+    .filter(fan => fan.is_coming())
+    .map(fan => Call { fan, told: @to(fan.id), now: Arrangements.of(plan, fan.id) })
+    .filter(call => is_news(call.told.out, call.now.out) or is_news(call.told.home, call.now.home))
+}
