@@ -60,3 +60,19 @@ pub fn drivers(tab: BrowserTab) -> List<Text> { tab.texts(css(".car h2")) }
 pub fn absentees(tab: BrowserTab) -> List<Text> { tab.texts(css(".absentees")) }
 
 pub fn waiting(tab: BrowserTab) -> List<Text> { tab.texts(css("section.waiting li")) }
+
+pub fn finish_match(tab: BrowserTab) {
+  tab.click("Season")
+  tab.click("Finish this match")
+  tab.click("Count the drives")
+  tab.click("Cancel")
+  tab.click("Cars")
+}
+
+pub fn to_tell(tab: BrowserTab) -> List<Text> { tab.texts(css(".to-tell h3")) }
+
+pub fn open_told_sample() -> BrowserTab {
+  tab = open_tab("/")
+  tab.click("Everyone's been told")
+  tab
+}

@@ -39,11 +39,14 @@ pub fn record(driver: FanId, message: Str) {
   match_id = state.club.match_id
   @copies.change(it => {
     it.by_match.get_or_insert(match_id, Map())[driver] = message
-    if it.by_match.size > most_matches {
-      oldest = it.by_match.keys()[0]
-      it.by_match.retain((id, _) => id != oldest)
-    }
+    keep_recent(edit it.by_match)
   })
+}
+
+pub fn keep_recent<T>(edit by_match: Map<MatchId, T>) {
+  if by_match.size <= most_matches { return }
+  oldest = by_match.keys()[0]
+  by_match.retain((id, _) => id != oldest)
 }
 
 // The title is the message's first line, which still names a driver who has since been removed.

@@ -1,20 +1,14 @@
 import json
 import random
 import test_tabs { BrowserTab, css }
-import ./page_helpers { in_car, open_club, open_file, open_small_club, replan, small_fans }
+import ./page_helpers {
+  finish_match, in_car, open_club, open_file, open_small_club, replan, small_fans,
+}
 import ./rules/club { Club }
 import ./rules/helpers { driver, planned_club }
 import ./rules/message
 
 with test_tabs
-
-fn finish_match(tab: BrowserTab) {
-  tab.click("Season")
-  tab.click("Finish this match")
-  tab.click("Count the drives")
-  tab.click("Cancel")
-  tab.click("Cars")
-}
 
 fn confirm_replacing(tab: BrowserTab) {
   if tab.is_visible("Replace it") { tab.click("Replace it") }

@@ -7,6 +7,7 @@ import ../rules/words
 import ../sent
 import ../state
 import ./car_card { CarCard }
+import ./to_tell { ToTell }
 
 pub view CarsPanel() {
   <div class="stack">
@@ -14,6 +15,7 @@ pub view CarsPanel() {
     <Absentees label="Not coming" names={summary.not_coming(state.club)}/>
     <Absentees label="Away until further notice" names={summary.away(state.club)}/>
     <Reminders/>
+    if state.summary.people_coming > 0 { <ToTell/> }
     <div class="cars">
       for car in state.summary.cars { <CarCard car={car}/> }
     </div>

@@ -1,0 +1,32 @@
+// What each adult was last told. Like the copied messages, it's saved apart from the club and filed
+// by match.
+import json { Json }
+import storage
+import ./rules/arrangements { Call, Told }
+import ./rules/club { MatchId }
+import ./sent
+import ./state
+
+data Records { by_match: Map<MatchId, Told> = Map() }
+
+Records is Json
+
+live records = storage.slot("told", Records {})
+
+pub live record: Told? = @records.value.by_match.get(state.club.match_id)
+pub live calls: List<Call> = @record?.calls(state.plan, state.club.fans) else []
+
+pub fn set_record(told: Told) {
+  match_id = state.club.match_id
+  @records.change(it => {
+    it.by_match[match_id] = told
+    sent.keep_recent(edit it.by_match)
+  })
+}
+
+pub fn record_call(call: Call) {
+  match_id = state.club.match_id
+  @records.change(it => {
+    if edit it.by_match.get(match_id) is some(told) { told.by_adult[call.fan.id] = call.now }
+  })
+}

@@ -1,0 +1,66 @@
+// Who has yet to hear of a change, and the buttons that record what they've been told.
+import widgets/dialog
+import widgets/toasts
+import ../rules/arrangements { Told }
+import ../state
+import ../told
+import ./calls { CallList }
+
+pub view ToTell() {
+  <section
+    class="to-tell"
+    class.card={not told.calls.is_empty()}
+    aria-label="To tell"
+    tabindex="-1"
+  >
+    <div class="row">
+      if not told.calls.is_empty() {
+        <h2>"To tell: {told.calls.size.with_noun("adult", "adults")}"</h2>
+      } else if told.record is none {
+        <p class="muted">
+          "Once the messages have gone, record it here to see who to tell of a change."
+        </p>
+      } else {
+        <p class="muted">
+          "There's nobody to tell. Anyone whose arrangements change is listed here."
+        </p>
+      }
+      <button class="small end" on.click={await record_everyone()}>"Everyone's been told"</button>
+    </div>
+    if not told.calls.is_empty() {
+      <CallList calls={told.calls}>
+        view buttons(call) {
+          // The second click of a pair would land on the next person, and can't be undone.
+          <button
+            class="small"
+            aria-label="Told {call.fan.name}"
+            on.click={if event.click_count < 2 { told.record_call(call) }}
+          >
+            "Told"
+          </button>
+        }
+      </CallList>
+    }
+  </section>
+}
+
+fn record_everyone() {
+  asked_about = (copy state.club, copy told.record)
+  if not told.calls.is_empty() {
+    detail = "This takes {told.calls.size.with_noun("adult", "adults")} off the list to tell, and Undo won't put them back."
+    if not await dialog.confirm(
+      "Has everyone been told?",
+      detail: detail,
+      accept: "Yes, everyone",
+    ) {
+      return
+    }
+  }
+
+  if (state.club, told.record) != asked_about {
+    toasts.show("Another tab has changed the club, or what was told, so nothing was recorded.")
+    return
+  }
+
+  told.set_record(Told.all_of(state.plan, state.club.fans))
+}

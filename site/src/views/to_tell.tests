@@ -1,0 +1,139 @@
+import test_tabs { BrowserTab, css, open_tab }
+import ../page_helpers {
+  drop_out, finish_match, open_small_club, open_told_sample, replan, to_tell,
+}
+
+with test_tabs
+
+fn entries(tab: BrowserTab) -> List<Text> { tab.texts(css(".to-tell :is(h3, dt, dd)")) }
+
+fn with_bo_canceled() -> BrowserTab {
+  tab = open_small_club()
+  tab.click("Everyone's been told")
+  drop_out(tab, "Bo")
+  tab
+}
+
+test "nobody is listed until there's a record, and copying a message makes none" {
+  tab = open_small_club()
+  tab.click("Copy message for Ann's car")
+  drop_out(tab, "Bo")
+  expect to_tell(tab).is_empty() and tab.stored(:local, "told") is none
+}
+
+test "each entry says what they were told, and what's so now" {
+  expect entries(with_bo_canceled()) == [
+    "Ann",
+    "Out",
+    "Was Driving at 12:07, taking Ed, Cy (with Kit) and Di",
+    "Now Driving at 12:09, taking Ed and Cy (with Kit)",
+    "Home",
+    "Still Driving, leaving at 17:00, taking Ed and Cy (with Kit)",
+    "Di",
+    "Out",
+    "Was Ann's car at 12:38",
+    "Now No seat",
+    "Home",
+    "Was Bo's car, leaving at 19:30",
+    "Now No seat",
+  ]
+}
+
+test "a trip that they've given up isn't called a lost seat" {
+  tab = open_small_club()
+  tab.click("Everyone's been told")
+  tab.click("Supporters")
+  tab.type("Trips for Cy", "Out only")
+  tab.click("Cars")
+  expect entries(tab)[6..] == [
+    "Cy",
+    "Out",
+    "Still Ann's car at 12:26, with Kit",
+    "Home",
+    "Was Ann's car, leaving at 17:00, with Kit",
+    "Now Not making this trip",
+  ]
+}
+
+test "Told records one adult, which outlasts Undo, a reload and a match finished by mistake" {
+  tab = with_bo_canceled()
+  tab.click("Told Di")
+  expect to_tell(tab) == ["Ann"]
+  tab.click("Undo")
+  expect to_tell(tab) == ["Di"]
+  finish_match(tab)
+  expect to_tell(tab).is_empty()
+  tab.click("Undo")
+  tab.reload()
+  expect to_tell(tab) == ["Di"]
+}
+
+test "a double click on Told doesn't record the next person too" {
+  tab = with_bo_canceled()
+  tab.double_click("Told Ann")
+  expect to_tell(tab) == ["Di"]
+}
+
+test "Everyone's been told asks first if anyone's listed" {
+  tab = with_bo_canceled()
+  tab.click("Everyone's been told")
+  tab.click("Cancel")
+  expect to_tell(tab) == ["Ann", "Di"]
+  tab.click("Everyone's been told")
+  tab.click("Yes, everyone")
+  expect to_tell(tab).is_empty()
+
+  // With Di back in the car, Cy and Ed are collected two minutes sooner than they've just heard.
+  tab.click("Undo")
+  expect to_tell(tab) == ["Ann", "Bo", "Cy", "Di", "Ed"]
+}
+
+test "a yes doesn't record a change that another tab made while it was asking" {
+  first = with_bo_canceled()
+  second = open_tab("/")
+  first.click("Everyone's been told")
+  drop_out(second, "Ann")
+  first.click("Yes, everyone")
+  expect to_tell(first) == ["Cy", "Di", "Ed"] and first.screen().contains("nothing was recorded")
+}
+
+test "two tabs can each tell someone" {
+  first = with_bo_canceled()
+  second = open_tab("/")
+  first.click("Told Ann")
+  expect to_tell(second) == ["Di"]
+  second.click("Told Di")
+  expect to_tell(first).is_empty()
+}
+
+test "after a cancellation in the sample, a replan's changes are listed" {
+  set_time_limit(120s)
+  tab = open_told_sample()
+  (driver, listed) = each(("Gita", 19), ("Wendy", 23))
+  drop_out(tab, driver)
+  replan(tab)
+  expect to_tell(tab).size == listed
+}
+
+fn arrive_early(tab: BrowserTab, minutes: Int) -> List<Text> {
+  tab.click("Match details")
+  tab.type("Minutes to arrive early", "{minutes}")
+  tab.click("Save")
+  to_tell(tab)
+}
+
+test "small delays add up from what was told, and a child's absence is news to two" {
+  set_time_limit(120s)
+  tab = open_told_sample()
+  expect arrive_early(tab, 40).is_empty() and arrive_early(tab, 35).is_empty()
+  for minutes in [34, 46] {
+    listed = arrive_early(tab, minutes)
+    expect listed.size == 33 and not listed.has("Tilly")
+  }
+
+  expect arrive_early(tab, 45).is_empty()
+  tab.press_in("Nadia's home", "enter")
+  tab.click(css(`.child:has([aria-label="Name of child 2"]) [type=checkbox]`))
+  tab.click("Save")
+  expect to_tell(tab) == ["Bill", "Nadia"]
+}
