@@ -1,7 +1,9 @@
 // One adult's arrangements, in words.
 import ./arrangements { Rider, Seat }
 import ./clock
-import ./fan { FanId, Leg }
+import ./fan { Fan, FanId, Leg }
+import ./plan { Plan }
+import ./ride { Ride }
 import ./words
 
 // A seat as the organizer reads it, such as "Ann's car at 12:26, with Kit".
@@ -19,4 +21,34 @@ pub fn seat_text(id: FanId, leg: Leg, seat: Seat) -> Text {
 fn rider_text(rider: Rider) -> Text {
   if rider.children.is_empty() { return rider.name }
   "{rider.name} (with {words.list(rider.children)})"
+}
+
+// A few lines for one adult alone, in plain text that will paste into any chat.
+pub fn note(plan: Plan, fan: Fan) -> Text {
+  heading =
+    "{words.party(fan)}\n{plan.fixture.title()}, kick-off {clock.text(plan.fixture.kickoff)}"
+  trips = Leg.all.filter(leg => fan.wants(leg)).map(leg => "{leg.label}: {trip(plan, leg, fan)}")
+  ([heading] + trips).join("\n\n")
+}
+
+fn trip(plan: Plan, leg: Leg, fan: Fan) -> Text {
+  ride = plan.car_with(leg, fan.id)?.ride(leg) else return "no seat yet."
+  stop = ride.fans.find_where(it => it.id == fan.id) else panic("their car carries them")
+  at = clock.full_text(Seat.of(ride, stop).minute)
+  match (leg, stop) {
+    (:out, 0) => "you're driving, and set off at {at}.\n{errands(ride)}"
+    (:home, 0) => "you're driving, and leave the ground at {at}.\n{errands(ride)}"
+    (:out, _) => "with {ride.driver().name}, at your door at {at}."
+    (:home, _) => "with {ride.driver().name}, leaving the ground at {at}."
+  }
+}
+
+fn errands(ride: Ride) -> Text {
+  lines = ride.stops().filter(stop => not stop.is_driver).map(stop => {
+    verb = if ride.leg == :out { "Collect" } else { "Drop off" }
+    address = if stop.fan.address.is_empty() { "" } else { ", {stop.fan.address}" }
+    "{clock.full_text(stop.minute)} {verb} {words.party(stop.fan)}{address}"
+  })
+
+  if lines.is_empty() { "You have no passengers." } else { lines.join("\n") }
 }

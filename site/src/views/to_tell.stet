@@ -1,7 +1,10 @@
 // Who has yet to hear of a change, and the buttons that record what they've been told.
+import icons { Icon }
 import widgets/dialog
 import widgets/toasts
 import ../rules/arrangements { Told }
+import ../rules/fan { Fan }
+import ../rules/news
 import ../state
 import ../told
 import ./calls { CallList }
@@ -30,6 +33,7 @@ pub view ToTell() {
     if not told.calls.is_empty() {
       <CallList calls={told.calls}>
         view buttons(call) {
+          <NoteButton fan={call.fan}/>
           // The second click of a pair would land on the next person, and can't be undone.
           <button
             class="small"
@@ -42,6 +46,33 @@ pub view ToTell() {
       </CallList>
     }
   </section>
+}
+
+view NoteButton(fan: Fan) {
+  var is_reading = false
+
+  action copy_note() {
+    skip if running
+
+    if await Clipboard.write(news.note(state.plan, fan)) {
+      toasts.show("Copied the note for {fan.name}. Press Told once they know.", kind: :success)
+    } else {
+      toasts.show("This browser wouldn't copy the note. Copy it from the box.", kind: :error)
+      @is_reading = true
+    }
+  }
+
+  <button class="small ghost" aria-label="Copy note for {fan.name}" on.click={copy_note()}>
+    <Icon name={icons.clipboard_copy}/>
+    "Copy note"
+  </button>
+  if @is_reading {
+    <dialog.Dialog aria-label="Note" on.close={@is_reading = false}>
+      <h2>"Note for {fan.name}"</h2>
+      <textarea aria-label="Note text" readonly value={news.note(state.plan, fan)}></textarea>
+      <footer><button on.click={@is_reading = false}>"Close"</button></footer>
+    </dialog.Dialog>
+  }
 }
 
 fn record_everyone() {

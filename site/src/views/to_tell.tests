@@ -137,3 +137,11 @@ test "small delays add up from what was told, and a child's absence is news to t
   tab.click("Save")
   expect to_tell(tab) == ["Bill", "Nadia"]
 }
+
+test "a note is for one person, and copying it records nothing" {
+  tab = with_bo_canceled()
+  tab.click("Copy note for Di")
+  expect tab.copied()
+    == "Di\nAway at Rovers, kick-off 15:00\n\nOut: no seat yet.\n\nHome: no seat yet."
+  expect to_tell(tab) == ["Ann", "Di"] and tab.count(css(".car .badge")) == 0
+}
