@@ -2,12 +2,14 @@
 // isn't saved, but is made again from the bookings, so no edit or damaged file can get round its
 // rules.
 import json { Json }
+import ./arrangements { Told }
 import ./carpool { Carpool }
 import ./fan { Child, Fan, FanId, Leg, max_drives }
 import ./fixture { Fixture }
 import ./money { Currency }
 import ./pins
 import ./plan as plans { Booking, Plan }
+import ./planner/cover_search
 import ./planner/planner
 import ./ride { Misfit }
 import ./sketch { Place, Spot }
@@ -169,6 +171,16 @@ pub fn Club.replan(edit self) {
 
   before = copy self
   @take_proposal()
+  @check_pins(before)
+}
+
+fn Club.check_pins(self, before: Club) {
+  claim every car in before.plan().cars {
+    if before.is_pinned(car.driver.id) {
+      @is_pinned(car.driver.id) and pins.is_kept(car, @plan().cars, before.bookings)
+    }
+  }
+
   plan = @plan()
   for car in before.plan().cars {
     if not before.is_pinned(car.driver.id) { continue }
@@ -183,11 +195,47 @@ fn Club.take_proposal(edit self) {
 
   // A file that was edited by hand may have bookings that the plan doesn't bear out.
   @tidy()
-  pinned = @notes.map(note => note.driver).filter(driver => @is_pinned(driver))
-  proposed = planner.propose(@fixture, @fans, @bookings, pinned)
+  @adopt(planner.propose(@fixture, @fans, @bookings, @pinned_drivers()))
+}
+
+fn Club.pinned_drivers(self) -> List<FanId> {
+  @notes.map(note => note.driver).filter(driver => @is_pinned(driver))
+}
+
+fn Club.adopt(edit self, proposed: [Booking]) {
+  claim @fans == old @fans and @fixture == old @fixture
+
   @bookings = proposed + @bookings.filter(old_one => not proposed.any(it => it.fan == old_one.fan))
   @tidy()
   @is_planned = true
+}
+
+// Seats more people with the fewest to tell, if it can. Its answer is checked, as a replan's is.
+pub fn Club.cover(edit self, told: Told, changes_pinned_cars: Bool) {
+  before = copy self
+  @tidy()
+  bound = if changes_pinned_cars { @without_pins() } else { copy self }
+  @adopt(cover_search.propose(@fixture, @fans, bound.bookings, bound.pinned_drivers(), told))
+  if not changes_pinned_cars { @check_pins(before) }
+  plan = @plan()
+  for car in before.plan().cars {
+    id = car.driver.id
+    if not plan.cars.any(it => it.driver.id == id) or @is_pinned(id) != before.is_pinned(id) {
+      panic("a cover stood down a driver, or changed a pin")
+    }
+
+    if not Leg.all.all(leg => car.aboard(leg).all(fan => plan.is_seated(fan.id))) {
+      panic("a cover took a seat away")
+    }
+  }
+}
+
+// With the pins go the places that they were keeping.
+pub fn Club.without_pins(self) -> Club {
+  var freed = copy self
+  for edit note in freed.notes { note.is_pinned = false }
+  freed.tidy()
+  freed
 }
 
 // The plan as it would be if this fan gave up their seats.

@@ -18,8 +18,10 @@ pub view CallList(calls: [Call], buttons: view(Call)) {
 
 // Even a few minutes' delay is shown, since Told records the new time.
 view Trip(call: Call, leg: Leg) {
-  (was, now) = (call.told.seat(leg), call.now.seat(leg))
+  (was, now) = (copy call.told.seat(leg), copy call.now.seat(leg))
+
   if was is none and not call.fan.wants(leg) { return }
+
   was_text = was.map(seat => news.seat_text(call.fan.id, leg, seat)) else "No seat"
   now_text = now.map(seat => news.seat_text(call.fan.id, leg, seat))
     else if call.fan.wants(leg) { "No seat" } else { "Not making this trip" }

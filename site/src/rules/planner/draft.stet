@@ -8,7 +8,7 @@ import ./puzzle { Opening, Puzzle }
 // pinned cars. Next, nobody should give up a kept place or lose a seat. Then come fewer cars and
 // fairer turns, and last of all shorter detours.
 const price_of_breaking_a_pin = 1_000_000_000_000_000
-const price_of_a_person_left = 1_000_000_000_000
+pub const price_of_a_person_left = 1_000_000_000_000
 const price_of_a_kept_place_given_up = 30_000_000_000
 const price_of_a_seat_taken_away = 1_000_000_000
 const price_of_a_car = 200_000
@@ -37,10 +37,17 @@ pub fn Draft.of(puzzle: Puzzle, plan: Plan) -> Draft {
   draft
 }
 
-fn Draft.put(edit self, leg: Leg, driver: Int, position: Int, party: Int) {
+pub fn Draft.put(edit self, leg: Leg, driver: Int, position: Int, party: Int) {
   @routes[Int(leg)][driver].insert(position, party)
   @drivers[Int(leg)][party] = driver
 }
+
+pub fn Draft.driver(self, leg: Leg, party: Int) -> Int? { @drivers[Int(leg)][party] }
+
+pub fn Draft.stops(self, leg: Leg, driver: Int) -> [Int] { @routes[Int(leg)][driver] }
+
+// These have to be the stops that the first of them makes already.
+pub fn Draft.reorder(edit self, leg: Leg, stops: [Int]) { @routes[Int(leg)][stops[0]] = stops }
 
 pub fn Draft.is_seated(self, party: Int) -> Bool { @drivers.any(leg => leg[party] is not none) }
 
@@ -130,6 +137,13 @@ pub fn Draft.price(self, puzzle: Puzzle) -> Int {
     }
   }
 
+  total
+}
+
+// The same, apart from the price of those who are left.
+pub fn Draft.price_of_seats(self, puzzle: Puzzle) -> Int {
+  var total = 0
+  for party in 0..puzzle.parties.size { total += @seated_price(puzzle, party) }
   total
 }
 

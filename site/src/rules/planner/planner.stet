@@ -39,7 +39,7 @@ pub fn propose(
   best.bookings(puzzle)
 }
 
-fn people_left(puzzle: Puzzle, draft: Draft) -> Int {
+pub fn people_left(puzzle: Puzzle, draft: Draft) -> Int {
   everyone(puzzle)
     .filter(party => not draft.is_seated(party))
     .sum(party => puzzle.parties[party].heads)
@@ -68,7 +68,7 @@ fn improved(puzzle: Puzzle, start: Draft, first_slack: Int, edit rng: Rng) -> Dr
   best
 }
 
-fn everyone(puzzle: Puzzle) -> List<Int> { List.filled_by(puzzle.parties.size, party => party) }
+pub fn everyone(puzzle: Puzzle) -> List<Int> { List.filled_by(puzzle.parties.size, party => party) }
 
 // Unseats a few passengers, and perhaps stands down some drivers and calls up another.
 fn break_up(puzzle: Puzzle, edit draft: Draft, edit rng: Rng) {
@@ -105,7 +105,7 @@ fn mend(puzzle: Puzzle, edit draft: Draft, edit rng: Rng) {
 }
 
 // Seats a party by calling up a driver for each leg that has no room, who may be the party itself.
-fn with_more_cars(puzzle: Puzzle, draft: Draft, party: Int, edit rng: Rng) -> Draft? {
+pub fn with_more_cars(puzzle: Puzzle, draft: Draft, party: Int, edit rng: Rng) -> Draft? {
   var larger = draft
   for leg in puzzle.parties[party].legs {
     if larger.best_opening(puzzle, leg, party) is not none { continue }

@@ -26,7 +26,7 @@ pub type Puzzle {
   pub readonly parties: List<Party>,
   // Whether someone whose place is only being kept may be asked to drive.
   pub kept_places_give_way: Bool = false,
-  fixture: Fixture,
+  pub readonly fixture: Fixture,
   distances: List<List<Int>>,
 }
 

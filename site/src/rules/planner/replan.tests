@@ -12,9 +12,9 @@ import ../plan { Booking, Plan }
 import ../ride { Ride }
 
 // Someone's place in a pinned car. It's either taken, or being kept for them.
-data Pin { fan: FanId, leg: Leg, driver: FanId, is_taken: Bool }
+pub data Pin { fan: FanId, leg: Leg, driver: FanId, is_taken: Bool }
 
-fn pins_of(club: Club) -> List<Pin> {
+pub fn pins_of(club: Club) -> List<Pin> {
   plan = club.plan()
   var pins = List<Pin>()
   for car in plan.cars.filter(it => club.note(it.driver.id).is_pinned) {
@@ -33,12 +33,12 @@ fn is_only_kept(pins: [Pin], id: FanId) -> Bool {
 }
 
 // Those who drive in this plan, though a place was being kept for them.
-fn asked_to_drive(pins: [Pin], plan: Plan) -> List<FanId> {
+pub fn asked_to_drive(pins: [Pin], plan: Plan) -> List<FanId> {
   plan.cars.map(car => car.driver.id).filter(id => is_only_kept(pins, id))
 }
 
 // A place that was being kept is either taken up or still kept, unless its owner now drives.
-fn expect_places_to_last(club: Club, replanned: Club) {
+pub fn expect_places_to_last(club: Club, replanned: Club) {
   (pins, after) = (pins_of(club), replanned.plan())
   lasting = pins
     .filter(pin => not asked_to_drive(pins, after).has(pin.fan))
@@ -66,7 +66,7 @@ fn with_booking(take plan: Plan, pins: [Pin], fan: Fan, out: FanId, home: FanId)
   [plan]
 }
 
-fn allowed_plans(club: Club) -> List<Plan> {
+pub fn allowed_plans(club: Club) -> List<Plan> {
   pins = pins_of(club)
   coming = club.fans.filter(fan => fan.is_coming())
   var plans: List<Plan> = [Plan(club.fixture)]
@@ -99,7 +99,7 @@ fn shortfall(club: Club, pins: [Pin], before: Plan, plan: Plan) -> (Int, Int, In
 }
 
 // A car counts as five earlier drives.
-fn turns(club: Club, plan: Plan) -> Int {
+pub fn turns(club: Club, plan: Plan) -> Int {
   able = club.fans.filter(
     fan => not with_booking(Plan(club.fixture), [], fan, fan.id, fan.id).is_empty()
       and fan.is_coming()
