@@ -6,6 +6,7 @@ import widgets/tooltips
 import ./editing
 import ./state
 import ./views/club_editor { ClubEditor }
+import ./views/cover_dialog { CoverDialog }
 import ./views/desk { Desk }
 import ./views/fan_editor { FanEditor }
 import ./views/map { MapPanel }
@@ -51,6 +52,7 @@ view Page() {
         :place(place) => <PlaceEditor key={place?.name else ""} place={place}/>
         :match_details => <MatchEditor/>
         :club_settings => <ClubEditor/>
+        :cover => <CoverDialog/>
       }
     }
     <dialog.ConfirmDialog/>

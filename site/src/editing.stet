@@ -5,7 +5,7 @@ import ./rules/fan_form { Mood }
 import ./rules/sketch { Place, Spot }
 import ./state
 
-pub type Editor = fan(Fan) | seats(Fan) | place(Place?) | match_details | club_settings
+pub type Editor = fan(Fan) | seats(Fan) | place(Place?) | match_details | club_settings | cover
 
 pub var editor: Editor? = none
 pub var is_placing = false

@@ -42,6 +42,7 @@ fn open_dialog(tab: BrowserTab, dialog: Editor) {
     :place(place) => tab.press_in(place?.name else "", "enter")
     :match_details => tab.click("Match details")
     :club_settings => tab.click("Club")
+    :cover => panic("it has no fields, so cover_dialog.tests tries it with two tabs")
   }
 }
 
@@ -52,6 +53,7 @@ fn change_a_field(tab: BrowserTab, dialog: Editor) {
     :place(_) => tab.type("Village or district", "Downton")
     :match_details => tab.type("Kick-off", "14:00")
     :club_settings => tab.type("Width of the map, km", "25")
+    :cover => {}
   }
 }
 

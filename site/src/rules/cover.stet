@@ -25,6 +25,11 @@ fn people_seated(club: Club) -> Int { Summary.of(club, club.plan()).people_seate
 
 pub fn Cover.is_a_change(self) -> Bool { @after != @before }
 
+// A cover is only good for the club that it was found for.
+pub fn Cover.apply_to(self, edit club: Club) {
+  if club == @before { club = @after }
+}
+
 pub data Waiting { fan: Fan, reason: Text }
 
 // What the organizer is shown.

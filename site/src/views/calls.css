@@ -15,7 +15,7 @@ h3 { flex: 1 1 6rem; margin: 0; font-size: 0.95rem }
 
 dl {
   display: grid;
-  grid-template-columns: auto 1fr;
+  grid-template-columns: 2.7rem 1fr;
   align-items: baseline;
   gap: 0.1rem 0.6rem;
   margin: 0.25rem 0 0;

@@ -40,7 +40,10 @@
 
 .waiting li { margin: 0 }
 .waiting .explained { flex-direction: column }
-.waiting button { background: var(--amber); color: #26302a; font-weight: 600 }
+.waiting li button { background: var(--amber); color: #26302a; font-weight: 600 }
+
+.offer { display: flex; align-items: center; gap: 0.6rem; margin-top: 0.7rem }
+.offer button { flex: none }
 
 .reminder {
   margin: 0;
@@ -50,3 +53,7 @@
 }
 
 .absentees { margin: 0; font-size: 0.875rem; overflow-wrap: anywhere }
+
+@media print {
+  .offer { display: none }
+}

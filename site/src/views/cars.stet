@@ -113,5 +113,11 @@ view Waiting() {
         </li>
       }
     </ul>
+    if not state.summary.cars.is_empty() {
+      <div class="offer">
+        <button class="primary" on.click={editing.open(:cover)}>"Cover"</button>
+        <span>"Looks for seats with the fewest people to tell, and shows you first."</span>
+      </div>
+    }
   </section>
 }
