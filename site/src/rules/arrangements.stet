@@ -28,12 +28,18 @@ pub data Seat is Json {
 pub fn Seat.of(ride: Ride, stop: Int) -> Seat {
   require 0 <= stop < ride.fans.size
 
+  Seat.on_route(ride.fans, stop, if ride.leg == :out { ride.times[stop] } else { ride.at_ground })
+}
+
+pub fn Seat.on_route(route: [Fan], stop: Int, minute: Int) -> Seat {
+  require 0 <= stop < route.size
+
   Seat {
-    driver: ride.driver().id,
-    driver_name: ride.driver().name,
-    minute: if ride.leg == :out { ride.times[stop] } else { ride.at_ground },
-    children: Rider.of(ride.fans[stop]).children,
-    passengers: if stop == 0 { ride.fans[1..].map(fan => Rider.of(fan)) } else { [] },
+    driver: route[0].id,
+    driver_name: route[0].name,
+    minute,
+    children: Rider.of(route[stop]).children,
+    passengers: if stop == 0 { route[1..].map(fan => Rider.of(fan)) } else { [] },
   }
 }
 

@@ -1,10 +1,13 @@
-// Finds who would have to be told of a draft. That depends on the times, so it asks for each trip's
-// real route, and remembers the answer.
+// Finds who would have to be told of a draft. That depends on the times, and so on each trip's real
+// route, which it remembers.
 import ../arrangements { Arrangements, Seat, Told, is_news }
 import ../fan { Leg }
-import ../ride { Ride }
+import ../route
 import ./draft { Draft }
 import ./puzzle { Puzzle }
+
+// Finding the real route of a fuller car takes milliseconds, which is too long to do every round.
+const most_stops_to_reorder = 6
 
 data Trip { stops: List<Int>, with_news: List<Int> }
 
@@ -12,7 +15,8 @@ pub type CallFinder {
   told: List<Arrangements>,
   // By leg and then by party, the driver that they were told of, if that driver is still coming.
   pub readonly told_drivers: List<List<Int?>>,
-  trips: Map<(Leg, List<Int>), Trip> = Map(),
+  real_trips: Map<(Leg, List<Int>), Trip> = Map(),
+  guessed_trips: Map<(Leg, List<Int>), Trip> = Map(),
 }
 
 pub fn CallFinder.new(puzzle: Puzzle, record: Told) -> CallFinder {
@@ -25,14 +29,20 @@ pub fn CallFinder.new(puzzle: Puzzle, record: Told) -> CallFinder {
 }
 
 // Says for each party whether they'd be listed, and puts the draft's stops in their real order.
-pub fn CallFinder.listed(edit self, puzzle: Puzzle, edit draft: Draft) -> List<Bool> {
+// With `may_guess`, it takes the draft's word for the order in a very full car.
+pub fn CallFinder.listed(
+  edit self,
+  puzzle: Puzzle,
+  edit draft: Draft,
+  may_guess: Bool,
+) -> List<Bool> {
   var is_listed = List.filled(@told.size, false)
   for leg in Leg.all {
     for party in 0..@told.size {
       driver = draft.driver(leg, party)
       if driver is none and @told[party].seat(leg) is not none { is_listed[party] = true }
       if driver != party { continue }
-      trip = @trip(puzzle, leg, [party] + draft.stops(leg, party)[1..].sorted())
+      trip = @trip(puzzle, leg, draft.stops(leg, party), may_guess)
       for aboard in trip.with_news { is_listed[aboard] = true }
       draft.reorder(leg, trip.stops)
     }
@@ -41,18 +51,39 @@ pub fn CallFinder.listed(edit self, puzzle: Puzzle, edit draft: Draft) -> List<B
   is_listed
 }
 
-fn CallFinder.trip(edit self, puzzle: Puzzle, leg: Leg, take aboard: List<Int>) -> Trip {
-  if @trips.get((leg, aboard)) is some(known) { return known }
-  ride = Ride.of(puzzle.fixture, leg, aboard.map(party => puzzle.parties[party].fan)) catch _ {
-    panic("a draft's routes keep the rules")
+fn CallFinder.trip(edit self, puzzle: Puzzle, leg: Leg, stops: [Int], may_guess: Bool) -> Trip {
+  aboard = (leg, [stops[0]] + stops[1..].sorted())
+  if @real_trips.get(aboard) is some(known) { return known }
+  if may_guess and stops.size > most_stops_to_reorder {
+    order = (leg, copy stops)
+    if @guessed_trips.get(order) is some(known) { return known }
+    guessed = @in_order(puzzle, leg, stops)
+    @guessed_trips[order] = guessed
+    return guessed
   }
 
-  stops = ride.fans.filter_map(fan => aboard.first_where(it => puzzle.parties[it].fan.id == fan.id))
-  var trip = Trip { stops, with_news: [] }
-  for stop, party in stops {
-    if is_news(@told[party].seat(leg), Seat.of(ride, stop)) { trip.with_news.push(party) }
+  shortest = route.shortest(puzzle.fixture, leg, stops.map(party => puzzle.parties[party].fan))
+    else panic("a draft's own order keeps to everyone's times")
+  real = @in_order(
+    puzzle,
+    leg,
+    shortest.filter_map(fan => stops.first_where(it => puzzle.parties[it].fan.id == fan.id)),
+  )
+
+  @real_trips[aboard] = real
+  real
+}
+
+fn CallFinder.in_order(self, puzzle: Puzzle, leg: Leg, stops: [Int]) -> Trip {
+  fixture = puzzle.fixture
+  fans = stops.map(party => puzzle.parties[party].fan)
+  wait = fans.map(fan => fan.leaving.earliest).max() else panic("a car has a driver")
+  var with_news = List<Int>()
+  for stop, drive in route.minutes_from_ground(fixture, fans) {
+    minute = if leg == :out { fixture.arrival() - drive } else { fixture.full_time() + wait }
+    seat = Seat.on_route(fans, stop, minute)
+    if is_news(@told[stops[stop]].seat(leg), seat) { with_news.push(stops[stop]) }
   }
 
-  @trips[(leg, aboard)] = trip
-  trip
+  Trip { stops, with_news }
 }

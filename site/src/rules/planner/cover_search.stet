@@ -10,7 +10,7 @@ import ./draft { Draft, price_of_a_person_left }
 import ./planner { everyone, people_left, with_more_cars }
 import ./puzzle { Opening, Puzzle }
 
-const fresh_starts = 2
+const fresh_starts = 3
 const most_rounds = 3000
 const rounds_a_party = 100
 
@@ -59,8 +59,8 @@ pub fn propose(
   best.draft.bookings(puzzle)
 }
 
-fn Search.judged(edit self, take draft: Draft) -> Attempt {
-  is_listed = @finder.listed(@puzzle, edit draft)
+fn Search.judged(edit self, take draft: Draft, may_guess: Bool = false) -> Attempt {
+  is_listed = @finder.listed(@puzzle, edit draft, may_guess)
   drivers = everyone(@puzzle).filter(party => draft.is_driving(party))
   rank = Rank {
     seats_taken_away: @seats_taken_away(draft),
@@ -97,7 +97,8 @@ fn Search.improved(edit self, start: Attempt, pass: Pass, edit rng: Rng) -> Atte
     @mend(edit draft, current.is_listed, edit rng)
     if people_left(@puzzle, draft) > current.rank.people_left { continue }
     if not pass.may_unseat and @seats_taken_away(draft) > 0 { continue }
-    trial = @judged(draft)
+    var trial = @judged(draft, may_guess: true)
+    if trial.rank < best.rank { trial = @judged(trial.draft) }
     if trial.rank < best.rank { best = trial }
     slack = rng.below(pass.first_slack * (rounds - round) / rounds + 1)
     if trial.rank.as_price() <= current.rank.as_price() + slack { current = trial }
