@@ -70,3 +70,9 @@ dialog.editor { width: min(35rem, 100vw - 1rem); padding-bottom: 0; overflow-wra
 .ending p { margin: 0 }
 .ending footer { display: flex; justify-content: end; gap: 0.5rem; margin: 0 }
 .ending .remove { margin-inline-end: auto }
+
+/* A cover isn't the plan until it's accepted, so the page is printed in its place. */
+@media print {
+  dialog.cover { display: none }
+  :root:has(dialog.cover) { overflow: visible }
+}

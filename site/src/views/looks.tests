@@ -1,6 +1,6 @@
 // How the page is laid out, on paper and on screens of different widths.
-import test_tabs { BoundingBox, BrowserTab, css, open_tab }
-import ../page_helpers { drivers, in_car, open_club, open_small_club }
+import test_tabs { BoundingBox, BrowserTab, css, open_tab, wait }
+import ../page_helpers { drivers, drop_out, in_car, open_club, open_small_club, to_tell }
 import ../rules/fan { max_seats }
 import ../rules/helpers { driver, planned_club, walker }
 
@@ -88,4 +88,36 @@ test "the long name for being away pushes no column off its card" {
     tab.click(name)
     expect not tab.overflows_horizontally(css(":has(> table)"))
   }
+}
+
+// Ann has canceled since everyone was told, and Ed could drive.
+fn with_people_to_tell() -> BrowserTab {
+  tab = open_small_club()
+  tab.click("Everyone's been told")
+  drop_out(tab, "Ann")
+  tab
+}
+
+test "who to tell, and Cover, stay off the printout" {
+  tab = with_people_to_tell()
+  if each(false, true) {
+    tab.click("Cover")
+    wait(100ms)
+    expect tab.is_visible("Accept")
+  }
+
+  additions = css(".to-tell, .offer, dialog")
+  expect tab.texts(additions).size >= 2
+  tab.set_printing(true)
+  expect tab.texts(additions).is_empty() and drivers(tab) == ["Bo's car"]
+}
+
+test "who to tell, and Cover, fit a small phone" {
+  tab = with_people_to_tell()
+  tab.resize(320, 568)
+  expect to_tell(tab).size > 0 and not tab.overflows_horizontally(css("html"))
+  tab.click("Cover")
+  wait(100ms)
+  accept = tab.bounding_box("Accept")
+  expect not tab.overflows_horizontally(css("dialog")) and accept.y + accept.height <= 568.0
 }
