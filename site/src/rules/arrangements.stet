@@ -95,6 +95,26 @@ pub fn Told.to(self, id: FanId) -> Arrangements { @by_adult.get(id) else Arrange
 // Someone to ring.
 pub data Call { fan: Fan, told: Arrangements, now: Arrangements }
 
+// The plan has them in this driver's car, no earlier than this and at most ten minutes later.
+pub spec fn is_as_promised(plan: Plan, leg: Leg, id: FanId, driver: FanId, minute: Int) -> Bool {
+  any car in plan.cars {
+    car.driver.id == driver and car.ride(leg) is some(ride) and any stop, fan in ride.fans {
+      fan.id == id
+        and minute <= (if leg == :out { ride.times[stop] } else { ride.at_ground }) <= minute + 10
+    }
+  }
+}
+
+// Nobody who's left off the list waits for a car that isn't coming, or has been and gone.
+pub proof fn nobody_is_missed(told: Told, plan: Plan, fans: [Fan], fan: Fan, leg: Leg) {
+  require fans.has(fan) and fan.is_coming()
+  require not told.calls(plan, fans).any(call => call.fan == fan)
+  claim match told.to(fan.id).seat(leg) {
+    some(seat) => is_as_promised(plan, leg, fan.id, seat.driver, seat.minute)
+    none => not plan.cars.any(car => car.carries(leg, fan.id))
+  }
+}
+
 pub fn Told.calls(self, plan: Plan, fans: [Fan]) -> List<Call> {
   fans
     .filter(fan => fan.is_coming())

@@ -66,6 +66,15 @@ pub spec fn have_same_children(before: Club, after: Club) -> Bool {
   }
 }
 
+// Everyone who was driving still is, and everyone who had a seat still has one.
+pub spec fn takes_nothing_away(before: Plan, after: Plan) -> Bool {
+  every car in before.cars {
+    (any now in after.cars { now.driver.id == car.driver.id }) and every leg: Leg {
+      every fan in car.aboard(leg) { after.is_seated(fan.id) }
+    }
+  }
+}
+
 pub fn Club.new(match_id: MatchId = MatchId(0)) -> Club { Club { match_id, fans: [] } }
 
 pub fn Club.plan(self) -> Plan {
@@ -212,6 +221,15 @@ fn Club.adopt(edit self, proposed: [Booking]) {
 
 // Seats more people with the fewest to tell, if it can. Its answer is checked, as a replan's is.
 pub fn Club.cover(edit self, told: Told, changes_pinned_cars: Bool) {
+  claim @fans == old @fans and @fixture == old @fixture
+  claim takes_nothing_away((old self).plan(), @plan())
+  claim every car in (old self).plan().cars {
+    @is_pinned(car.driver.id) == (old self).is_pinned(car.driver.id)
+      and (changes_pinned_cars
+        or not @is_pinned(car.driver.id)
+        or pins.is_kept(car, @plan().cars, old @bookings))
+  }
+
   before = copy self
   @tidy()
   bound = if changes_pinned_cars { @without_pins() } else { copy self }
@@ -224,7 +242,7 @@ pub fn Club.cover(edit self, told: Told, changes_pinned_cars: Bool) {
       panic("a cover stood down a driver, or changed a pin")
     }
 
-    if not Leg.all.all(leg => car.aboard(leg).all(fan => plan.is_seated(fan.id))) {
+    if not (car.aboard(:out) + car.aboard(:home)).all(fan => plan.is_seated(fan.id)) {
       panic("a cover took a seat away")
     }
   }

@@ -1,7 +1,7 @@
 // A change that would seat more people, for the organizer to see before she accepts it.
 import ./advice
 import ./arrangements { Call, Told }
-import ./club { Club }
+import ./club as clubs { Club }
 import ./fan { Fan }
 import ./summary { Summary }
 
@@ -12,6 +12,8 @@ pub type Cover {
   pub readonly known: Told,
   changes_pinned_cars: Bool,
 }
+  claim @after.fans == @before.fans and @after.fixture == @before.fixture
+  claim @after == @before or clubs.takes_nothing_away(@before.plan(), @after.plan())
 
 pub fn Cover.new(club: Club, record: Told?, changes_pinned_cars: Bool) -> Cover {
   known = record else Told.all_of(club.plan(), club.fans)
@@ -27,6 +29,8 @@ pub fn Cover.is_a_change(self) -> Bool { @after != @before }
 
 // A cover is only good for the club that it was found for.
 pub fn Cover.apply_to(self, edit club: Club) {
+  claim club == if old club == @before { @after } else { old club }
+
   if club == @before { club = @after }
 }
 
