@@ -22,7 +22,10 @@ It opens on an invented club of forty. **Start your own club** clears that.
 4. **Pin** the cars that are settled. When a driver **Cancels**, press **Replan**.
 5. **Copy message** gives a car's times, addresses and fuel shares. The page marks a message that
    has changed since you copied it, with that button or whole from **Read**.
-6. Afterward, **Finish this match** under Season counts the drives, and marks everyone as coming
+6. Once the messages have gone, press **Everyone's been told**. From then on, **To tell** lists
+   whoever a change affects, each with a note to copy. If a driver cancels late, **Cover** looks for
+   seats with the fewest people to tell, and shows you before it changes anything.
+7. Afterward, **Finish this match** under Season counts the drives, and marks everyone as coming
    again, apart from those who are away until further notice.
 
 Changes to the club can be undone, and **Club** saves it all to a file.
@@ -54,15 +57,18 @@ by hand or a damaged file.
 - Anyone who's coming and has no seat is on the list of those waiting.
 - One list names just the adults who aren't coming, and the children who stay home while their adult
   comes. Another names just those who are away.
+- Anyone who was told of a seat, is coming, and isn't under To tell, has the cars that they were
+  told, no earlier and at most ten minutes later. If they were told of no seat on a trip, they have
+  none. The rest of the list's rule, and keeping the record, are only tested.
 
 **Proved, for edits**
 
 - No edit loses or doubles a child. Saving a supporter's form puts each child on it with the adult
   that it names, and leaves the other adults' children alone. Removing a supporter takes only the
-  children whom their form opened with. Planning, pins, cancellations, moves and changes to the
-  match or the season keep every child with their adult. Undo, Redo and opening another club replace
-  the whole club. Those are only tested, as are the form's own fields and buttons, that a good form
-  is accepted, and that a newcomer is never mistaken for an adult who was removed.
+  children whom their form opened with. Planning, covers, pins, cancellations, moves and changes to
+  the match or the season keep every child with their adult. Undo, Redo and opening another club
+  replace the whole club. Those are only tested, as are the form's own fields and buttons, that a
+  good form is accepted, and that a newcomer is never mistaken for an adult who was removed.
 - A move by hand is refused only if it breaks a rule. Which cars its dialog offers, and that it
   moves nobody else, are only tested.
 - Finishing a match adds one drive, up to 999, for each driver who took another adult, and for
@@ -78,6 +84,12 @@ none says what the page draws, or what a message says.
   was keeping. The check is proved to be right, but the planner isn't proved to pass it. If it ever
   didn't, the page would report a fault and keep the plan that it had.
 
+**Checked on every cover**
+
+- Everyone who had a seat still has one, everyone who was driving still is, and pinned cars stay
+  pinned. Unless **Change pinned cars too** is on, they also pass a replan's check. Again, the check
+  is proved and the search isn't, so a slip would be reported as a fault, with nothing to accept.
+
 **Only tested**
 
 - The planner seats people well. It's a search that can miss the best plan. On random clubs of six
@@ -87,6 +99,12 @@ none says what the page draws, or what a message says.
 - A pinned car keeps the place of someone who has lost their other ride, and has room for all whose
   places it keeps. A replan ends that only by asking them to drive, and only to seat more people.
   That's judged by the same search, so in a big club it may miss a way to do without them.
+- Cover finds a good plan. In clubs of seven or eight it's compared with every plan that the pins
+  allow, and seats as many with as few to tell. In a bigger club it can list someone needlessly or,
+  more rarely, miss a seat. For forty people it takes about a second on a desktop computer.
+- Accepting a cover gives the seats and the list to tell that it showed, and one Undo takes it back.
+- To tell lists just the right people, compared with a separate model after random edits. Its
+  entries and notes say the right things, and it stays off the printout, as Cover does.
 - Each car's whole message is right. It's compared with a separate model, which works out the times
   and shares for itself, for random clubs and for what each of the sample's cars copies.
 - The cards, map and tables show the plan's own figures, and Cars names who isn't coming and who's
@@ -114,7 +132,14 @@ none says what the page draws, or what a message says.
 - **With nothing recorded,** Cover takes the plan as it stands for what people know, and accepting
   records that.
 - **Nothing changes until a cover is accepted,** and one Undo takes it back. It can't be accepted
-  once another tab has changed the club, or what was told.
+  once another tab has changed the club, or what was told. Nor does a yes to **Everyone's been
+  told** count, if either changed while it was asking.
+- **Names and addresses aren't arrangements.** Renaming an adult lists nobody, and nor does a new
+  pickup address, though the car's message is marked as changed. A child is known by their name and
+  their adult, so changing either lists the adults concerned and their drivers.
+- **Someone with no seat** isn't listed for a change to their children or their trips.
+- **Reasons for waiting** don't blame a pin while **Change pinned cars too** is on. Once the cover
+  is accepted the pins bind again, so the waiting list may name one.
 
 ## Where the brief was silent
 
@@ -125,8 +150,9 @@ none says what the page draws, or what a message says.
   the child does too, and the page asks you to choose another adult.
 - **With two tabs open,** a dialog can't be saved once the other tab has changed the club. A
   supporter's form is refused only if their own details or full time have changed.
-- **What was copied** is remembered in this browser for the last thirty matches, so it's still known
-  when Undo or a file brings a match back. It isn't in the club's file.
+- **What was copied, and what was told,** are remembered in this browser for the last thirty
+  matches, so they're still known when Undo or a file brings a match back. They aren't in the club's
+  file.
 - **The planner** first seats as many people as it can. In a tie it leaves kept places alone, and
   next prefers those who had seats. Then it weighs each car as 200 km of driving, and adds 40 km for
   each time that its driver has driven more than the one who has driven least.
@@ -157,8 +183,9 @@ none says what the page draws, or what a message says.
 
 In site/src, rules/ has no vars or views. Start at `plan.stet`, `ride.stet` and `fuel.stet`, which
 have the main claims, and `planner/`, which only proposes. The claims about edits are in `club.stet`
-and `fan_form.stet`, and the longer proofs are in the `_proofs.stet` files. `state.stet` keeps the
-club, and views/ draws it.
+and `fan_form.stet`, and the longer proofs are in the `_proofs.stet` files. `arrangements.stet` says
+who has to be told, and `cover.stet` what a cover shows. `state.stet` keeps the club, `told.stet`
+what people were told, and views/ draws them.
 
 It uses Stet's look, data tables, zoomable frame, dragging, undo, dialogs, menus, tabs, toasts,
 tooltips, shortcuts, icons and file button. These parts were left:
