@@ -34,12 +34,7 @@ pub view ToTell() {
       <CallList calls={told.calls}>
         view buttons(call) {
           <NoteButton fan={call.fan}/>
-          // The second click of a pair would land on the next person, and can't be undone.
-          <button
-            class="small"
-            aria-label="Told {call.fan.name}"
-            on.click={if event.click_count < 2 { told.record_call(call) }}
-          >
+          <button class="small" aria-label="Told {call.fan.name}" on.click={told.record_call(call)}>
             "Told"
           </button>
         }
