@@ -113,11 +113,28 @@ none says what the page draws, or what a message says.
 - The marks on copied messages are right, through Undo, finished matches and other clubs.
 - No form saves over another tab's work.
 
+## Fuel in round coins
+
+- **Round fuel shares**, under Club, is Exact or a step of 0.10, 0.50 or 1.00 in the club's currency.
+  It's kept with the club and in its file, and lasts from match to match. New clubs, and those saved
+  before there was a choice, are at Exact. The rest of these rules are for when a step is chosen.
+- **A passenger's part** is the car's cost, as its card shows it, split by seats and not rounded.
+  They pay the nearest whole number of steps, and a half goes up. An adult's children are in their
+  one share, and each car is rounded by itself. The driver covers what's left.
+- **A driver never makes a profit.** In a cheap car, the nearest steps can come to more than the
+  fuel cost: four passengers would each pay £1 toward £2.50. Only then, some shares go down in place
+  of up. Those nearest to the step above go up first, and in a tie those with more seats, if the cost
+  has room for them. Passengers who took as many seats go up together or not at all, so these four
+  pay nothing.
+- **The card and the message** name the step. If a passenger's share comes to nothing, the message
+  says that they have nothing to pay.
+- **Rounding** moves nobody, changes no car's cost, and puts nobody under To tell.
+
 ## Who to tell, and Cover
 
 - **An adult's arrangements** are, for each trip: whose car they're in, or that they have no seat;
   their time, at their door going out and leaving the ground coming home; which children are with
-  them; and for a driver, whom they carry, children included.
+  them; and for a driver, whom they carry, children included, and each passenger's pickup address.
 - **Everyone's been told** records them all, and asks first if anyone's listed. **Told** records one
   adult's. Copying records nothing, and Undo takes no record back. A new match starts with none, and
   an adult who's added afterward counts as told of no seat.
@@ -127,6 +144,8 @@ none says what the page draws, or what a message says.
   counting children, then leaves the fewest adults under To tell, and then weighs cars, turns and
   distance as Replan does. It never takes a seat away or stands a driver down, and offers no change
   unless it seats more people. It's a search, so it can miss the best plan.
+- **While Cover is offered,** the waiting list puts it first, and says that Replan may change any car
+  that isn't pinned.
 - **Pins and kept places** bind Cover as they bind Replan, so a kept place never gives way just to
   save a call. With **Change pinned cars too**, neither binds it, but the cars stay pinned.
 - **With nothing recorded,** Cover takes the plan as it stands for what people know, and accepting
@@ -134,9 +153,12 @@ none says what the page draws, or what a message says.
 - **Nothing changes until a cover is accepted,** and one Undo takes it back. It can't be accepted
   once another tab has changed the club, or what was told. Nor does a yes to **Everyone's been
   told** count, if either changed while it was asking.
-- **Names and addresses aren't arrangements.** Renaming an adult lists nobody, and nor does a new
-  pickup address, though the car's message is marked as changed. A child is known by their name and
-  their adult, so changing either lists the adults concerned and their drivers.
+- **A passenger's new pickup address** lists the drivers who carry them, out or home, and each entry
+  shows the address that the driver was told and the new one. Filling in a blank address counts, and
+  so does clearing one. A driver's own address lists nobody. A record from before addresses were
+  kept lists nobody for one, until that driver is recorded again.
+- **Renaming an adult** lists nobody, though the car's message is marked as changed. A child is known
+  by their name and their adult, so changing either lists the adults concerned and their drivers.
 - **Someone with no seat** isn't listed for a change to their children or their trips.
 - **Reasons for waiting** don't blame a pin while **Change pinned cars too** is on. Once the cover
   is accepted the pins bind again, so the waiting list may name one.
