@@ -6,7 +6,7 @@ import ./arrangements { Told }
 import ./carpool { Carpool }
 import ./fan { Child, Fan, FanId, Leg, max_drives }
 import ./fixture { Fixture }
-import ./money { Currency }
+import ./money { Currency, Rounding }
 import ./pins
 import ./plan as plans { Booking, Plan }
 import ./planner/cover_search
@@ -28,6 +28,7 @@ pub type Piece = home(FanId) | place(Int) | road_out
 pub type Club {
   pub name: Text = "",
   pub currency: Currency = :pound,
+  pub rounding: Rounding = :exact,
   pub places: List<Place> = [],
   pub readonly match_id: MatchId = MatchId(0),
   pub readonly fixture: Fixture = Fixture {},

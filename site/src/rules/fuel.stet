@@ -1,6 +1,7 @@
 // What a car's fuel costs, and who pays what.
 import ./carpool { Carpool }
 import ./fan { Fan, FanId, Leg }
+import ./money { Rounding }
 
 // `seats` counts both legs, so an adult with one child who goes there and back in the car has four.
 pub data Share { fan: Fan, seats: Int, cents: Int }
@@ -9,7 +10,7 @@ pub type Bill { pub readonly cents: Int, pub readonly shares: List<Share> }
   claim @shares.sum(share => share.cents) == @cents
 
 // The driver's share comes first.
-pub fn Bill.of(car: Carpool) -> Bill {
+pub fn Bill.of(car: Carpool, rounding: Rounding) -> Bill {
   // The cost is the driver's rate over both trips, to the nearest cent.
   claim car.driver.car is some(own)
     and -50_000
@@ -28,14 +29,20 @@ pub fn Bill.of(car: Carpool) -> Bill {
       and share.seats == seats_on(car, :out, share.fan.id) + seats_on(car, :home, share.fan.id)
   }
 
-  // Nobody is paid to travel, and everyone pays for their own seats, to within a cent.
-  claim every share in result.shares {
-    share.cents >= 0 and is_fair(share, result.cents, result.shares.sum(other => other.seats))
+  // Nobody is paid to travel, not even the driver.
+  claim every share in result.shares { share.cents >= 0 }
+
+  // At Exact, everyone pays for their own seats, to within a cent.
+  claim rounding != :exact or every share in result.shares {
+    is_fair(share, result.cents, result.shares.sum(other => other.seats))
   }
 
   cents = cost(car)
   unpaid = car.everyone().map(fan => Share { fan, seats: seats_taken(car, fan.id), cents: 0 })
-  Bill { cents, shares: split(cents, unpaid) }
+  match rounding.step {
+    some(step) => Bill { cents, shares: split_in_steps(cents, step, unpaid) }
+    none => Bill { cents, shares: split(cents, unpaid) }
+  }
 }
 
 spec fn meters_on(car: Carpool, leg: Leg) -> Int { car.ride(leg)?.meters else 0 }
@@ -92,4 +99,24 @@ fn split(cents: Size, unpaid: [Share]) -> List<Share> {
   }
 
   shares
+}
+
+// Each passenger pays the nearest whole number of steps, and the driver covers what's left. In a
+// cheap car that could leave the driver with a profit. So every share starts at the step below, and
+// goes up only while the cost has room for all who took as many seats, the nearest first.
+fn split_in_steps(cents: Size, step: Int, unpaid: [Share]) -> List<Share> {
+  require step > 0 and unpaid.size > 0 and every share in unpaid { share.seats > 0 }
+
+  // A part is `cents * seats / divisor` steps.
+  divisor = unpaid.sum(share => share.seats) * step
+  var paid = unpaid[1..].map(it => Share { ..it, cents: cents * it.seats / divisor * step })
+  nearest_first = paid.map(it => it.seats).sorted_by(seats => (-(cents * seats % divisor), -seats))
+  for seats in nearest_first {
+    if 2 * (cents * seats % divisor) < divisor { continue }
+    step_above = (cents * seats / divisor + 1) * step
+    raised = paid.map(it => if it.seats == seats { Share { ..it, cents: step_above } } else { it })
+    if raised.sum(it => it.cents) <= cents { paid = raised }
+  }
+
+  [Share { ..unpaid[0], cents: cents - paid.sum(it => it.cents) }] + paid
 }

@@ -44,15 +44,22 @@ pub fn other_leg(plan: Plan, ride: Ride, fan: Fan) -> Text? {
 }
 
 fn fuel_lines(club: Club, car: Carpool) -> Text {
-  bill = Bill.of(car)
+  bill = Bill.of(car, club.rounding)
   shares = bill.shares.map(share => {
     amount = club.currency.text(share.cents)
     if share.fan.id == car.driver.id {
       "{share.fan.name} covers {amount}"
+    } else if share.cents == 0 and club.rounding != :exact {
+      "{share.fan.name} has nothing to pay"
     } else {
       "{share.fan.name} pays {car.driver.name} {amount}"
     }
   })
 
-  "Fuel: {club.currency.text(bill.cents)} for {words.km(car.meters())}\n{shares.join("\n")}"
+  var heading = "Fuel: {club.currency.text(bill.cents)} for {words.km(car.meters())}"
+  if club.rounding.step is some(step) {
+    heading += ", shares rounded to {club.currency.text(step)}"
+  }
+
+  ([heading] + shares).join("\n")
 }

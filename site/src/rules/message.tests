@@ -1,11 +1,11 @@
 import random
-import ./fan { Child }
+import ./fan { Car, Child }
 import ./fixture { Fixture }
 import ./helpers {
   driver, leaving_within, planned_club, random_fans, test_fixture, walker, with_children,
 }
 import ./message_model { expected_messages }
-import ./money { Currency }
+import ./money { Currency, Rounding }
 
 fn messages(club: Club) -> List<Text> {
   plan = club.plan()
@@ -124,8 +124,33 @@ fn random_club(seed: Int) -> Club {
 
 test "every car's whole message agrees with a plain model" (seed: u32) {
   set_time_limit(120s)
-  club = random_club(seed)
-  expect messages(club) == expected_messages(club)
+  var club = random_club(seed)
+  for rounding in Rounding.all {
+    club.rounding = rounding
+    expect messages(club) == expected_messages(club)
+  }
+}
+
+test "so does it in cars so cheap that the nearest steps would come to more than the cost" {
+  set_time_limit(120s)
+  var rng = random.new(each(0..12))
+  passengers = random_fans(edit rng, 7).map(fan => Fan { ..leaving_within(fan, 0, 60), car: none })
+  ann = driver(9, "Ann", 100, seats: 9, detour_km: 100)
+  var club = planned_club([ann] + passengers)
+  club.rounding = :hundred_cents
+  for cents_per_100_km in 0..400 by 10 {
+    club.save_fan(Fan { ..ann, car: Car { seats: 9, detour_km: 100, cents_per_100_km } })
+    expect messages(club) == expected_messages(club)
+  }
+}
+
+test "a share that comes to nothing is only put in words when a step is chosen" {
+  ann = Fan { ..driver(1, "Ann", 100), car: Car { cents_per_100_km: 0 } }
+  var club = planned_club([ann, walker(2, "Bo", 400)])
+  expect messages(club)[0].ends_with("for 194.0 km\nAnn covers £0.00\nBo pays Ann £0.00")
+  club.rounding = :ten_cents
+  expect messages(club)[0]
+    .ends_with("for 194.0 km, shares rounded to £0.10\nAnn covers £0.00\nBo has nothing to pay")
 }
 
 // How many lines name this person, in the part of each message that's about this leg.

@@ -85,6 +85,20 @@ fn fuel_lines(club: Club, car: Trips) -> List<Text> {
     "Fuel: {money(club, cents)} for {(tenths / 10).with_commas()}.{tenths % 10} km",
   ]
 
+  step = match club.rounding {
+    :exact => return lines + exact_lines(club, car, cents)
+    :ten_cents => 10
+    :fifty_cents => 50
+    :hundred_cents => 100
+  }
+
+  lines[0] += ", shares rounded to {money(club, step)}"
+  lines + rounded_lines(club, car, cents, step)
+}
+
+fn exact_lines(club: Club, car: Trips, cents: Int) -> List<Text> {
+  var lines = List<Text>()
+
   // Each pays what brings the total up to the seats so far, rounded down.
   riders = car.out + car.home
   all_seats = riders.sum(fan => seats(fan))
@@ -99,6 +113,47 @@ fn fuel_lines(club: Club, car: Trips) -> List<Text> {
   }
 
   lines
+}
+
+fn rounded_lines(club: Club, car: Trips, cents: Int, step: Int) -> List<Text> {
+  riders = car.out + car.home
+  var passengers = List<Fan>()
+  for fan in riders {
+    if fan != car.driver and not passengers.has(fan) { passengers.push(fan) }
+  }
+
+  taken = passengers.map(fan => seats(fan) * riders.count(other => other == fan))
+  paid = in_steps(cents, step, taken, riders.sum(fan => seats(fan)))
+  var lines: List<Text> = ["{car.driver.name} covers {money(club, cents - paid.sum())}"]
+  for at, fan in passengers {
+    lines.push(
+      if paid[at] == 0 {
+        "{fan.name} has nothing to pay"
+      } else {
+        "{fan.name} pays {car.driver.name} {money(club, paid[at])}"
+      }
+    )
+  }
+
+  lines
+}
+
+// What passengers pay, given the seats that each took.
+fn in_steps(cents: Int, step: Int, taken: [Int], all_seats: Int) -> List<Int> {
+  wanted = taken.map(count => nearest(cents * count, all_seats * step) * step)
+  if wanted.sum() <= cents { return wanted }
+
+  // That would give the driver a profit, so those who were to go up take turns while there's room.
+  overpaid = List.filled_by(taken.size, at => wanted[at] * all_seats - cents * taken[at])
+  var paid = List.filled_by(taken.size, at => wanted[at] - if overpaid[at] > 0 { step } else { 0 })
+  turns = List.filled_by(taken.size, at => at).sorted_by(at => (overpaid[at], -taken[at]))
+  for next in turns {
+    alike = turns.filter(at => taken[at] == taken[next] and paid[at] < wanted[at])
+    if paid.sum() + alike.size * step > cents { continue }
+    for at in alike { paid[at] = wanted[at] }
+  }
+
+  paid
 }
 
 fn seats(fan: Fan) -> Int { 1 + fan.children.filter(child => child.is_coming).size }

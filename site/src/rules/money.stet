@@ -4,6 +4,14 @@ pub table Currency | sign: Str {
   dollar           | "$"
 }
 
+// The step that passengers pay in, in cents.
+pub table Rounding | step: Int? {
+  exact            | none
+  ten_cents        | 10
+  fifty_cents      | 50
+  hundred_cents    | 100
+}
+
 pub fn Currency.text(self, cents: Int) -> Text {
   "{@sign}{(cents / 100).with_commas()}.{(cents % 100).zero_pad(2)}"
 }

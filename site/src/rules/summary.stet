@@ -26,11 +26,11 @@ pub fn Summary.of(club: Club, plan: Plan) -> Summary {
 
   // Every car is shown once, with its own bill.
   claim is_permutation(result.cars.map(car => car.pool), plan.cars)
-  claim every car in result.cars { car.bill == Bill.of(car.pool) }
+  claim every car in result.cars { car.bill == Bill.of(car.pool, club.rounding) }
 
   var cars = plan.cars.map(pool => {
     id = pool.driver.id
-    CarSummary { id, pool, note: club.note(id), bill: Bill.of(pool) }
+    CarSummary { id, pool, note: club.note(id), bill: Bill.of(pool, club.rounding) }
   })
 
   cars.sort_by(car => car.note.number)
