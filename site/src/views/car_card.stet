@@ -152,7 +152,12 @@ view Fuel(car: CarSummary) {
         </li>
       }
     </ul>
-    <small class="muted">"Each seat on each trip costs the same."</small>
+    <small class="muted">
+      match state.club.rounding.step {
+        some(step) => "Fuel shares rounded to {@currency.text(step)}."
+        none => "Each seat on each trip costs the same."
+      }
+    </small>
   </details>
 }
 

@@ -8,7 +8,7 @@ import widgets/toasts
 import ../editing
 import ../rules/club { Club, MatchId }
 import ../rules/fixture { Fixture, MapKm }
-import ../rules/money { Currency }
+import ../rules/money { Currency, Rounding }
 import ../sample
 import ../state
 import ./stale_notice { StaleNotice }
@@ -16,12 +16,14 @@ import ./stale_notice { StaleNotice }
 pub view ClubEditor() {
   var name = state.club.name
   var currency = state.club.currency
+  var rounding = state.club.rounding
   var map_km: MapKm? = state.club.fixture.map_km
 
   fn save() {
-    (new_name, new_currency, width) = (unicode.trim(@name), @currency, @map_km else return)
+    (new_name, width) = (unicode.trim(@name), @map_km else return)
+    (new_currency, new_rounding) = (@currency, @rounding)
     editing.save(club => {
-      (club.name, club.currency) = (new_name, new_currency)
+      (club.name, club.currency, club.rounding) = (new_name, new_currency, new_rounding)
       club.set_fixture(Fixture { ..club.fixture, map_km: width })
     })
   }
@@ -34,11 +36,23 @@ pub view ClubEditor() {
         <label>
           "Width of the map, km" <input inputmode="numeric" required value={edit @map_km}/>
         </label>
+      </div>
+      <div class="fields">
         <label>
           "Currency"
           <select value={edit @currency}>
             for choice in Currency.all {
               <option value={choice.name}>"{choice.sign} {choice.name}"</option>
+            }
+          </select>
+        </label>
+        <label>
+          "Round fuel shares"
+          <select value={edit @rounding}>
+            for choice in Rounding.all {
+              <option value={choice.name}>
+                {choice.step.map(step => @currency.text(step)) else "Exact"}
+              </option>
             }
           </select>
         </label>

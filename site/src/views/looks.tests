@@ -90,6 +90,15 @@ test "the long name for being away pushes no column off its card" {
   }
 }
 
+test "Round fuel shares is beside Currency, even on a small phone" {
+  tab = open_small_club()
+  tab.resize(each(320, 1280), 800)
+  tab.click("Club")
+  [currency, rounding] = tab.bounding_boxes(css("dialog select")) else panic("there are two")
+  expect rounding.y == currency.y and rounding.x > currency.x
+  expect not tab.overflows_horizontally(css("dialog"))
+}
+
 // Ann has canceled since everyone was told, and Ed could drive.
 fn with_people_to_tell() -> BrowserTab {
   tab = open_small_club()
