@@ -8,11 +8,21 @@ import ./ride { Ride }
 const most_minutes_late = 10
 
 // An adult and the children who are with them. The name is kept in case they leave the club.
-pub data Rider is Json { id: FanId, name: Text, children: List<Text> }
+// An older record has no address, which isn't the same as a blank one.
+pub data Rider is Json { id: FanId, name: Text, children: List<Text>, address: Text? = none }
 
 fn Rider.of(fan: Fan) -> Rider {
   children = fan.children.filter(child => child.is_coming).map(child => child.name)
-  Rider { id: fan.id, name: fan.name, children }
+  Rider { id: fan.id, name: fan.name, children, address: fan.address }
+}
+
+pub data NewAddress { key id: FanId, name: Text, was: Text, now: Text }
+
+// Where this passenger is now collected, if that isn't where their driver was told.
+fn Rider.new_address(self, told: [Rider]) -> NewAddress? {
+  was = try told.first_where(it => it.id == @id)?.address
+  now = try @address
+  if was == now { none } else { NewAddress { id: @id, name: @name, was, now } }
 }
 
 // One adult's place on one trip. `minute` is when the car is at their door going out, or leaves the
@@ -45,6 +55,13 @@ pub fn Seat.on_route(route: [Fan], stop: Int, minute: Int) -> Seat {
 
 // Whether someone who was told of one seat has to be told of the other.
 pub fn is_news(told: Seat?, now: Seat?) -> Bool {
+  if is_another_trip(told, now) { return true }
+  (some(was), some(seat)) = (told, now) else return false
+  seat.passengers.any(rider => rider.new_address(was.passengers) is not none)
+}
+
+// Whether the car, the time or the people differ.
+pub fn is_another_trip(told: Seat?, now: Seat?) -> Bool {
   (some(was), some(seat)) = (told, now) else return (told is none) != (now is none)
   was.driver != seat.driver
     or seat.minute < was.minute
@@ -81,6 +98,12 @@ pub fn Arrangements.seat(self, leg: Leg) -> read Seat? {
   }
 }
 
+// Those whom a driver carries on either trip, once each.
+fn Arrangements.passengers(self) -> List<Rider> {
+  (out, home) = (@out?.passengers else [], @home?.passengers else [])
+  out + home.filter(rider => not out.any(it => it.id == rider.id))
+}
+
 // What each adult was last told about one match.
 pub data Told is Json { by_adult: Map<FanId, Arrangements> = Map() }
 
@@ -94,6 +117,11 @@ pub fn Told.to(self, id: FanId) -> Arrangements { @by_adult.get(id) else Arrange
 
 // Someone to ring.
 pub data Call { fan: Fan, told: Arrangements, now: Arrangements }
+
+pub fn Call.new_addresses(self) -> List<NewAddress> {
+  told = @told.passengers()
+  @now.passengers().filter_map(rider => rider.new_address(told))
+}
 
 // The plan has them in this driver's car, no earlier than this and at most ten minutes later.
 pub spec fn is_as_promised(plan: Plan, leg: Leg, id: FanId, driver: FanId, minute: Int) -> Bool {

@@ -49,6 +49,18 @@ test "an adult's new name is news to nobody" {
   expect calls_after_saving([Fan { ..ann, name: "Anne" }, Fan { ..cy, name: "Si" }]).is_empty()
 }
 
+test "a passenger's new address is news to their driver alone, and a driver's to nobody" {
+  expect calls_after_saving([Fan { ..bo, address: "The Green" }]) == ["Ann"]
+  expect calls_after_saving([Fan { ..ann, address: "The Green" }]).is_empty()
+}
+
+test "a driver hears of a new address even if they now take that passenger the other way" {
+  before = planned_club([ann, Fan { ..cy, travel: :out_only, address: "The Green" }])
+  after = planned_club([ann, Fan { ..cy, travel: :home_only, address: "The Cross" }])
+  expect Told.all_of(before.plan(), before.fans).calls(after.plan(), after.fans)[0].new_addresses()
+    == [NewAddress { id: cy.id, name: "Cy", was: "The Green", now: "The Cross" }]
+}
+
 test "someone who isn't coming isn't listed, but their driver is" {
   expect calls_after_saving([Fan { ..cy, travel: each(:absent, :away) }]) == ["Ann"]
 }
@@ -64,7 +76,7 @@ test "a newcomer counts as told of no seat, whoever is with them" {
 
 fn edit_at_random(edit changed: Club, edit rng: random.Rng) {
   id = FanId(rng.below(12))
-  match rng.below(8) {
+  match rng.below(9) {
     0 => changed.replan()
     1 => changed.remove_fan(id)
     2 => changed.change_fan(id, fan => fan.withdraw_car())
@@ -72,6 +84,10 @@ fn edit_at_random(edit changed: Club, edit rng: random.Rng) {
     4 => changed.change_fan(id, fan => fan.children.clear())
     5 => changed.set_fixture(Fixture { ..changed.fixture, minutes_early: rng.between(47, 62) })
     6 => changed.set_fixture(Fixture { ..changed.fixture, match_minutes: rng.between(118, 133) })
+    7 => changed.change_fan(
+      id,
+      fan => fan.address = if fan.address == "" { "The Green" } else { "" },
+    )
     else => changed.save_fan(Fan { ..random_fans(edit rng, 1)[0], id, name: "Fan {Int(id)}" })
   }
 }

@@ -1,6 +1,6 @@
 // Compares a cover with every plan that the pins allow. It uses none of the search's code.
 import random
-import ./fan { Leaving }
+import ./fan { FanId, Leaving }
 import ./fixture { Fixture }
 import ./helpers {
   after_a_cancellation, driver, planned_club, random_fans, seating, walker, with_children,
@@ -74,6 +74,10 @@ fn told_and_canceled(seed: Int) -> (Club, Club) {
 
   if rng.chance(0.3) {
     club.save_fan(driver(7, "Gus", rng.below(9) * 100, detour_km: 30))
+  }
+
+  if rng.chance(0.3) {
+    club.change_fan(FanId(rng.below(7)), fan => fan.address = "The Green")
   }
 
   (told, club)

@@ -3,8 +3,9 @@
 import ./fan { Fan, FanId, Leg }
 import ./plan { Plan }
 
-// Each person is their adult's id, and a name if they're a child.
-data Trip { driver: FanId, minute: Int, people: List<(Int, Text)> }
+// Each person is their adult's id, and a name if they're a child. A driver also has to know each
+// passenger's address.
+data Trip { driver: FanId, minute: Int, people: List<(Int, Text)>, addresses: List<(Int, Text)> }
 
 fn people(fan: Fan) -> List<(Int, Text)> {
   var found: List<(Int, Text)> = [(Int(fan.id), "")]
@@ -20,10 +21,12 @@ fn trip(plan: Plan, leg: Leg, id: FanId) -> Trip? {
     ride = car.ride(leg) else continue
     stop = ride.stops().first_where(it => it.fan.id == id) else continue
     in_their_care = if stop.is_driver { ride.fans.flat_map(people) } else { people(stop.fan) }
+    passengers = ride.fans.filter(fan => stop.is_driver and fan.id != id)
     return Trip {
       driver: car.driver.id,
       minute: if leg == :out { stop.minute } else { ride.at_ground },
       people: in_their_care.sorted(),
+      addresses: passengers.map(fan => (Int(fan.id), fan.address)).sorted(),
     }
   }
 

@@ -1,5 +1,5 @@
 // People to ring, each with what they were told and what's so now.
-import ../rules/arrangements { Call, is_news }
+import ../rules/arrangements { Call, is_another_trip }
 import ../rules/fan { Leg }
 import ../rules/news
 
@@ -10,6 +10,10 @@ pub view CallList(calls: [Call], buttons: view(Call)) {
         <header><h3>{call.fan.name}</h3>buttons(call)</header>
         <dl>
           for leg in Leg.all { <Trip call={call} leg={leg}/> }
+          for address in call.new_addresses() {
+            <dt class="address">"Pickup address for {address.name}"</dt>
+            <Change was={address_text(address.was)} now={address_text(address.now)}/>
+          }
         </dl>
       </li>
     }
@@ -27,10 +31,16 @@ view Trip(call: Call, leg: Leg) {
     else if call.fan.wants(leg) { "No seat" } else { "Not making this trip" }
 
   <dt>{leg.label}</dt>
-  if is_news(was, now) or was_text != now_text {
-    <dd class="was"><small>"Was"</small>" "<span>{was_text}</span></dd>
-    <dd class="now"><small>"Now"</small>" "<span>{now_text}</span></dd>
+  if is_another_trip(was, now) or was_text != now_text {
+    <Change was={was_text} now={now_text}/>
   } else {
     <dd><small>"Still"</small>" "<span>{now_text}</span></dd>
   }
 }
+
+view Change(was: Str, now: Str) {
+  <dd class="was"><small>"Was"</small>" "<span>{was}</span></dd>
+  <dd class="now"><small>"Now"</small>" "<span>{now}</span></dd>
+}
+
+fn address_text(address: Str) -> Text { if address.is_empty() { "No address" } else { address } }

@@ -145,3 +145,66 @@ test "a note is for one person, and copying it records nothing" {
     == "Di\nAway at Rovers, kick-off 15:00\n\nOut: no seat yet.\n\nHome: no seat yet."
   expect to_tell(tab) == ["Ann", "Di"] and tab.count(css(".car .badge")) == 0
 }
+
+fn set_address(tab: BrowserTab, name: Str, address: Str) {
+  tab.press_in("{name}'s home", "enter")
+  tab.type("Pickup address", address)
+  tab.click("Save")
+}
+
+fn changes(tab: BrowserTab) -> List<Text> {
+  tab.texts(css(".to-tell :is(h3, .address, .was, .now)"))
+}
+
+test "Lena's new address lists both of her drivers, who each see the old one and the new" {
+  set_time_limit(120s)
+  tab = open_told_sample()
+  set_address(tab, "Lena", "The Market Cross")
+  moved: List<Text> = ["Pickup address for Lena", "Was Outside the library", "Now The Market Cross"]
+  expect changes(tab) == ["Gita"] + moved + ["Gordon"] + moved
+  tab.click("Told Gordon")
+  set_address(tab, "Lena", "Outside the library")
+  expect changes(tab)
+    == ["Gordon", "Pickup address for Lena", "Was The Market Cross", "Now Outside the library"]
+  set_address(tab, "Bill", "The Mill")
+  expect to_tell(tab) == ["Gordon"]
+}
+
+test "an address that's filled in or cleared counts, and is shown once for both trips" {
+  tab = open_small_club()
+  tab.click("Everyone's been told")
+  tab.reload()
+  set_address(tab, "Ed", "The Green")
+  set_address(tab, "Cy", "")
+  expect entries(tab) == [
+    "Ann",
+    "Out",
+    "Still Driving at 12:07, taking Ed, Cy (with Kit) and Di",
+    "Home",
+    "Still Driving, leaving at 17:00, taking Ed and Cy (with Kit)",
+    "Pickup address for Ed",
+    "Was No address",
+    "Now The Green",
+    "Pickup address for Cy",
+    "Was 3 Mill Lane",
+    "Now No address",
+  ]
+}
+
+test "a record from before addresses were kept lists nobody for one, until they're told again" {
+  tab = open_small_club()
+  tab.click("Everyone's been told")
+  old_record = (tab.stored(:local, "told") else "")
+    .replace(`,"address":""`, "")
+    .replace(`,"address":"3 Mill Lane"`, "")
+  expect old_record.contains("Kit") and not old_record.contains("address")
+  tab.store(:local, "told", old_record)
+  tab.reload()
+  set_address(tab, "Cy", "The Green")
+  expect to_tell(tab).is_empty()
+  drop_out(tab, "Bo")
+  expect to_tell(tab) == ["Ann", "Di"] and tab.count(css(".to-tell .address")) == 0
+  tab.click("Told Ann")
+  set_address(tab, "Cy", "The Cross")
+  expect changes(tab)[..4] == ["Ann", "Pickup address for Cy", "Was The Green", "Now The Cross"]
+}
