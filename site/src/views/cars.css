@@ -42,8 +42,15 @@
 .waiting .explained { flex-direction: column }
 .waiting li button { background: var(--amber); color: #26302a; font-weight: 600 }
 
-.offer { display: flex; align-items: center; gap: 0.6rem; margin-top: 0.7rem }
-.offer button { flex: none }
+.offer {
+  display: grid;
+  grid-template-columns: auto 1fr;
+  align-items: center;
+  gap: 0.3rem 0.6rem;
+  margin-top: 0.4rem;
+}
+
+.offer p { grid-column: 1 / -1 }
 
 .reminder {
   margin: 0;

@@ -92,9 +92,17 @@ view Waiting() {
 
   <section id="waiting" class="waiting" role="status" aria-label="Waiting for a ride">
     <h2>"{@count.with_noun("person needs", "people need")} a ride"</h2>
+    if not state.summary.cars.is_empty() {
+      <div class="offer">
+        <button class="primary" on.click={editing.open(:cover)}>"Cover"</button>
+        <span>"Looks for seats with the fewest people to tell, and shows you first."</span>
+        <p>"Replan looks for seats too, but may change any car that isn't pinned."</p>
+      </div>
+    }
     if not state.club.is_planned {
       <p>
-        "Press {if state.summary.cars.is_empty() { "Plan cars" } else { "Replan" }} to look for seats. Nobody is given one leg without the other."
+        if state.summary.cars.is_empty() { "Press Plan cars to look for seats. " }
+        "Nobody is given one leg without the other."
       </p>
     }
     <ul class.explained={state.club.is_planned}>
@@ -113,11 +121,5 @@ view Waiting() {
         </li>
       }
     </ul>
-    if not state.summary.cars.is_empty() {
-      <div class="offer">
-        <button class="primary" on.click={editing.open(:cover)}>"Cover"</button>
-        <span>"Looks for seats with the fewest people to tell, and shows you first."</span>
-      </div>
-    }
   </section>
 }

@@ -1,7 +1,7 @@
 import json
 import test_tabs { BrowserTab, css, open_tab }
 import ../page_helpers {
-  absentees, in_car, open_club, open_small_club, replan, small_fans, stops, waiting,
+  absentees, drop_out, in_car, open_club, open_small_club, replan, small_fans, stops, waiting,
 }
 import ../rules/club { Club }
 import ../rules/fan { Child, Fan }
@@ -148,6 +148,29 @@ test "a child whose adult drops out doesn't travel alone, and isn't forgotten" {
 
   // Bo's two-seater can't bring both of them home, so neither is taken.
   expect waiting(tab) == ["Di with Kit"] and tab.count(css(".reminder")) == 0
+}
+
+fn advice(tab: BrowserTab) -> List<Text> { tab.texts(css("section.waiting :is(.offer > *, p)")) }
+
+test "the waiting list puts Cover first, and says what Replan may change" {
+  offer: List<Text> = [
+    "Cover",
+    "Looks for seats with the fewest people to tell, and shows you first.",
+    "Replan looks for seats too, but may change any car that isn't pinned.",
+  ]
+
+  tab = open_small_club()
+  drop_out(tab, "Bo")
+  expect advice(tab) == offer + ["Nobody is given one leg without the other."]
+  replan(tab)
+  expect advice(tab) == offer and waiting(tab).size == 1
+}
+
+test "with no cars, there's no Cover, and it says to plan them" {
+  var club = Club()
+  club.save_fan(driver(1, "Ann", 100))
+  expect advice(open_club(club))
+    == ["Press Plan cars to look for seats. Nobody is given one leg without the other."]
 }
 
 test "a card shows its driver's earlier drives, and each leg's own detour" {
