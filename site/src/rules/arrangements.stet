@@ -55,9 +55,22 @@ pub fn Seat.on_route(route: [Fan], stop: Int, minute: Int) -> Seat {
 
 // Whether someone who was told of one seat has to be told of the other.
 pub fn is_news(told: Seat?, now: Seat?) -> Bool {
+  claim if not result and told is some(was) and now is some(seat) {
+    every rider in seat.passengers {
+      rider.address is none or is_known(was, rider.id, rider.address)
+    }
+  }
+
   if is_another_trip(told, now) { return true }
   (some(was), some(seat)) = (told, now) else return false
   seat.passengers.any(rider => rider.new_address(was.passengers) is not none)
+}
+
+// The driver was told of this passenger, and at this address if any was recorded.
+pub spec fn is_known(told: Seat, id: FanId, address: Text?) -> Bool {
+  any rider in told.passengers {
+    rider.id == id and (rider.address is none or rider.address == address)
+  }
 }
 
 // Whether the car, the time or the people differ.
@@ -140,6 +153,34 @@ pub proof fn nobody_is_missed(told: Told, plan: Plan, fans: [Fan], fan: Fan, leg
   claim match told.to(fan.id).seat(leg) {
     some(seat) => is_as_promised(plan, leg, fan.id, seat.driver, seat.minute)
     none => not plan.cars.any(car => car.carries(leg, fan.id))
+  }
+}
+
+// No driver who's left off the list goes to an address that a passenger has since changed.
+pub proof fn no_address_is_missed(told: Told, plan: Plan, fans: [Fan], driver: Fan, leg: Leg) {
+  require fans.has(driver) and driver.is_coming()
+  require not told.calls(plan, fans).any(call => call.fan == driver)
+  claim if told.to(driver.id).seat(leg) is some(seat)
+      and plan.car_with(leg, driver.id) is some(car)
+      and car.driver.id == driver.id {
+    every fan in car.aboard(leg)[1..] { is_known(seat, fan.id, fan.address) }
+  }
+
+  if told.to(driver.id).seat(leg) is some(seat)
+      and plan.car_with(leg, driver.id) is some(car)
+      and car.driver.id == driver.id {
+    prove Arrangements.of(plan, driver.id).seat(leg) is some(now)
+      and now.passengers == car.aboard(leg)[1..].map(fan => Rider.of(fan))
+    prove not is_news(seat, Arrangements.of(plan, driver.id).seat(leg))
+    prove Arrangements.of(plan, driver.id).seat(leg) is some(now)
+      and every at, fan in car.aboard(leg)[1..] {
+        now.passengers[at].id == fan.id and now.passengers[at].address == fan.address
+      }
+
+    prove Arrangements.of(plan, driver.id).seat(leg) is some(now)
+      and every at, fan in car.aboard(leg)[1..] {
+        is_known(seat, now.passengers[at].id, now.passengers[at].address)
+      }
   }
 }
 

@@ -101,6 +101,7 @@ pub fn Carpool.everyone(self) -> List<Fan> {
   }
 
   claim every fan in result { @aboard(:out).has(fan) or @aboard(:home).has(fan) }
+  claim result.is_empty() or result[0] == @driver
 
   home_only = @aboard(:home).filter(fan => not @carries(:out, fan.id))
   prove every id: FanId {

@@ -3,8 +3,10 @@ import ./carpool { Carpool }
 import ./fan { Fan, FanId, Leg }
 import ./money { Rounding }
 
+part fuel_proofs
+
 // `seats` counts both legs, so an adult with one child who goes there and back in the car has four.
-pub data Share { fan: Fan, seats: Int, cents: Int }
+pub data Share { fan: Fan, seats: Size, cents: Int }
 
 pub type Bill { pub readonly cents: Int, pub readonly shares: List<Share> }
   claim @shares.sum(share => share.cents) == @cents
@@ -36,6 +38,11 @@ pub fn Bill.of(car: Carpool, rounding: Rounding) -> Bill {
   claim rounding != :exact or every share in result.shares {
     is_fair(share, result.cents, result.shares.sum(other => other.seats))
   }
+
+  // With a step, the driver covers what's left of what the passengers pay.
+  claim result.shares.size > 0 and result.shares[0].fan == car.driver
+  claim if rounding.step is some(step) { is_in_steps(result.shares, result.cents, step) }
+  claim if rounding.step is some(step) { is_as_near_as_can_be(result.shares, result.cents, step) }
 
   cents = cost(car)
   unpaid = car.everyone().map(fan => Share { fan, seats: seats_taken(car, fan.id), cents: 0 })
@@ -101,22 +108,111 @@ fn split(cents: Size, unpaid: [Share]) -> List<Share> {
   shares
 }
 
-// Each passenger pays the nearest whole number of steps, and the driver covers what's left. In a
-// cheap car that could leave the driver with a profit. So every share starts at the step below, and
-// goes up only while the cost has room for all who took as many seats, the nearest first.
+// How far a share is above its part, in cents times all the car's seats.
+spec fn excess(share: Share, cents: Int, all_seats: Int) -> Int {
+  share.cents * all_seats - cents * share.seats
+}
+
+// Every passenger pays a whole number of steps, less than one step from their part, and those who
+// took as many seats pay the same.
+spec fn is_in_steps(shares: [Share], cents: Int, step: Int) -> Bool {
+  all_seats = shares.sum(share => share.seats)
+  every share in shares[1..] {
+    share.cents % step == 0
+      and -step * all_seats < excess(share, cents, all_seats) < step * all_seats
+      and every other in shares[1..] { other.seats != share.seats or other.cents == share.cents }
+  }
+}
+
+// Every passenger pays the nearest step, and a half goes up. They pay less only if the driver would
+// make a profit from one more step each from all who took as many seats.
+spec fn is_as_near_as_can_be(shares: [Share], cents: Int, step: Int) -> Bool {
+  all_seats = shares.sum(share => share.seats)
+  every share in shares[1..] {
+    2 * excess(share, cents, all_seats) <= step * all_seats
+      and (2 * excess(share, cents, all_seats) > -step * all_seats
+        or shares[0].cents < one_step_each(shares[1..], share.seats, step))
+  }
+}
+
+spec fn one_step_each(shares: [Share], seats: Int, step: Int) -> Int {
+  shares.sum(it => if it.seats == seats { step } else { 0 })
+}
+
+// The driver comes first, and covers whatever the passengers don't.
 fn split_in_steps(cents: Size, step: Int, unpaid: [Share]) -> List<Share> {
   require step > 0 and unpaid.size > 0 and every share in unpaid { share.seats > 0 }
-
-  // A part is `cents * seats / divisor` steps.
-  divisor = unpaid.sum(share => share.seats) * step
-  var paid = unpaid[1..].map(it => Share { ..it, cents: cents * it.seats / divisor * step })
-  nearest_first = paid.map(it => it.seats).sorted_by(seats => (-(cents * seats % divisor), -seats))
-  for seats in nearest_first {
-    if 2 * (cents * seats % divisor) < divisor { continue }
-    step_above = (cents * seats / divisor + 1) * step
-    raised = paid.map(it => if it.seats == seats { Share { ..it, cents: step_above } } else { it })
-    if raised.sum(it => it.cents) <= cents { paid = raised }
+  claim has_same_seats(result, unpaid)
+  claim every id: FanId {
+    result.count(share => share.fan.id == id) == unpaid.count(share => share.fan.id == id)
+  } by {
+    same_fans(result, unpaid, id)
   }
 
-  [Share { ..unpaid[0], cents: cents - paid.sum(it => it.cents) }] + paid
+  claim result.sum(share => share.cents) == cents
+  claim every share in result { share.cents >= 0 }
+  claim is_in_steps(result, cents, step)
+  claim is_as_near_as_can_be(result, cents, step)
+
+  parts = Parts { cents, all_seats: unpaid.sum(share => share.seats), step }
+  paid = parts.paid_by(unpaid[1..])
+  prove every share in paid { is_near(share, parts) } by { rounded_is_near(parts, share) }
+  spec passengers = paid
+  shares = [Share { ..unpaid[0], cents: cents - paid.sum(share => share.cents) }] + paid
+  prove shares[1..] == passengers
+  prove shares.sum(share => share.seats) == parts.all_seats
+  shares
+}
+
+// One car's cost, split by seats and measured in steps.
+data Parts { cents: Size, all_seats: Int, step: Int } where all_seats > 0 and step > 0
+
+fn Parts.step_below(self, seats: Size) -> Int {
+  claim result == below(self, seats)
+
+  @cents * seats / (@all_seats * @step) * @step
+}
+
+// How far a part is above the step below it, in cents times all the car's seats.
+fn Parts.over(self, seats: Size) -> Int { @cents * seats % (@all_seats * @step) }
+
+fn Parts.goes_up(self, seats: Size) -> Bool {
+  claim result == is_half_or_more(self, seats)
+
+  2 * @over(seats) >= @all_seats * @step
+}
+
+// In a cheap car, the nearest steps could leave the driver with a profit. So every share starts at
+// the step below, and goes up only if the cost has room for all who took as many seats. Those
+// nearest to the step above have the first turn.
+fn Parts.paid_by(self, passengers: [Share]) -> List<Share> {
+  require every it in passengers { it.seats > 0 }
+  require passengers.sum(it => it.seats) <= @all_seats
+  claim has_same_seats(result, passengers) and are_rounded(self, result)
+  claim every it in result { has_had_its_turn(self, result, it) }
+
+  var paid = passengers.map(it => Share { ..it, cents: @step_below(it.seats) })
+  proof steps_below_fit(self, paid)
+  turns = passengers.map(it => it.seats).sorted_by(seats => (-@over(seats), -seats))
+  for at, seats in turns {
+    invariant has_same_seats(paid, passengers) and are_rounded(self, paid)
+    invariant every it in paid {
+      not turns[..at].has(it.seats) or has_had_its_turn(self, paid, it)
+    }
+
+    if not @goes_up(seats) { continue }
+    raised = with_price(paid, seats, @step_below(seats) + @step)
+    proof raising_adds_a_step_each(self, paid, seats, raised)
+    prove every it in paid {
+      one_step_each(raised, it.seats, @step) == one_step_each(paid, it.seats, @step)
+    }
+
+    if raised.sum(it => it.cents) <= @cents { paid = raised }
+  }
+
+  paid
+}
+
+fn with_price(shares: [Share], seats: Int, cents: Int) -> List<Share> {
+  shares.map(it => if it.seats == seats { Share { ..it, cents } } else { it })
 }

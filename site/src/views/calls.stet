@@ -43,4 +43,6 @@ view Change(was: Str, now: Str) {
   <dd class="now"><small>"Now"</small>" "<span>{now}</span></dd>
 }
 
-fn address_text(address: Str) -> Text { if address.is_empty() { "No address" } else { address } }
+fn address_text(address: Str) -> Text {
+  if address.is_empty() { "No address" } else { address }
+}
