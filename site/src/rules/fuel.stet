@@ -145,8 +145,6 @@ fn split_in_steps(cents: Size, step: Int, unpaid: [Share]) -> List<Share> {
   claim has_same_seats(result, unpaid)
   claim every id: FanId {
     result.count(share => share.fan.id == id) == unpaid.count(share => share.fan.id == id)
-  } by {
-    same_fans(result, unpaid, id)
   }
 
   claim result.sum(share => share.cents) == cents
@@ -156,10 +154,8 @@ fn split_in_steps(cents: Size, step: Int, unpaid: [Share]) -> List<Share> {
 
   parts = Parts { cents, all_seats: unpaid.sum(share => share.seats), step }
   paid = parts.paid_by(unpaid[1..])
-  prove every share in paid { is_near(share, parts) } by { rounded_is_near(parts, share) }
-  spec passengers = paid
+  prove every share in paid { is_near(share, parts) }
   shares = [Share { ..unpaid[0], cents: cents - paid.sum(share => share.cents) }] + paid
-  prove shares[1..] == passengers
   prove shares.sum(share => share.seats) == parts.all_seats
   shares
 }

@@ -53,11 +53,6 @@ spec fn is_near(share: Share, parts: Parts) -> Bool {
     and (2 * over > -step or is_held_down(parts, share))
 }
 
-proof fn rounded_is_near(parts: Parts, share: Share) {
-  require is_rounded(parts, share)
-  claim is_near(share, parts)
-}
-
 proof fn steps_below_fit(parts: Parts, shares: [Share]) {
   require every it in shares { it.cents * parts.all_seats <= parts.cents * it.seats }
   claim shares.sum(it => it.cents) * parts.all_seats <= parts.cents * shares.sum(it => it.seats)
@@ -79,12 +74,4 @@ proof fn raising_adds_a_step_each(parts: Parts, shares: [Share], seats: Size, ra
   if last >= 0 {
     raising_adds_a_step_each(parts, shares[..last], seats, raised[..last])
   }
-}
-
-proof fn same_fans(these: [Share], those: [Share], id: FanId) {
-  require has_same_seats(these, those)
-  claim these.count(share => share.fan.id == id) == those.count(share => share.fan.id == id)
-
-  last = these.size - 1
-  if last >= 0 { same_fans(these[..last], those[..last], id) }
 }
