@@ -21,7 +21,8 @@ It opens on an invented club of forty. **Start your own club** clears that.
    cars making their rounds, and a click on a passenger moves them to another car by hand.
 4. **Pin** the cars that are settled. When a driver **Cancels**, press **Replan**.
 5. **Copy message** gives a car's times, addresses and fuel shares. The page marks a message that
-   has changed since you copied it, with that button or whole from **Read**.
+   has changed since you copied it, with that button or whole from **Read**. If people pay in cash,
+   choose a step for **Round fuel shares** under Club.
 6. Once the messages have gone, press **Everyone's been told**. From then on, **To tell** lists
    whoever a change affects, each with a note to copy. If a driver cancels late, **Cover** looks for
    seats with the fewest people to tell, and shows you before it changes anything.
@@ -53,13 +54,20 @@ by hand or a damaged file.
   are made, and which are saved after an edit, is only tested.
 - A car's fuel costs its driver's rate over its distance, to the nearest cent, and the shares add up
   exactly to that. Each adult who rode has exactly one share, and nobody else has one. None is
-  negative, and each is within a cent of the part of the seats that they and their children took.
+  negative. At Exact, each is within a cent of the part of the seats that they and their children
+  took.
+- With a step chosen, every passenger pays a whole number of steps, less than one step from their
+  part, and passengers who took as many seats in the same car pay the same. It's the nearest step,
+  with a half going up, unless one more step each from all who took as many seats would give the
+  driver a profit. Then it's the step below. Who goes up first in such a car is only tested.
 - Anyone who's coming and has no seat is on the list of those waiting.
 - One list names just the adults who aren't coming, and the children who stay home while their adult
   comes. Another names just those who are away.
 - Anyone who was told of a seat, is coming, and isn't under To tell, has the cars that they were
   told, no earlier and at most ten minutes later. If they were told of no seat on a trip, they have
-  none. The rest of the list's rule, and keeping the record, are only tested.
+  none. A driver who isn't listed was told of every adult whom they carry, at their present
+  address if the record has one. The rest of the list's rule, and keeping the record and its
+  addresses, are only tested.
 
 **Proved, for edits**
 
@@ -107,6 +115,8 @@ none says what the page draws, or what a message says.
   entries and notes say the right things, and it stays off the printout, as Cover does.
 - Each car's whole message is right. It's compared with a separate model, which works out the times
   and shares for itself, for random clubs and for what each of the sample's cars copies.
+- The step that's chosen is the one that's used, and lasts through a reload, a file and a finished
+  match. Choosing it can be undone, and moves and lists nobody.
 - The cards, map and tables show the plan's own figures, and Cars names who isn't coming and who's
   away. A printout has each car's fuel shares, and none of the map's controls.
 - The reasons for waiting are true. They're compared with what moves by hand and a replan could do.
@@ -192,7 +202,7 @@ none says what the page draws, or what a message says.
   enough, and it asks as few of them as it can. Their kept place then goes, and the planner gives it
   to nobody else, though a move by hand may. Anyone who's still waiting keeps their place, unless a
   move by hand takes it.
-- **Fuel** is split by seats, over both trips. The driver pays a share, and adults pay for their
+- **Fuel** is split by seats, over both trips. The driver has a share too, and adults pay for their
   children.
 - **A car** has up to nine seats, and leaves the ground as soon as everyone in it is willing.
 - **Leaving times** move with full time.
