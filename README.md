@@ -33,9 +33,9 @@ Changes to the club can be undone, and **Club** saves it all to a file.
 
 ## The rules
 
-The page draws every car and message from a `Plan`, which is rebuilt from the saved bookings after
-each change. A booking that would break a rule is left out, whether it came from the planner, a move
-by hand or a damaged file.
+A booking says which car an adult is to take on each trip. After each change, the page rebuilds its
+plan from the saved bookings, and draws every car and message from that. A booking that would break
+a rule is left out, whether it came from the planner, a move by hand or a damaged file.
 
 **Proved, for every plan**
 
@@ -43,7 +43,8 @@ by hand or a damaged file.
   has exactly one place on each trip that they asked for, and none on the other.
 - No car carries more adults and children than it has seats.
 - Children travel with their named adult. They're part of that adult's record, and a plan holds only
-  whole records from the club's list, so it has no way to part them.
+  whole records from the club's list, so it has no way to part them. If the adult goes one way, so
+  does the child.
 - A car goes only if it's offered, and makes just the trips that its driver makes.
 - A car's distance, detour and times are those of its route, worked out from the homes on the map.
   No detour is over its driver's limit, nobody is collected before they're ready, and nobody leaves
@@ -54,31 +55,35 @@ by hand or a damaged file.
   are made, and which are saved after an edit, is only tested.
 - A car's fuel costs its driver's rate over its distance, to the nearest cent, and the shares add up
   exactly to that. Each adult who rode has exactly one share, and nobody else has one. None is
-  negative. At Exact, each is within a cent of the part of the seats that they and their children
-  took.
+  negative. At Exact, each is within a cent of their part: the cost split by the seats that they
+  and their children took.
 - With a step chosen, every passenger pays a whole number of steps, less than one step from their
-  part, and passengers who took as many seats in the same car pay the same. It's the nearest step,
-  with a half going up, unless one more step each from all who took as many seats would give the
-  driver a profit. Then it's the step below. Who goes up first in such a car is only tested.
+  part. Passengers who took as many seats in the same car pay the same.
+- That's the nearest step, and a half goes up. A share is held at the step below only if raising it,
+  along with all who took as many seats, would give the driver a profit. Who goes up first in such a
+  car is only tested, as is using the step that you chose.
 - Anyone who's coming and has no seat is on the list of those waiting.
-- One list names just the adults who aren't coming, and the children who stay home while their adult
-  comes. Another names just those who are away.
+- **Not coming** names just the adults who are missing this match, and the children who stay home
+  while their adult comes. **Away until further notice** names just the adults who are away.
 - Anyone who was told of a seat, is coming, and isn't under To tell, has the cars that they were
   told, no earlier and at most ten minutes later. If they were told of no seat on a trip, they have
-  none. A driver who isn't listed was told of every adult whom they carry, at their present
-  address if the record has one. The rest of the list's rule, and keeping the record and its
-  addresses, are only tested.
+  none.
+- A driver who isn't under To tell was told of every adult whom they carry, and of each one's present
+  address if the record has addresses. The order and times of their pickups may still have changed.
+- Both rules about To tell trust the record of what was told. Keeping that record is only tested, and
+  REVIEWS.md has a case where a new match gets the wrong one. Who else is listed is only tested too.
 
 **Proved, for edits**
 
 - No edit loses or doubles a child. Saving a supporter's form puts each child on it with the adult
   that it names, and leaves the other adults' children alone. Removing a supporter takes only the
   children whom their form opened with. Planning, covers, pins, cancellations, moves and changes to
-  the match or the season keep every child with their adult. Undo, Redo and opening another club
-  replace the whole club. Those are only tested, as are the form's own fields and buttons, that a
-  good form is accepted, and that a newcomer is never mistaken for an adult who was removed.
-- A move by hand is refused only if it breaks a rule. Which cars its dialog offers, and that it
-  moves nobody else, are only tested.
+  the match or the season keep every child with their adult.
+- That leaves out Undo, Redo and opening another club, which replace the whole club and are only
+  tested. So are the form's own fields and buttons, that a good form is accepted, and that a newcomer
+  is never mistaken for an adult who was removed.
+- A move by hand is refused only if it breaks a rule. Which cars its dialog offers, that the person
+  ends up in those that you chose, and that nobody else moves, are only tested.
 - Finishing a match adds one drive, up to 999, for each driver who took another adult, and for
   nobody else. Afterward, every adult who isn't away until further notice is coming both ways, with
   all their children, and those who are away still are.
@@ -131,11 +136,11 @@ none says what the page draws, or what a message says.
 - **A passenger's part** is the car's cost, as its card shows it, split by seats and not rounded.
   They pay the nearest whole number of steps, and a half goes up. An adult's children are in their
   one share, and each car is rounded by itself. The driver covers what's left.
-- **A driver never makes a profit.** In a cheap car, the nearest steps can come to more than the
-  fuel cost: four passengers would each pay £1 toward £2.50. Only then, some shares go down in place
-  of up. Those nearest to the step above go up first, and in a tie those with more seats, if the cost
-  has room for them. Passengers who took as many seats go up together or not at all, so these four
-  pay nothing.
+- **A driver never makes a profit.** In a cheap or very full car, the nearest steps can come to more
+  than the fuel cost: four passengers would each pay £1 toward £2.50. Only then, some shares go down
+  in place of up. Those nearest to the step above go up first, and in a tie those with more seats, if
+  the cost has room for them. Passengers who took as many seats go up together or not at all, so
+  these four pay nothing.
 - **The card and the message** name the step. If a passenger's share comes to nothing, the message
   says that they have nothing to pay.
 - **Rounding** moves nobody, changes no car's cost, and puts nobody under To tell.
