@@ -208,3 +208,19 @@ test "a record from before addresses were kept lists nobody for one, until they'
   set_address(tab, "Cy", "The Cross")
   expect changes(tab)[..4] == ["Ann", "Pickup address for Cy", "Was The Green", "Now The Cross"]
 }
+
+fn move_rosa_south(tab: BrowserTab) {
+  for _ in 0..10 { tab.press_in("Rosa's home", "down") }
+}
+
+test "when Rosa moves south, Carol is listed too, and sees the pickup that's now earlier" {
+  set_time_limit(120s)
+  tab = open_told_sample()
+  move_rosa_south(tab)
+  expect to_tell(tab) == ["Carol", "Rosa"]
+  expect tab.texts(css(".to-tell :is(h3, .pickup, .pickup + dd, .pickup + dd + dd)"))
+    == ["Carol", "Pickup time for Rosa", "Was 13:01", "Now 12:50", "Rosa"]
+  tab.click("Told Carol")
+  tab.reload()
+  expect to_tell(tab) == ["Rosa"]
+}
