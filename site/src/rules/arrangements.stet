@@ -184,6 +184,28 @@ pub proof fn no_address_is_missed(told: Told, plan: Plan, fans: [Fan], driver: F
   }
 }
 
+// A driver who was told of an earlier plan, and is left off the list, is due at each door no
+// earlier than they were then, and at most ten minutes later.
+pub proof fn no_pickup_is_missed(told: Told, earlier: Plan, plan: Plan, fans: [Fan], driver: Fan) {
+  require told.to(driver.id) == Arrangements.of(earlier, driver.id)
+  require fans.has(driver) and driver.is_coming()
+  require not told.calls(plan, fans).any(call => call.fan == driver)
+  claim if drives(earlier, :out, driver) is some(was) and drives(plan, :out, driver) is some(now) {
+    every then in 1..was.fans.size {
+      every stop in 1..now.fans.size {
+        was.fans[then].id != now.fans[stop].id
+          or was.times[then] <= now.times[stop] <= was.times[then] + 10
+      }
+    }
+  }
+}
+
+// The trip that this adult makes, if it's in their own car.
+spec fn drives(plan: Plan, leg: Leg, driver: Fan) -> Ride? {
+  car = try plan.car_with(leg, driver.id)
+  if car.driver.id == driver.id { car.ride(leg) } else { none }
+}
+
 pub fn Told.calls(self, plan: Plan, fans: [Fan]) -> List<Call> {
   fans
     .filter(fan => fan.is_coming())

@@ -76,7 +76,7 @@ test "a newcomer counts as told of no seat, whoever is with them" {
 
 fn edit_at_random(edit changed: Club, edit rng: random.Rng) {
   id = FanId(rng.below(12))
-  match rng.below(9) {
+  match rng.below(11) {
     0 => changed.replan()
     1 => changed.remove_fan(id)
     2 => changed.change_fan(id, fan => fan.withdraw_car())
@@ -87,6 +87,10 @@ fn edit_at_random(edit changed: Club, edit rng: random.Rng) {
     7 => changed.change_fan(
       id,
       fan => fan.address = if fan.address == "" { "The Green" } else { "" },
+    )
+    8 | 9 => changed.change_fan(
+      id,
+      fan => fan.home = fan.home.shifted(rng.between(-200, 200), rng.between(-50, 50)),
     )
     else => changed.save_fan(Fan { ..random_fans(edit rng, 1)[0], id, name: "Fan {Int(id)}" })
   }

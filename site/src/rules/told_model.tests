@@ -4,8 +4,13 @@ import ./fan { Fan, FanId, Leg }
 import ./plan { Plan }
 
 // Each person is their adult's id, and a name if they're a child. A driver also has to know each
-// passenger's address.
-data Trip { driver: FanId, minute: Int, people: List<(Int, Text)>, addresses: List<(Int, Text)> }
+// passenger's address, and their times going out include each pickup's, in the order of `addresses`.
+data Trip {
+  driver: FanId,
+  minutes: List<Int>,
+  people: List<(Int, Text)>,
+  addresses: List<(Int, Text)>,
+}
 
 fn people(fan: Fan) -> List<(Int, Text)> {
   var found: List<(Int, Text)> = [(Int(fan.id), "")]
@@ -21,12 +26,14 @@ fn trip(plan: Plan, leg: Leg, id: FanId) -> Trip? {
     ride = car.ride(leg) else continue
     stop = ride.stops().first_where(it => it.fan.id == id) else continue
     in_their_care = if stop.is_driver { ride.fans.flat_map(people) } else { people(stop.fan) }
-    passengers = ride.fans.filter(fan => stop.is_driver and fan.id != id)
+    doors = ride.stops()
+      .filter(it => stop.is_driver and not it.is_driver)
+      .sorted_by(it => Int(it.fan.id))
     return Trip {
       driver: car.driver.id,
-      minute: if leg == :out { stop.minute } else { ride.at_ground },
+      minutes: if leg == :out { ([stop] + doors).map(it => it.minute) } else { [ride.at_ground] },
       people: in_their_care.sorted(),
-      addresses: passengers.map(fan => (Int(fan.id), fan.address)).sorted(),
+      addresses: doors.map(it => (Int(it.fan.id), it.fan.address)),
     }
   }
 
@@ -34,8 +41,9 @@ fn trip(plan: Plan, leg: Leg, id: FanId) -> Trip? {
 }
 
 fn is_as_told(told: Trip?, now: Trip?) -> Bool {
-  was = told else return now is none
-  any delay in 0..=10 { now == Trip { ..was, minute: was.minute + delay } }
+  (some(was), some(actual)) = (told, now) else return told == now
+  actual == Trip { ..was, minutes: actual.minutes }
+    and every at, minute in was.minutes { 0 <= actual.minutes[at] - minute <= 10 }
 }
 
 // The names of those to tell, if everyone was told of the earlier plan.
