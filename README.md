@@ -69,8 +69,9 @@ a rule is left out, whether it came from the planner, a move by hand or a damage
   told, no earlier and at most ten minutes later. If they were told of no seat on a trip, they have
   none.
 - A driver who isn't under To tell was told of every adult whom they carry, and of each one's present
-  address if the record has addresses. The order and times of their pickups may still have changed.
-- Both rules about To tell trust the record of what was told. Keeping that record is only tested, and
+  address if the record has addresses. If it has pickup times, they're due at each door no earlier
+  than in the plan that they were told of, and at most ten minutes later.
+- These rules about To tell trust the record of what was told. Keeping that record is only tested, and
   REVIEWS.md has a case where a new match gets the wrong one. Who else is listed is only tested too.
 
 **Proved, for edits**
@@ -149,7 +150,8 @@ none says what the page draws, or what a message says.
 
 - **An adult's arrangements** are, for each trip: whose car they're in, or that they have no seat;
   their time, at their door going out and leaving the ground coming home; which children are with
-  them; and for a driver, whom they carry, children included, and each passenger's pickup address.
+  them; and for a driver, whom they carry, children included, each passenger's pickup address, and
+  the time of each pickup going out. The times of drop-offs don't count.
 - **Everyone's been told** records them all, and asks first if anyone's listed. **Told** records one
   adult's. Copying records nothing, and Undo takes no record back. A new match starts with none, and
   an adult who's added afterward counts as told of no seat.
@@ -171,6 +173,9 @@ none says what the page draws, or what a message says.
 - **A passenger's new pickup address** lists the drivers who carry them, out or home, and each entry
   shows the address that the driver was told and the new one. Filling in a blank address counts, and
   so does clearing one. A driver's own address lists nobody. A record from before addresses were
+  kept lists nobody for one, until that driver is recorded again.
+- **A driver's entry** shows the old time and the new for each pickup that lists them. Their note has
+  the time of every pickup, and **Told** records them all. A record from before pickup times were
   kept lists nobody for one, until that driver is recorded again.
 - **Renaming an adult** lists nobody, though the car's message is marked as changed. A child is known
   by their name and their adult, so changing either lists the adults concerned and their drivers.

@@ -7,13 +7,22 @@ import ./ride { Ride }
 // A short wait at the door isn't worth a call.
 const most_minutes_late = 10
 
-// An adult and the children who are with them. The name is kept in case they leave the club.
-// An older record has no address, which isn't the same as a blank one.
-pub data Rider is Json { id: FanId, name: Text, children: List<Text>, address: Text? = none }
+fn is_another_time(told: Int, now: Int) -> Bool { now < told or now - most_minutes_late > told }
 
-fn Rider.of(fan: Fan) -> Rider {
+// An adult and the children who are with them. The name is kept in case they leave the club.
+// `pickup` is when the car is at their door, so there's none coming home. An older record may have
+// none going out either, and no address, which isn't the same as a blank one.
+pub data Rider is Json {
+  id: FanId,
+  name: Text,
+  children: List<Text>,
+  address: Text? = none,
+  pickup: Int? = none,
+}
+
+fn Rider.of(fan: Fan, pickup: Int? = none) -> Rider {
   children = fan.children.filter(child => child.is_coming).map(child => child.name)
-  Rider { id: fan.id, name: fan.name, children, address: fan.address }
+  Rider { id: fan.id, name: fan.name, children, address: fan.address, pickup }
 }
 
 pub data NewAddress { key id: FanId, name: Text, was: Text, now: Text }
@@ -37,24 +46,37 @@ pub data Seat is Json {
 
 pub fn Seat.of(ride: Ride, stop: Int) -> Seat {
   require 0 <= stop < ride.fans.size
+  claim result.driver == ride.fans[0].id
+  claim result.minute == if ride.leg == :out { ride.times[stop] } else { ride.at_ground }
+  claim if stop == 0 and ride.leg == :out {
+    every at in 1..ride.fans.size { result.pickup(ride.fans[at].id) == ride.times[at] }
+  }
 
-  Seat.on_route(ride.fans, stop, if ride.leg == :out { ride.times[stop] } else { ride.at_ground })
+  minutes = if ride.leg == :out { ride.times } else { ride.times.map(_ => ride.at_ground) }
+  Seat.on_route(ride.leg, ride.fans, minutes, stop)
 }
 
-pub fn Seat.on_route(route: [Fan], stop: Int, minute: Int) -> Seat {
-  require 0 <= stop < route.size
+// `minutes` has the `minute` of each one's seat.
+pub fn Seat.on_route(leg: Leg, route: [Fan], minutes: [Int], stop: Int) -> Seat {
+  require 0 <= stop < route.size and minutes.size == route.size
 
   Seat {
     driver: route[0].id,
     driver_name: route[0].name,
-    minute,
+    minute: minutes[stop],
     children: Rider.of(route[stop]).children,
-    passengers: if stop == 0 { route[1..].map(fan => Rider.of(fan)) } else { [] },
+    passengers: List.filled_by(
+      if stop == 0 { route.size - 1 } else { 0 },
+      at => Rider.of(route[at + 1], pickup: if leg == :out { minutes[at + 1] } else { none }),
+    ),
   }
 }
 
+// When this passenger is to be collected, if that's known.
+pub fn Seat.pickup(self, id: FanId) -> Int? { @passengers.first_where(it => it.id == id)?.pickup }
+
 // Whether someone who was told of one seat has to be told of the other.
-pub fn is_news(told: Seat?, now: Seat?) -> Bool {
+pub fn is_news(told: read Seat?, now: Seat?) -> Bool {
   claim if not result and told is some(was) and now is some(seat) {
     every rider in seat.passengers {
       rider.address is none or is_known(was, rider.id, rider.address)
@@ -74,11 +96,10 @@ pub spec fn is_known(told: Seat, id: FanId, address: Text?) -> Bool {
 }
 
 // Whether the car, the time or the people differ.
-pub fn is_another_trip(told: Seat?, now: Seat?) -> Bool {
+pub fn is_another_trip(told: read Seat?, now: Seat?) -> Bool {
   (some(was), some(seat)) = (told, now) else return (told is none) != (now is none)
   was.driver != seat.driver
-    or seat.minute < was.minute
-    or seat.minute - most_minutes_late > was.minute
+    or is_another_time(was.minute, seat.minute)
     or not are_same_children(was.children, seat.children)
     or not (are_among(was.passengers, seat.passengers)
       and are_among(seat.passengers, was.passengers))
@@ -93,6 +114,33 @@ fn are_among(riders: [Rider], others: [Rider]) -> Bool {
   })
 }
 
+pub data NewPickup { key id: FanId, name: Text, was: Int, now: Int }
+
+// The pickups on a route out that its driver has to be told of.
+pub fn new_pickups(told: read Seat?, route: [Fan], minutes: [Int]) -> List<NewPickup> {
+  require minutes.size == route.size
+  claim if result.is_empty() { suits(told, route, minutes) }
+
+  var found = List<NewPickup>()
+  for stop, fan in route {
+    invariant if found.is_empty() { suits(told, route[..stop], minutes) }
+
+    was = told?.pickup(fan.id) else continue
+    if is_another_time(was, minutes[stop]) {
+      found.push(NewPickup { id: fan.id, name: fan.name, was, now: minutes[stop] })
+    }
+  }
+
+  found
+}
+
+// Each pickup time that the driver was told is good enough.
+pub spec fn suits(told: Seat?, route: [Fan], minutes: [Int]) -> Bool {
+  every stop, fan in route {
+    if told?.pickup(fan.id) is some(was) { was <= minutes[stop] <= was + 10 }
+  }
+}
+
 pub data Arrangements is Json { out: Seat? = none, home: Seat? = none }
 
 pub fn Arrangements.of(plan: Plan, id: FanId) -> Arrangements {
@@ -102,6 +150,12 @@ pub fn Arrangements.of(plan: Plan, id: FanId) -> Arrangements {
 fn seat_in(plan: Plan, leg: Leg, id: FanId) -> Seat? {
   ride = try plan.car_with(leg, id)?.ride(leg)
   Seat.of(ride, try ride.fans.find_where(fan => fan.id == id))
+}
+
+// The trip that this adult makes, if it's in their own car.
+fn driven_by(plan: Plan, leg: Leg, id: FanId) -> read Ride? {
+  car = try plan.car_with(leg, id)
+  if car.driver.id == id { car.ride(leg) } else { none }
 }
 
 pub fn Arrangements.seat(self, leg: Leg) -> read Seat? {
@@ -129,7 +183,16 @@ pub fn Told.all_of(plan: Plan, fans: [Fan]) -> Told {
 pub fn Told.to(self, id: FanId) -> Arrangements { @by_adult.get(id) else Arrangements {} }
 
 // Someone to ring.
-pub data Call { fan: Fan, told: Arrangements, now: Arrangements }
+pub data Call { fan: Fan, told: Arrangements, now: Arrangements, new_pickups: List<NewPickup> }
+
+fn Call.of(plan: Plan, fan: Fan, told: Arrangements) -> Call {
+  pickups = driven_by(plan, :out, fan.id).map(ride => new_pickups(told.out, ride.fans, ride.times))
+  Call { fan, told, now: Arrangements.of(plan, fan.id), new_pickups: pickups else [] }
+}
+
+fn Call.is_needed(self) -> Bool {
+  is_news(@told.out, @now.out) or is_news(@told.home, @now.home) or not @new_pickups.is_empty()
+}
 
 pub fn Call.new_addresses(self) -> List<NewAddress> {
   told = @told.passengers()
@@ -154,6 +217,8 @@ pub proof fn nobody_is_missed(told: Told, plan: Plan, fans: [Fan], fan: Fan, leg
     some(seat) => is_as_promised(plan, leg, fan.id, seat.driver, seat.minute)
     none => not plan.cars.any(car => car.carries(leg, fan.id))
   }
+
+  prove not is_another_trip(told.to(fan.id).seat(leg), seat_in(plan, leg, fan.id))
 }
 
 // No driver who's left off the list goes to an address that a passenger has since changed.
@@ -170,7 +235,7 @@ pub proof fn no_address_is_missed(told: Told, plan: Plan, fans: [Fan], driver: F
       and plan.car_with(leg, driver.id) is some(car)
       and car.driver.id == driver.id {
     prove Arrangements.of(plan, driver.id).seat(leg) is some(now)
-      and now.passengers == car.aboard(leg)[1..].map(fan => Rider.of(fan))
+      and now.passengers.size == car.aboard(leg).size - 1
     prove not is_news(seat, Arrangements.of(plan, driver.id).seat(leg))
     prove Arrangements.of(plan, driver.id).seat(leg) is some(now)
       and every at, fan in car.aboard(leg)[1..] {
@@ -209,6 +274,6 @@ spec fn drives(plan: Plan, leg: Leg, driver: Fan) -> Ride? {
 pub fn Told.calls(self, plan: Plan, fans: [Fan]) -> List<Call> {
   fans
     .filter(fan => fan.is_coming())
-    .map(fan => Call { fan, told: @to(fan.id), now: Arrangements.of(plan, fan.id) })
-    .filter(call => is_news(call.told.out, call.now.out) or is_news(call.told.home, call.now.home))
+    .map(fan => Call.of(plan, fan, @to(fan.id)))
+    .filter(call => call.is_needed())
 }

@@ -4,7 +4,8 @@ import ./fan { Fan, FanId, Leg }
 import ./plan { Plan }
 
 // Each person is their adult's id, and a name if they're a child. A driver also has to know each
-// passenger's address, and their times going out include each pickup's, in the order of `addresses`.
+// passenger's address, and their times going out include each pickup's, in the order of
+// `addresses`.
 data Trip {
   driver: FanId,
   minutes: List<Int>,
@@ -26,9 +27,8 @@ fn trip(plan: Plan, leg: Leg, id: FanId) -> Trip? {
     ride = car.ride(leg) else continue
     stop = ride.stops().first_where(it => it.fan.id == id) else continue
     in_their_care = if stop.is_driver { ride.fans.flat_map(people) } else { people(stop.fan) }
-    doors = ride.stops()
-      .filter(it => stop.is_driver and not it.is_driver)
-      .sorted_by(it => Int(it.fan.id))
+    doors =
+      ride.stops().filter(it => stop.is_driver and not it.is_driver).sorted_by(it => Int(it.fan.id))
     return Trip {
       driver: car.driver.id,
       minutes: if leg == :out { ([stop] + doors).map(it => it.minute) } else { [ride.at_ground] },

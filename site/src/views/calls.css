@@ -22,7 +22,7 @@ dl {
 }
 
 dt { grid-column: 1; margin: 0; color: var(--foreground); font-weight: 600 }
-dt.address { grid-column: 1 / -1 }
+dt.pickup, dt.address { grid-column: 1 / -1 }
 
 dd {
   display: grid;

@@ -1,5 +1,6 @@
 // People to ring, each with what they were told and what's so now.
 import ../rules/arrangements { Call, is_another_trip }
+import ../rules/clock
 import ../rules/fan { Leg }
 import ../rules/news
 
@@ -10,6 +11,10 @@ pub view CallList(calls: [Call], buttons: view(Call)) {
         <header><h3>{call.fan.name}</h3>buttons(call)</header>
         <dl>
           for leg in Leg.all { <Trip call={call} leg={leg}/> }
+          for pickup in call.new_pickups {
+            <dt class="pickup">"Pickup time for {pickup.name}"</dt>
+            <Change was={clock.full_text(pickup.was)} now={clock.full_text(pickup.now)}/>
+          }
           for address in call.new_addresses() {
             <dt class="address">"Pickup address for {address.name}"</dt>
             <Change was={address_text(address.was)} now={address_text(address.now)}/>

@@ -209,6 +209,16 @@ test "a record from before addresses were kept lists nobody for one, until they'
   expect changes(tab)[..4] == ["Ann", "Pickup address for Cy", "Was The Green", "Now The Cross"]
 }
 
+// Makes the record one from before pickup times were kept.
+fn forget_pickup_times(tab: BrowserTab) {
+  parts = (tab.stored(:local, "told") else "").split_text(`,"pickup":`).list()
+  expect parts.size > 1
+  rest = parts[1..].map(part => "\}{part.cut('}').1 else ""}")
+  tab.store(:local, "told", parts[0] + rest.join(""))
+  tab.reload()
+  expect tab.screen().contains("There's nobody to tell.")
+}
+
 fn move_rosa_south(tab: BrowserTab) {
   for _ in 0..10 { tab.press_in("Rosa's home", "down") }
 }
@@ -223,4 +233,16 @@ test "when Rosa moves south, Carol is listed too, and sees the pickup that's now
   tab.click("Told Carol")
   tab.reload()
   expect to_tell(tab) == ["Rosa"]
+}
+
+test "a record from before pickup times were kept lists nobody for one, until they're told again" {
+  set_time_limit(120s)
+  tab = open_told_sample()
+  forget_pickup_times(tab)
+  move_rosa_south(tab)
+  expect to_tell(tab) == ["Rosa"]
+  tab.click("Everyone's been told")
+  tab.click("Yes, everyone")
+  for _ in 0..10 { tab.press_in("Rosa's home", "up") }
+  expect to_tell(tab).has("Carol") and tab.is_visible("Pickup time for Hugh")
 }

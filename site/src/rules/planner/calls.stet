@@ -1,6 +1,6 @@
 // Finds who would have to be told of a draft. That depends on the times, and so on each trip's real
 // route, which it remembers.
-import ../arrangements { Arrangements, Seat, Told, is_news }
+import ../arrangements { Arrangements, Seat, Told, is_news, new_pickups }
 import ../fan { Leg }
 import ../route
 import ./draft { Draft }
@@ -78,11 +78,15 @@ fn CallFinder.in_order(self, puzzle: Puzzle, leg: Leg, stops: [Int]) -> Trip {
   fixture = puzzle.fixture
   fans = stops.map(party => puzzle.parties[party].fan)
   wait = fans.map(fan => fan.leaving.earliest).max() else panic("a car has a driver")
+  minutes = route.minutes_from_ground(fixture, fans)
+    .map(drive => if leg == :out { fixture.arrival() - drive } else { fixture.full_time() + wait })
   var with_news = List<Int>()
-  for stop, drive in route.minutes_from_ground(fixture, fans) {
-    minute = if leg == :out { fixture.arrival() - drive } else { fixture.full_time() + wait }
-    seat = Seat.on_route(fans, stop, minute)
-    if is_news(@told[stops[stop]].seat(leg), seat) { with_news.push(stops[stop]) }
+  for stop, party in stops {
+    told = @told[party].seat(leg)
+    if is_news(told, Seat.on_route(leg, fans, minutes, stop))
+        or (stop == 0 and not new_pickups(told, fans, minutes).is_empty()) {
+      with_news.push(party)
+    }
   }
 
   Trip { stops, with_news }
