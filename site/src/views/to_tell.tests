@@ -1,6 +1,6 @@
 import test_tabs { BrowserTab, css, open_tab }
 import ../page_helpers {
-  drop_out, finish_match, open_small_club, open_told_sample, replan, to_tell,
+  drop_out, finish_match, open_small_club, open_told_sample, replan, stops, to_tell,
 }
 
 with test_tabs
@@ -219,6 +219,10 @@ fn forget_pickup_times(tab: BrowserTab) {
   expect tab.screen().contains("There's nobody to tell.")
 }
 
+fn pickups(tab: BrowserTab) -> List<Text> {
+  tab.texts(css(".to-tell :is(h3, .pickup, .pickup + dd, .pickup + dd + dd)"))
+}
+
 fn move_rosa_south(tab: BrowserTab) {
   for _ in 0..10 { tab.press_in("Rosa's home", "down") }
 }
@@ -228,8 +232,7 @@ test "when Rosa moves south, Carol is listed too, and sees the pickup that's now
   tab = open_told_sample()
   move_rosa_south(tab)
   expect to_tell(tab) == ["Carol", "Rosa"]
-  expect tab.texts(css(".to-tell :is(h3, .pickup, .pickup + dd, .pickup + dd + dd)"))
-    == ["Carol", "Pickup time for Rosa", "Was 13:01", "Now 12:50", "Rosa"]
+  expect pickups(tab) == ["Carol", "Pickup time for Rosa", "Was 13:01", "Now 12:50", "Rosa"]
   tab.click("Told Carol")
   tab.reload()
   expect to_tell(tab) == ["Rosa"]
@@ -245,4 +248,51 @@ test "a record from before pickup times were kept lists nobody for one, until th
   tab.click("Yes, everyone")
   for _ in 0..10 { tab.press_in("Rosa's home", "up") }
   expect to_tell(tab).has("Carol") and tab.is_visible("Pickup time for Hugh")
+}
+
+fn set_time(tab: BrowserTab, name: Str, field: Str, time: Str) {
+  tab.press_in("{name}'s home", "enter")
+  tab.type(field, time)
+  tab.click("Save")
+}
+
+test "a driver who'd leave the ground without Pat is listed, even by an older record" {
+  set_time_limit(120s)
+  tab = open_told_sample()
+  if each(false, true) { forget_pickup_times(tab) }
+  set_time(tab, "Pat", "Earliest", "17:10")
+  expect changes(tab) == [
+    "Wendy",
+    "Was Driving, leaving at 17:00, taking Alf, Pat, Dev and Yusuf",
+    "Now Driving, leaving at 17:10, taking Alf, Pat, Dev and Yusuf",
+  ]
+  tab.click("Told Wendy")
+  expect to_tell(tab).is_empty()
+}
+
+test "a driver's own later time lists nobody, since their passengers will only wait" {
+  set_time_limit(120s)
+  tab = open_told_sample()
+  set_time(tab, "Wendy", "Earliest", "17:10")
+  expect stops(tab, "Wendy", "home")[0] == "17:10 Leave the ground" and to_tell(tab).is_empty()
+}
+
+test "a driver who'd call before Lena is ready is listed, and sees that pickup" {
+  set_time_limit(120s)
+  tab = open_told_sample()
+  expect arrive_early(tab, 40).is_empty()
+  expect stops(tab, "Gordon", "out").any(stop => stop.starts_with("12:45 Lena"))
+  set_time(tab, "Lena", "Can't set off before", "12:40")
+  expect to_tell(tab).is_empty()
+  set_time(tab, "Lena", "Can't set off before", "12:43")
+  expect pickups(tab) == ["Gordon", "Pickup time for Lena", "Was 12:40", "Now 12:45"]
+}
+
+test "a kick-off that's ten minutes later lists every driver, and nobody else" {
+  set_time_limit(120s)
+  tab = open_told_sample()
+  tab.click("Match details")
+  tab.type("Kick-off", "15:10")
+  tab.click("Save")
+  expect to_tell(tab) == ["Bill", "Carol", "Gita", "Gordon", "Owen", "Priya", "Stu", "Wendy"]
 }
