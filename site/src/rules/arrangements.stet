@@ -265,6 +265,24 @@ pub proof fn no_pickup_is_missed(told: Told, earlier: Plan, plan: Plan, fans: [F
   }
 }
 
+// A driver who's left off the list, and keeps to the times that they were told, never leaves the
+// ground or calls at a door before a passenger can go.
+pub proof fn nobody_is_left_behind(told: Told, plan: Plan, fans: [Fan], driver: Fan) {
+  require fans.has(driver) and driver.is_coming()
+  require not told.calls(plan, fans).any(call => call.fan == driver)
+  claim if drives(plan, :home, driver) is some(ride) {
+    told.to(driver.id).home is some(seat) and every fan in ride.fans[1..] {
+      seat.minute >= plan.fixture.kickoff + plan.fixture.match_minutes + fan.leaving.earliest
+    }
+  }
+
+  claim if drives(plan, :out, driver) is some(ride) {
+    told.to(driver.id).out is some(seat) and every fan in ride.fans[1..] {
+      if seat.pickup(fan.id) is some(minute) and fan.ready_at is some(ready) { minute >= ready }
+    }
+  }
+}
+
 // The trip that this adult makes, if it's in their own car.
 spec fn drives(plan: Plan, leg: Leg, driver: Fan) -> Ride? {
   car = try plan.car_with(leg, driver.id)

@@ -2,7 +2,9 @@ import random
 import ./club { Club }
 import ./fan { Child }
 import ./fixture { Fixture }
-import ./helpers { driver, leaving_within, planned_club, random_fans, walker, with_children }
+import ./helpers {
+  delay_a_little, driver, leaving_within, planned_club, random_fans, walker, with_children,
+}
 import ./told_model { expected_calls }
 
 const ann = driver(1, "Ann", 100, seats: 6)
@@ -103,6 +105,19 @@ test "whatever is changed, just those whose arrangements differ are listed" (see
   var changed = copy before
   for _ in 0..6 {
     edit_at_random(edit changed, edit rng)
+    expect calls(before, changed) == expected_calls(before.plan(), changed.plan(), changed.fans)
+  }
+}
+
+test "so are they when the delays are small, and people can only just make the new times" (
+  seed: u32,
+) {
+  set_time_limit(120s)
+  var rng = random.new(seed)
+  before = planned_club(random_fans(edit rng, 10))
+  var changed = copy before
+  for _ in 0..3 {
+    delay_a_little(edit changed, edit rng)
     expect calls(before, changed) == expected_calls(before.plan(), changed.plan(), changed.fans)
   }
 }

@@ -3,8 +3,8 @@ import random
 import ./fan { FanId, Leaving }
 import ./fixture { Fixture }
 import ./helpers {
-  after_a_cancellation, driver, planned_club, random_fans, seating, walker, with_children,
-  with_drivers_waiting,
+  after_a_cancellation, delay_a_little, driver, planned_club, random_fans, seating, walker,
+  with_children, with_drivers_waiting,
 }
 import ./plan { Plan }
 import ./planner/replan { allowed_plans, asked_to_drive, expect_places_to_last, pins_of, turns }
@@ -80,6 +80,7 @@ fn told_and_canceled(seed: Int) -> (Club, Club) {
     club.change_fan(FanId(rng.below(7)), fan => fan.address = "The Green")
   }
 
+  if rng.chance(0.3) { delay_a_little(edit club, edit rng) }
   (told, club)
 }
 

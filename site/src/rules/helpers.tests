@@ -88,6 +88,23 @@ pub fn planned_club(fans: [Fan]) -> Club {
   club
 }
 
+// Puts the cars back by a few minutes. Some people now can't go until just before their car does,
+// or a little after it would have left the ground.
+pub fn delay_a_little(edit club: Club, edit rng: random.Rng) {
+  minutes_early = club.fixture.minutes_early - rng.below(4)
+  club.set_fixture(Fixture { ..club.fixture, minutes_early })
+  for car in club.plan().cars {
+    if car.ride(:out) is some(ride) and rng.choice(ride.stops()) is some(stop) {
+      club.change_fan(stop.fan.id, fan => fan.ready_at = stop.minute - rng.below(4))
+    }
+
+    if rng.chance(0.3) and rng.choice(car.aboard(:home)) is some(slow) {
+      earliest = min(slow.leaving.earliest + rng.between(1, 4), slow.leaving.latest)
+      club.change_fan(slow.id, fan => fan.leaving = Leaving { ..fan.leaving, earliest })
+    }
+  }
+}
+
 // A planned club in which a driver has just canceled. Most of the other cars that their passengers
 // use are pinned, so that places are often being kept.
 pub fn after_a_cancellation(seed: Int) -> Club {

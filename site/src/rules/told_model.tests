@@ -46,12 +46,23 @@ fn is_as_told(told: Trip?, now: Trip?) -> Bool {
     and every at, minute in was.minutes { 0 <= actual.minutes[at] - minute <= 10 }
 }
 
+// Whether this adult drives, and would be too soon for a passenger if they kept to the earlier plan.
+fn would_miss_someone(earlier: Plan, plan: Plan, leg: Leg, id: FanId) -> Bool {
+  car = plan.cars.first_where(it => it.driver.id == id) else return false
+  told = earlier.cars.first_where(it => it.driver.id == id)?.ride(leg) else return false
+  car.aboard(leg).filter(fan => fan.id != id).any(fan => match leg {
+    :out => told.stops().any(stop => stop.fan.id == fan.id and stop.minute < (fan.ready_at else stop.minute))
+    :home => told.at_ground < plan.fixture.kickoff + plan.fixture.match_minutes + fan.leaving.earliest
+  })
+}
+
 // The names of those to tell, if everyone was told of the earlier plan.
 pub fn expected_calls(earlier: Plan, plan: Plan, fans: [Fan]) -> List<Text> {
   fans
     .filter(fan => fan.travel is not :absent | :away)
-    .filter(
-      fan => not Leg.all.all(leg => is_as_told(trip(earlier, leg, fan.id), trip(plan, leg, fan.id)))
-    )
+    .filter(fan => Leg.all.any(leg => {
+      not is_as_told(trip(earlier, leg, fan.id), trip(plan, leg, fan.id))
+        or would_miss_someone(earlier, plan, leg, fan.id)
+    }))
     .map(fan => fan.name)
 }
