@@ -71,6 +71,9 @@ a rule is left out, whether it came from the planner, a move by hand or a damage
 - A driver who isn't under To tell was told of every adult whom they carry, and of each one's present
   address if the record has addresses. If it has pickup times, they're due at each door no earlier
   than in the plan that they were told of, and at most ten minutes later.
+- A driver who isn't under To tell, and keeps to the times that they were told, never leaves the
+  ground or calls at a door before a passenger can go. For a record with no pickup times, that
+  covers just leaving the ground.
 - These rules about To tell trust the record of what was told. Keeping that record is only tested, and
   REVIEWS.md has a case where a new match gets the wrong one. Who else is listed is only tested too.
 
@@ -157,6 +160,8 @@ none says what the page draws, or what a message says.
   an adult who's added afterward counts as told of no seat.
 - **To tell** lists every adult who's coming and whose arrangements differ from the record. A time
   differs if it's earlier at all, or more than ten minutes later. Fuel shares don't count.
+- **The ten minutes** are for someone who'll only have to wait. So a driver is also listed whenever a
+  time that they were told, for leaving the ground or for a pickup, is before that passenger can go.
 - **Cover** is offered while there are cars and someone's waiting. It first seats the most people,
   counting children, then leaves the fewest adults under To tell, and then weighs cars, turns and
   distance as Replan does. It never takes a seat away or stands a driver down, and offers no change

@@ -1,10 +1,13 @@
 // What each adult has to know about their day, and who has yet to hear of a change to it.
 import json { Json }
 import ./fan { Fan, FanId, Leg }
+import ./fixture { Fixture }
 import ./plan { Plan }
 import ./ride { Ride }
 
-// A short wait at the door isn't worth a call.
+part arrangements_proofs
+
+// A short wait isn't worth a call.
 const most_minutes_late = 10
 
 fn is_another_time(told: Int, now: Int) -> Bool { now < told or now - most_minutes_late > told }
@@ -77,15 +80,17 @@ pub fn Seat.pickup(self, id: FanId) -> Int? { @passengers.first_where(it => it.i
 
 // Whether someone who was told of one seat has to be told of the other.
 pub fn is_news(told: read Seat?, now: Seat?) -> Bool {
-  claim if not result and told is some(was) and now is some(seat) {
-    every rider in seat.passengers {
-      rider.address is none or is_known(was, rider.id, rider.address)
-    }
-  }
+  claim if not result and told is some(was) and now is some(seat) { knows_addresses(was, seat) }
 
   if is_another_trip(told, now) { return true }
   (some(was), some(seat)) = (told, now) else return false
   seat.passengers.any(rider => rider.new_address(was.passengers) is not none)
+}
+
+spec fn knows_addresses(told: Seat, now: Seat) -> Bool {
+  every rider in now.passengers {
+    rider.address is none or is_known(told, rider.id, rider.address)
+  }
 }
 
 // The driver was told of this passenger, and at this address if any was recorded.
@@ -116,7 +121,8 @@ fn are_among(riders: [Rider], others: [Rider]) -> Bool {
 
 pub data NewPickup { key id: FanId, name: Text, was: Int, now: Int }
 
-// The pickups on a route out that its driver has to be told of.
+// The pickups on a route out that its driver has to be told of. Even a small delay counts if the
+// passenger isn't ready at the old time, since the driver wouldn't know to wait.
 pub fn new_pickups(told: read Seat?, route: [Fan], minutes: [Int]) -> List<NewPickup> {
   require minutes.size == route.size
   claim if result.is_empty() { suits(told, route, minutes) }
@@ -126,7 +132,7 @@ pub fn new_pickups(told: read Seat?, route: [Fan], minutes: [Int]) -> List<NewPi
     invariant if found.is_empty() { suits(told, route[..stop], minutes) }
 
     was = told?.pickup(fan.id) else continue
-    if is_another_time(was, minutes[stop]) {
+    if is_another_time(was, minutes[stop]) or not fan.is_ready_at(was) {
       found.push(NewPickup { id: fan.id, name: fan.name, was, now: minutes[stop] })
     }
   }
@@ -134,11 +140,21 @@ pub fn new_pickups(told: read Seat?, route: [Fan], minutes: [Int]) -> List<NewPi
   found
 }
 
-// Each pickup time that the driver was told is good enough.
-pub spec fn suits(told: Seat?, route: [Fan], minutes: [Int]) -> Bool {
+// The time that the driver was told for each door is near enough, and suits whoever lives there.
+spec fn suits(told: Seat?, route: [Fan], minutes: [Int]) -> Bool {
   every stop, fan in route {
-    if told?.pickup(fan.id) is some(was) { was <= minutes[stop] <= was + 10 }
+    if told?.pickup(fan.id) is some(was) {
+      was <= minutes[stop] <= was + 10 and fan.is_ready_at(was)
+    }
   }
+}
+
+// Whether the driver of a route home was told to leave the ground before a passenger can.
+pub fn leaves_too_soon(told: read Seat?, fixture: Fixture, route: [Fan]) -> Bool {
+  require route.size > 0
+
+  minute = told?.minute else return false
+  route[1..].any(fan => minute < fixture.full_time() + fan.leaving.earliest)
 }
 
 pub data Arrangements is Json { out: Seat? = none, home: Seat? = none }
@@ -190,8 +206,12 @@ fn Call.of(plan: Plan, fan: Fan, told: Arrangements) -> Call {
   Call { fan, told, now: Arrangements.of(plan, fan.id), new_pickups: pickups else [] }
 }
 
-fn Call.is_needed(self) -> Bool {
-  is_news(@told.out, @now.out) or is_news(@told.home, @now.home) or not @new_pickups.is_empty()
+fn Call.is_needed(self, plan: Plan) -> Bool {
+  is_news(@told.out, @now.out)
+    or is_news(@told.home, @now.home)
+    or not @new_pickups.is_empty()
+    or (driven_by(plan, :home, @fan.id) is some(ride)
+      and leaves_too_soon(@told.home, plan.fixture, ride.fans))
 }
 
 pub fn Call.new_addresses(self) -> List<NewAddress> {
@@ -218,7 +238,7 @@ pub proof fn nobody_is_missed(told: Told, plan: Plan, fans: [Fan], fan: Fan, leg
     none => not plan.cars.any(car => car.carries(leg, fan.id))
   }
 
-  prove not is_another_trip(told.to(fan.id).seat(leg), seat_in(plan, leg, fan.id))
+  has_no_news(told, plan, fans, fan, leg)
 }
 
 // No driver who's left off the list goes to an address that a passenger has since changed.
@@ -231,21 +251,18 @@ pub proof fn no_address_is_missed(told: Told, plan: Plan, fans: [Fan], driver: F
     every fan in car.aboard(leg)[1..] { is_known(seat, fan.id, fan.address) }
   }
 
-  if told.to(driver.id).seat(leg) is some(seat)
-      and plan.car_with(leg, driver.id) is some(car)
-      and car.driver.id == driver.id {
-    prove Arrangements.of(plan, driver.id).seat(leg) is some(now)
-      and now.passengers.size == car.aboard(leg).size - 1
-    prove not is_news(seat, Arrangements.of(plan, driver.id).seat(leg))
-    prove Arrangements.of(plan, driver.id).seat(leg) is some(now)
-      and every at, fan in car.aboard(leg)[1..] {
-        now.passengers[at].id == fan.id and now.passengers[at].address == fan.address
-      }
+  has_no_news(told, plan, fans, driver, leg)
+  has_first_seat(plan, leg, driver)
+  if told.to(driver.id).seat(leg) is some(seat) and drives(plan, leg, driver) is some(ride) {
+    now = Seat.of(ride, 0)
+    prove knows_addresses(seat, now)
+    prove every at, fan in ride.fans[1..] {
+      now.passengers[at].id == fan.id and now.passengers[at].address == fan.address
+    }
 
-    prove Arrangements.of(plan, driver.id).seat(leg) is some(now)
-      and every at, fan in car.aboard(leg)[1..] {
-        is_known(seat, now.passengers[at].id, now.passengers[at].address)
-      }
+    prove every at in 0..ride.fans.size - 1 {
+      is_known(seat, now.passengers[at].id, now.passengers[at].address)
+    }
   }
 }
 
@@ -263,6 +280,10 @@ pub proof fn no_pickup_is_missed(told: Told, earlier: Plan, plan: Plan, fans: [F
       }
     }
   }
+
+  has_no_news(told, plan, fans, driver, :out)
+  has_first_seat(earlier, :out, driver)
+  has_first_seat(plan, :out, driver)
 }
 
 // A driver who's left off the list, and keeps to the times that they were told, never leaves the
@@ -281,6 +302,11 @@ pub proof fn nobody_is_left_behind(told: Told, plan: Plan, fans: [Fan], driver: 
       if seat.pickup(fan.id) is some(minute) and fan.ready_at is some(ready) { minute >= ready }
     }
   }
+
+  has_no_news(told, plan, fans, driver, :out)
+  has_first_seat(plan, :out, driver)
+  has_no_news(told, plan, fans, driver, :home)
+  has_first_seat(plan, :home, driver)
 }
 
 // The trip that this adult makes, if it's in their own car.
@@ -293,5 +319,5 @@ pub fn Told.calls(self, plan: Plan, fans: [Fan]) -> List<Call> {
   fans
     .filter(fan => fan.is_coming())
     .map(fan => Call.of(plan, fan, @to(fan.id)))
-    .filter(call => call.is_needed())
+    .filter(call => call.is_needed(plan))
 }

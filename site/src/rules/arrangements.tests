@@ -31,8 +31,12 @@ fn calls_when_later_by(minutes: Int) -> List<Text> {
 test "a time differs if it's earlier at all, or more than ten minutes later" {
   expect calls_when_later_by(each(0, 1, 10)).is_empty()
   expect calls_when_later_by(each(-1, 11)) == ["Ann", "Bo", "Cy"]
-  expect calls_after_saving([leaving_within(cy, 10, 60)]).is_empty()
-  expect calls_after_saving([leaving_within(cy, 11, 60)]) == ["Ann", "Bo", "Cy"]
+  expect calls_after_saving([leaving_within(ann, 10, 60)]).is_empty()
+  expect calls_after_saving([leaving_within(each(ann, cy), 11, 60)]) == ["Ann", "Bo", "Cy"]
+}
+
+test "a driver is listed if a passenger has to stay on at all, though the others will only wait" {
+  expect calls_after_saving([leaving_within(cy, each(1, 10), 60)]) == ["Ann"]
 }
 
 test "a child who drops out, or is swapped for another, is news to their adult and their driver" {

@@ -46,13 +46,16 @@ fn is_as_told(told: Trip?, now: Trip?) -> Bool {
     and every at, minute in was.minutes { 0 <= actual.minutes[at] - minute <= 10 }
 }
 
-// Whether this adult drives, and would be too soon for a passenger if they kept to the earlier plan.
+// Whether this adult drives, and would be too soon for a passenger if they kept to the earlier
+// plan.
 fn would_miss_someone(earlier: Plan, plan: Plan, leg: Leg, id: FanId) -> Bool {
   car = plan.cars.first_where(it => it.driver.id == id) else return false
   told = earlier.cars.first_where(it => it.driver.id == id)?.ride(leg) else return false
   car.aboard(leg).filter(fan => fan.id != id).any(fan => match leg {
-    :out => told.stops().any(stop => stop.fan.id == fan.id and stop.minute < (fan.ready_at else stop.minute))
-    :home => told.at_ground < plan.fixture.kickoff + plan.fixture.match_minutes + fan.leaving.earliest
+    :out => told.stops()
+      .any(stop => stop.fan.id == fan.id and stop.minute < (fan.ready_at else stop.minute))
+    :home =>
+      told.at_ground < plan.fixture.kickoff + plan.fixture.match_minutes + fan.leaving.earliest
   })
 }
 

@@ -1,6 +1,6 @@
 // Finds who would have to be told of a draft. That depends on the times, and so on each trip's real
 // route, which it remembers.
-import ../arrangements { Arrangements, Seat, Told, is_news, new_pickups }
+import ../arrangements { Arrangements, Seat, Told, is_news, leaves_too_soon, new_pickups }
 import ../fan { Leg }
 import ../route
 import ./draft { Draft }
@@ -83,8 +83,12 @@ fn CallFinder.in_order(self, puzzle: Puzzle, leg: Leg, stops: [Int]) -> Trip {
   var with_news = List<Int>()
   for stop, party in stops {
     told = @told[party].seat(leg)
-    if is_news(told, Seat.on_route(leg, fans, minutes, stop))
-        or (stop == 0 and not new_pickups(told, fans, minutes).is_empty()) {
+    has_new_round = stop == 0 and match leg {
+      :out => not new_pickups(told, fans, minutes).is_empty()
+      :home => leaves_too_soon(told, fixture, fans)
+    }
+
+    if has_new_round or is_news(told, Seat.on_route(leg, fans, minutes, stop)) {
       with_news.push(party)
     }
   }
