@@ -1,4 +1,4 @@
-import test_tabs { BrowserTab, css, wait }
+import test_tabs { BrowserTab, css, open_tab, wait }
 import ../page_helpers { open_small_club, totals, waiting }
 
 with test_tabs
@@ -97,4 +97,41 @@ test "a finger lifts a home by resting on it, and a touch that's cut short puts 
   expect spot_of(tab, "Di's home") == "translate(600 500)"
   tab.cancel_touch()
   expect spot_of(tab, "Di's home") == "translate(600 300)" and tab.is_disabled("Undo")
+}
+
+fn drag(tab: BrowserTab, from: (F64, F64), to: (F64, F64)) {
+  point_at(tab, from.0, from.1)
+  tab.pointer_down()
+  point_at(tab, (from.0 + to.0) / 2.0, (from.1 + to.1) / 2.0)
+  point_at(tab, to.0, to.1)
+  tab.pointer_up()
+}
+
+fn forms(tab: BrowserTab) -> List<Text> { tab.texts(css("dialog h2")) }
+
+test "a short drag only moves Tom's home, and the first click afterward opens his form" {
+  set_time_limit(120s)
+  tab = open_tab("/")
+  drag(tab, (236.0, 338.0), (213.0, 338.0))
+  expect spot_of(tab, "Tom's home") == "translate(213 338)" and totals(tab)[0] == "40/40"
+  expect forms(tab).is_empty()
+  tab.click("Undo")
+  expect spot_of(tab, "Tom's home") == "translate(236 338)" and tab.is_disabled("Undo")
+  drag(tab, (236.0, 338.0), (213.0, 338.0))
+  tab.pointer_down()
+  tab.pointer_up()
+  expect forms(tab) == ["Tom"]
+}
+
+test "nor does a short drag open a place's name or the road out, even in a new club" {
+  set_time_limit(120s)
+  tab = open_tab("/")
+  drag(tab, (300.0, 252.0), (280.0, 240.0))
+  expect spot_of(tab, "Wexcombe") == "translate(280 240)" and forms(tab).is_empty()
+  drag(tab, (880.0, 130.0), (860.0, 130.0))
+  expect spot_of(tab, "The road out of town") == "translate(860 130)" and forms(tab).is_empty()
+  tab.click("Start your own club")
+  tab.click("Replace it")
+  drag(tab, (940.0, 90.0), (700.0, 300.0))
+  expect spot_of(tab, "The road out of town") == "translate(700 300)" and forms(tab).is_empty()
 }
