@@ -1,5 +1,9 @@
 import test_tabs { BrowserTab, css, open_tab, wait }
-import ../page_helpers { open_small_club, totals, waiting }
+import ../page_helpers { open_club, open_small_club, small_fans, totals, waiting }
+import ../rules/club { Piece }
+import ../rules/fan { FanId }
+import ../rules/helpers { planned_club }
+import ../rules/sketch { Place }
 
 with test_tabs
 
@@ -134,4 +138,67 @@ test "nor does a short drag open a place's name or the road out, even in a new c
   tab.click("Replace it")
   drag(tab, (940.0, 90.0), (700.0, 300.0))
   expect spot_of(tab, "The road out of town") == "translate(700 300)" and forms(tab).is_empty()
+}
+
+type Pointer = mouse | finger
+
+// Presses at the first point, and goes on through the others.
+fn trace_path(tab: BrowserTab, pointer: Pointer, y: F64, xs: [F64]) {
+  match pointer {
+    :mouse => {
+      point_at(tab, xs[0], y)
+      tab.pointer_down()
+      for x in xs[1..] { point_at(tab, x, y) }
+    }
+    :finger => {
+      tab.finger_down(css("#sheet"), xs[0], y)
+      if xs.size > 1 { wait(1s) }
+      for x in xs[1..] { tab.finger_move(css("#sheet"), x, y) }
+    }
+  }
+}
+
+fn let_go(tab: BrowserTab, pointer: Pointer) {
+  if pointer == :mouse { tab.pointer_up() } else { tab.finger_up() }
+  wait(1s)
+}
+
+// There's a case for each of Piece's, so a new kind doesn't compile until it's tested here.
+table label_and_form(piece: Piece) -> (Str, Str) {
+  :home(_)  => ("Di's home", "Di")
+  :place(_) => ("Upton", "Name a place")
+  :road_out => ("The road out of town", "Match details")
+}
+
+test "however a piece is dragged, it only moves, and the next click or tap opens it" {
+  set_time_limit(120s)
+  piece: Piece = each(:home(FanId(4)), :place(0), :road_out)
+  (label, form) = label_and_form(piece)
+  var club = planned_club(small_fans())
+  club.places = [Place { name: "Upton", spot: Spot { x: 100, y: 100 } }]
+  club.move_piece(piece, Spot { x: 500, y: 400 })
+  tab = open_club(club)
+  setting = each("Trip out", "Zoom in", "Add supporters")
+  tab.click(setting)
+  wait(1s)
+  for pointer in Pointer.all {
+    // These are short, long, out and back, and called off. They end where they began.
+    for (xs, is_called_off) in [
+      ([500.0, 510.0, 520.0], false),
+      ([520.0, 600.0, 700.0], false),
+      ([700.0, 600.0, 500.0], false),
+      ([500.0, 540.0, 500.0], false),
+      ([500.0, 540.0, 502.0], true),
+    ] {
+      trace_path(tab, pointer, 400.0, xs)
+      if is_called_off { tab.press("escape") }
+      let_go(tab, pointer)
+      end = if is_called_off { xs[0] } else { xs[2] }
+      expect forms(tab).is_empty() and spot_of(tab, label) == "translate({end.to_fixed(0)} 400)"
+      trace_path(tab, pointer, 400.0, [end])
+      let_go(tab, pointer)
+      expect forms(tab) == [form]
+      tab.click("Cancel")
+    }
+  }
 }
