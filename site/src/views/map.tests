@@ -178,22 +178,25 @@ test "however a piece is dragged, it only moves, and the next click or tap opens
   club.places = [Place { name: "Upton", spot: Spot { x: 100, y: 100 } }]
   club.move_piece(piece, Spot { x: 500, y: 400 })
   tab = open_club(club)
-  setting = each("Trip out", "Zoom in", "Add supporters")
-  tab.click(setting)
+  tab.click(each("Trip out", "Zoom in", "Add supporters"))
+  tab.set_frame_rate(4)
   wait(1s)
   for pointer in Pointer.all {
-    // These are short, long, out and back, and called off. They end where they began.
-    for (xs, is_called_off) in [
+    // These are short, made in one move, long, out and back, and called off. They end where they
+    // began.
+    paths: List<(List<F64>, Bool)> = [
       ([500.0, 510.0, 520.0], false),
-      ([520.0, 600.0, 700.0], false),
+      ([520.0, 550.0], false),
+      ([550.0, 600.0, 700.0], false),
       ([700.0, 600.0, 500.0], false),
       ([500.0, 540.0, 500.0], false),
       ([500.0, 540.0, 502.0], true),
-    ] {
+    ]
+    for (xs, is_called_off) in paths {
       trace_path(tab, pointer, 400.0, xs)
       if is_called_off { tab.press("escape") }
       let_go(tab, pointer)
-      end = if is_called_off { xs[0] } else { xs[2] }
+      end = if is_called_off { xs[0] } else { xs[xs.size - 1] }
       expect forms(tab).is_empty() and spot_of(tab, label) == "translate({end.to_fixed(0)} 400)"
       trace_path(tab, pointer, 400.0, [end])
       let_go(tab, pointer)
@@ -201,4 +204,15 @@ test "however a piece is dragged, it only moves, and the next click or tap opens
       tab.click("Cancel")
     }
   }
+}
+
+test "a slow tap still opens a home, and so does a shaky click" {
+  tab = open_small_club()
+  tab.finger_down(css("#sheet"), 604.0, 304.0)
+  wait(400ms)
+  tab.finger_up()
+  expect forms(tab) == ["Di"]
+  tab.click("Cancel")
+  drag(tab, (600.0, 300.0), (602.0, 300.0))
+  expect forms(tab) == ["Di"] and tab.is_disabled("Undo")
 }

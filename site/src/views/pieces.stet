@@ -13,8 +13,13 @@ data Held { piece: Piece, spot: Spot? = none }
 
 var held: Held? = none
 
+// A browser may end a drag with a click, so the latest press is remembered until the next.
+data Press { is_finger: Bool = false, has_dragged: Bool = false }
+
+var press = Press {}
+
 live drag = dragging.drag<Piece>(
-  on.lift: @held = Held { piece: value },
+  on.lift: lift(value),
   on.follow: follow(),
   on.drop: put_down(),
   on.cancel: @held = none,
@@ -30,7 +35,14 @@ fn spot_under(client_x: F64, client_y: F64) -> Spot? {
   Spot.within((client_x - sheet.x) / sheet.width, (client_y - sheet.y) / sheet.height)
 }
 
+// A finger lifts a piece by resting, and may still be a slow tap. A mouse has already moved.
+fn lift(piece: Piece) {
+  @held = Held { piece }
+  if not @press.is_finger { follow() }
+}
+
 fn follow() {
+  @press.has_dragged = true
   spot = spot_under(@drag.pointer.x, @drag.pointer.y)
   if edit @held is some(it) { it.spot = spot }
 }
@@ -43,6 +55,16 @@ fn put_down() {
 
 // The drag itself goes on until the pointer is let go, so that its end isn't taken for a click.
 pub fn put_back() { @held = none }
+
+fn begin_press(piece: Piece, pointer: PointerEvent) {
+  @press = Press { is_finger: pointer.touch }
+  @drag.begin(piece, pointer.handle)
+}
+
+// A screen reader's click may come with no press, and then has no count.
+fn click(piece: Piece, count: Int) {
+  if count == 0 or not @press.has_dragged { editing.edit_piece(piece) }
+}
 
 fn nudge(piece: Piece, from: Spot, key: KeyEvent) {
   (across, down) = match key.key {
@@ -70,10 +92,10 @@ pub view Movable(piece: Piece, spot: Spot, label: Str, children: view(), ...g) {
     transform="translate({@shown.x} {@shown.y})"
     on.pointerdown={
       event.stop_propagation()
-      @drag.begin(piece, event.handle)
+      begin_press(piece, event)
     }
     on.touchmove={if @drag.is_lifted { event.prevent_default() }}
-    on.click={editing.edit_piece(piece)}
+    on.click={click(piece, event.click_count)}
     on.keydown.enter.prevent={editing.edit_piece(piece)}
     on.keydown.space.prevent={editing.edit_piece(piece)}
     on.keydown={nudge(piece, spot, event)}
