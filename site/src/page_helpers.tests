@@ -61,11 +61,17 @@ pub fn absentees(tab: BrowserTab) -> List<Text> { tab.texts(css(".absentees")) }
 
 pub fn waiting(tab: BrowserTab) -> List<Text> { tab.texts(css("section.waiting li")) }
 
-pub fn finish_match(tab: BrowserTab) {
+pub fn finish_match(tab: BrowserTab, next_opponent: Str? = none) {
   tab.click("Season")
   tab.click("Finish this match")
   tab.click("Count the drives")
-  tab.click("Cancel")
+  if next_opponent is some(name) {
+    tab.type("Opponent", name)
+    tab.click("Save")
+  } else {
+    tab.click("Cancel")
+  }
+
   tab.click("Cars")
 }
 

@@ -1,8 +1,8 @@
 import json
 import random
-import test_tabs { BrowserTab, css }
+import test_tabs { BrowserTab, css, open_tab }
 import ./page_helpers {
-  finish_match, in_car, open_club, open_file, open_small_club, replan, small_fans,
+  finish_match, in_car, open_club, open_file, open_small_club, replan, small_fans, to_tell,
 }
 import ./rules/club { Club }
 import ./rules/helpers { driver, planned_club }
@@ -48,6 +48,62 @@ test "so does a club that was replaced, whether by Undo or from its file" {
   expect tab.count(css(".reminder")) == 0
   if each(true, false) { tab.click("Undo") } else { open_file(tab, file) }
   expect_warnings_when_bo_cancels(tab)
+}
+
+const nothing_recorded =
+  "Once the messages have gone, record it here to see who to tell of a change."
+
+const nobody_to_tell = "There's nobody to tell. Anyone whose arrangements change is listed here."
+
+fn save_to_file(tab: BrowserTab) -> Text {
+  tab.click("Club")
+  tab.click("Save to a file")
+  tab.click("Cancel")
+  tab.downloads().last()?.text() else panic("it was just saved")
+}
+
+fn send_round_ashby(tab: BrowserTab) {
+  finish_match(tab, next_opponent: "Ashby")
+  replan(tab)
+  tab.click("Copy message for Dev's car")
+  tab.click("Everyone's been told")
+}
+
+fn press_three_times(tab: BrowserTab, button: Str) {
+  for _ in 0..3 { tab.click(button) }
+}
+
+test "a match that follows one that was brought back doesn't get the records of Ashby" {
+  set_time_limit(120s)
+  tab = open_tab("/")
+  file = save_to_file(tab)
+  send_round_ashby(tab)
+  if each(true, false) {
+    open_file(tab, file)
+    tab.click("Replace it")
+  } else {
+    press_three_times(tab, "Undo")
+  }
+
+  finish_match(tab, next_opponent: "Crewe")
+  expect to_tell(tab).is_empty() and tab.count(css(".reminder")) == 0
+  replan(tab)
+  expect tab.is_visible(nothing_recorded) and tab.count(css(".car .badge")) == 0
+}
+
+test "Ashby keeps its own, when Redo or its file brings it back" {
+  set_time_limit(120s)
+  tab = open_tab("/")
+  send_round_ashby(tab)
+  press_three_times(tab, "Undo")
+  press_three_times(tab, "Redo")
+  expect tab.texts(in_car("Dev", ".badge")) == ["Copied"] and tab.is_visible(nobody_to_tell)
+  file = save_to_file(tab)
+  press_three_times(tab, "Undo")
+  finish_match(tab)
+  open_file(tab, file)
+  tab.click("Replace it")
+  expect tab.texts(in_car("Dev", ".badge")) == ["Copied"] and tab.is_visible(nobody_to_tell)
 }
 
 type Step = send | cancel | plan | finish | empty | save | open | undo | redo
