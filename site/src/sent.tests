@@ -7,6 +7,8 @@ import ./page_helpers {
 import ./rules/club { Club }
 import ./rules/helpers { driver, planned_club }
 import ./rules/message
+import ./rules/plan { Plan }
+import ./rules/told_model { expected_calls }
 
 with test_tabs
 
@@ -106,63 +108,85 @@ test "Ashby keeps its own, when Redo or its file brings it back" {
   expect tab.texts(in_car("Dev", ".badge")) == ["Copied"] and tab.is_visible(nobody_to_tell)
 }
 
-type Step = send | cancel | plan | finish | empty | save | open | undo | redo
+type Step = send | tell | cancel | plan | finish | empty | save | open | undo | redo
 
-// In this test, a match is told from the others by its club's name and the matches before it.
-data Copied { club: Text, matches_before: Int, driver: Text }
+// What was copied, by driver, and the plan that everyone was told of.
+data Known { copied: Map<Text, Text> = Map(), told: Plan? = none }
 
-fn expect_true_marks(tab: BrowserTab, club: Club, copied: Map<Copied, Text>) {
-  var going = List<Copied>()
-  for car in club.plan().cars {
-    whose = Copied { club: club.name, matches_before: club.past.size, driver: car.driver.name }
-    going.push(whose)
-    marks: List<Text> = match copied.get(whose) {
+fn expect_true_records(tab: BrowserTab, club: Club, known: Known) {
+  plan = club.plan()
+  for car in plan.cars {
+    marks: List<Text> = match known.copied.get(car.driver.name) {
       none => []
-      some(text) if text == message.for_car(club, club.plan(), car) => ["Copied"]
+      some(text) if text == message.for_car(club, plan, car) => ["Copied"]
       some(_) => ["Changed since copied"]
     }
 
     expect tab.texts(in_car(car.driver.name, ".badge")) == marks
   }
 
-  expect tab.count(css(".reminder")) == copied.count((it, _) => {
-    it.club == club.name and it.matches_before == club.past.size and not going.has(it)
-  })
+  expect tab.count(css(".reminder"))
+    == known.copied.count((name, _) => not plan.cars.any(car => car.driver.name == name))
+  expect to_tell(tab) == (known.told.map(told => expected_calls(told, plan, club.fans)) else [])
+  expect tab.is_visible(nothing_recorded) == (known.told is none and not club.fans.is_empty())
 }
 
-test "however a match is left and got back, the page knows just what was copied for it" {
+// The test numbers the matches for itself, and follows them through Undo, Redo and the file.
+test "however a match is left and got back, the page knows just what was copied and told for it" {
   set_time_limit(120s)
   var rng = random.new(each(0..6))
   var club = planned_club(small_fans())
-  club.name = "Upton"
   tab = open_club(club)
-  var file = json.encode(club), copied = Map<Copied, Text>()
-  for _ in 0..40 {
-    someone = rng.choice(club.plan().cars)?.driver.name
-    match (Step.all[rng.below(Step.all.size)], someone) {
+  var matches: List<Known> = [Known {}]
+  var current = 0, undos = List<Int>(), redos = List<Int>(), file = (json.encode(club), 0)
+  for _ in 0..60 {
+    (step, before) = (Step.all[rng.below(Step.all.size)], current)
+    match (step, rng.choice(club.plan().cars)?.driver.name) {
       (:send, some(name)) => {
         tab.click("Copy message for {name}'s car")
-        copied[Copied { club: club.name, matches_before: club.past.size, driver: name }] =
-          tab.copied() else ""
+        matches[current].copied[name] = tab.copied() else ""
+      }
+      (:tell, _) if not club.fans.is_empty() => {
+        tab.click("Everyone's been told")
+        if tab.is_visible("Yes, everyone") { tab.click("Yes, everyone") }
+        matches[current].told = club.plan()
       }
       (:cancel, some(name)) => {
         tab.click("{name} cancels")
         tab.click("Can't drive, but needs a ride")
       }
-      (:finish, some(_)) => finish_match(tab)
-      (:empty, _) => start_empty_club(tab)
-      (:save, some(_)) => file = json.encode(club)
-      (:open, _) => {
-        open_file(tab, file)
-        confirm_replacing(tab)
+      (:finish, some(_)) | (:empty, _) => {
+        if step == :finish { finish_match(tab) } else { start_empty_club(tab) }
+        current = matches.size
+        matches.push(Known {})
       }
-      (:undo, _) => tab.press("ctrl+z")
-      (:redo, _) => tab.press("ctrl+shift+z")
+      (:save, some(_)) => file = (json.encode(club), current)
+      (:open, _) => {
+        open_file(tab, file.0)
+        confirm_replacing(tab)
+        current = file.1
+      }
+      (:undo, _) => {
+        tab.press("ctrl+z")
+        current = undos.pop() else continue
+        redos.push(before)
+      }
+      (:redo, _) => {
+        tab.press("ctrl+shift+z")
+        current = redos.pop() else continue
+        undos.push(before)
+      }
       else => if not club.fans.is_empty() { replan(tab) }
     }
 
-    club = json.decode<Club>(tab.stored(:local, "club") else "")
-    expect_true_marks(tab, club, copied)
+    saved = json.decode<Club>(tab.stored(:local, "club") else "")
+    if saved != club and step is not :undo | :redo {
+      undos.push(before)
+      redos.clear()
+    }
+
+    club = saved
+    expect_true_records(tab, club, matches[current])
   }
 }
 
