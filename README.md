@@ -74,8 +74,8 @@ a rule is left out, whether it came from the planner, a move by hand or a damage
 - A driver who isn't under To tell, and keeps to the times that they were told, never leaves the
   ground or calls at a door before a passenger can go. For a record with no pickup times, that
   covers just leaving the ground.
-- These rules about To tell trust the record of what was told. Keeping that record is only tested, and
-  REVIEWS.md has a case where a new match gets the wrong one. Who else is listed is only tested too.
+- These rules about To tell trust the record of what was told. Keeping that record, and finding the
+  right one for a match, are only tested. So is who else is listed.
 
 **Proved, for edits**
 
@@ -129,7 +129,8 @@ none says what the page draws, or what a message says.
 - The cards, map and tables show the plan's own figures, and Cars names who isn't coming and who's
   away. A printout has each car's fuel shares, and none of the map's controls.
 - The reasons for waiting are true. They're compared with what moves by hand and a replan could do.
-- The marks on copied messages are right, through Undo, finished matches and other clubs.
+- A match that begins by finishing another has nothing told and nothing copied. The marks on copied
+  messages, and To tell, are right through Undo, Redo, files, finished matches and other clubs.
 - No form saves over another tab's work.
 
 ## Fuel in round coins
@@ -198,8 +199,8 @@ none says what the page draws, or what a message says.
 - **With two tabs open,** a dialog can't be saved once the other tab has changed the club. A
   supporter's form is refused only if their own details or full time have changed.
 - **What was copied, and what was told,** are remembered in this browser for the last thirty
-  matches, so they're still known when Undo or a file brings a match back. They aren't in the club's
-  file.
+  matches, so they're still known when Undo, Redo or a file brings a match back. They aren't in the
+  club's file. Finishing a match always starts one with neither, even if it was finished before.
 - **The planner** first seats as many people as it can. In a tie it leaves kept places alone, and
   next prefers those who had seats. Then it weighs each car as 200 km of driving, and adds 40 km for
   each time that its driver has driven more than the one who has driven least.

@@ -203,6 +203,23 @@ test "messages that were copied before matches had ids are still known" {
   expect tab.texts(css(".car .badge")) == ["Changed since copied", "Copied"]
 }
 
+test "a match that an earlier version counted on to keeps its records, and the next has none" {
+  var club = planned_club(small_fans())
+  first = json.encode(club)
+  club.finish_match(MatchId(1))
+  club.replan()
+  tab = open_club(club)
+  tab.click("Copy message for Bo's car")
+  tab.click("Everyone's been told")
+  open_file(tab, first)
+  confirm_replacing(tab)
+  finish_match(tab)
+  expect tab.is_visible(nothing_recorded) and tab.count(css(".reminder")) == 0
+  open_file(tab, json.encode(club))
+  confirm_replacing(tab)
+  expect tab.texts(css(".car .badge")) == ["Copied"] and tab.is_visible(nobody_to_tell)
+}
+
 test "the messages of the last thirty matches are kept" {
   set_time_limit(120s)
   tab = open_club(planned_club([driver(1, "Ann", 100)]))

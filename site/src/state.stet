@@ -30,8 +30,8 @@ pub fn show_leg(chosen: Leg) { @leg = chosen }
 
 pub fn set_spotlight(driver: FanId?) { @pointed_at = driver }
 
-// Open forms and copied messages hold ids, so none may be used twice. A counter would be wound back
-// by Undo or an older file, and two tabs could both take its next number.
+// Open forms, and what was copied or told, hold ids, so none may be used twice. A counter would be
+// wound back by Undo or an older file, and two tabs could both take its next number.
 pub fn new_id() -> Int { Random.below(1 << 52) }
 
 // Every change to the club goes through here, and is one step for Undo.

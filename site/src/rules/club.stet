@@ -290,7 +290,11 @@ pub fn Club.held_for(self, plan: Plan, driver: FanId, leg: Leg) -> List<Fan> {
     .filter_map(booking => @fan(booking.fan))
 }
 
-pub fn Club.finish_match(edit self) {
+// What was told and copied is filed by a match's id, so `next` has to be one that no match has had.
+// It can't be worked out from the club, which Undo or a file may have wound back.
+pub fn Club.finish_match(edit self, next: MatchId) {
+  require next != @match_id
+
   // Those who drove another adult get one more drive, up to the limit, and nobody else does.
   claim @fans.size == (old @fans).size and every at, fan in old @fans {
     gave_a_lift = any car in (old self).plan().cars { car.driver == fan and car.gives_a_lift() }
@@ -315,7 +319,7 @@ pub fn Club.finish_match(edit self) {
     fan.reset_for_next_match()
   }
 
-  @match_id = MatchId(Int(@match_id) + 1)
+  @match_id = next
   @fixture.opponent = ""
   @bookings.clear()
   @unsettle()

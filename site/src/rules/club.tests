@@ -130,7 +130,7 @@ test "not coming, a wish to go one way and a canceled car last for just one matc
     planned_club([ann, Fan { ..bo, travel: :out_only }, Fan { ..cy, travel: :absent }, ed, flo])
   club.change_fan(flo.id, fan => fan.withdraw_car())
   club.unseat(flo.id)
-  club.finish_match()
+  club.finish_match(MatchId(1))
   expect club.fans.map(fan => fan.travel) == [:both, :both, :both, :both, :both]
   expect club.fans[4].offered_car() is not none and cars(club).is_empty()
 
@@ -140,9 +140,9 @@ test "not coming, a wish to go one way and a canceled car last for just one matc
 
 test "over a season, neighbors with like cars drive within one turn of each other" {
   var club = planned_club(List.filled_by(7, id => driver(id, "Fan {id}", 100 + 20 * id)))
-  for _ in 0..10 {
+  for next in 1..=10 {
     expect club.plan().cars.size == 2
-    club.finish_match()
+    club.finish_match(MatchId(next))
     drives = club.fans.map(fan => fan.drives).sorted()
     expect drives[6] - drives[0] <= 1
     club.replan()
@@ -237,8 +237,8 @@ test "being away lasts through matches and seasons, and leaves their children as
   var parent = Fan { ..with_children(bo, ["Kit", "Lou"]), travel: :away }
   parent.children[1].is_coming = false
   var club = planned_club([ann, parent])
-  for _ in 0..2 {
-    club.finish_match()
+  for next in 1..=2 {
+    club.finish_match(MatchId(next))
     club.start_season()
     club.replan()
     expect club.fan(bo.id) == parent and cars(club) == ["Ann / Ann"]

@@ -6,6 +6,7 @@ import widgets/dialog
 import widgets/toasts
 import ../editing
 import ../rules/carpool { Carpool }
+import ../rules/club { MatchId }
 import ../rules/fan { Fan }
 import ../rules/words
 import ../state
@@ -116,7 +117,8 @@ fn finish_match() {
     return
   }
 
-  state.change(club => club.finish_match())
+  next = MatchId(state.new_id())
+  state.change(club => club.finish_match(next))
   editing.open(:match_details)
 }
 
