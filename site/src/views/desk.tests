@@ -1,8 +1,11 @@
-import test_tabs { css, open_tab, wait }
+import json
+import test_tabs { BrowserTab, css, open_tab, wait }
 import ../page_helpers {
-  drivers, in_car, open_club, open_small_club, replan, stops, totals, waiting,
+  drivers, in_car, open_club, open_small_club, replan, small_fans, stops, totals, waiting,
 }
-import ../rules/fan { Fan }
+import ../rules/club { Club, MatchId }
+import ../rules/fan { Fan, FanId }
+import ../rules/fixture { Fixture }
 import ../rules/helpers { driver, planned_club }
 
 with test_tabs
@@ -94,4 +97,45 @@ test "when a car far down the page cancels, those who are left waiting come into
   list = tab.bounding_box(css("#waiting"))
   bar = tab.bounding_box(css(".bar"))
   expect bar.y + bar.height <= list.y and list.y + list.height <= 720.0
+}
+
+type Edit = address | pin | kickoff | finish | other_club
+
+fn edited(take club: Club, made: Edit) -> Club {
+  match made {
+    :address => club.change_fan(FanId(3), fan => fan.address = "The Station")
+    :pin => club.set_pinned(FanId(2), true)
+    :kickoff => club.set_fixture(Fixture { ..club.fixture, kickoff: 14 * 60 })
+    :finish => club.finish_match(MatchId(7))
+    :other_club => club = planned_club([driver(9, "Flo", 100)])
+  }
+
+  club
+}
+
+fn saved_club(tab: BrowserTab) -> Club { json.decode<Club>(tab.stored(:local, "club") else "") }
+
+// A window that's busy isn't told of a save.
+test "whatever another window saves during a replan, and whenever, it's kept" {
+  set_time_limit(120s)
+  (made, is_heard) = (each(Edit.all), each(true, false))
+  var club = planned_club(small_fans())
+  club.change_fan(FanId(1), fan => fan.travel = :absent)
+  tab = open_club(club)
+  for delay in [0ms, 20ms, 40ms, 55ms, 100ms] {
+    tab.store(:local, "club", json.encode(club))
+    tab.reload()
+    tab.click("Replan")
+    wait(delay)
+    (found, theirs) = (saved_club(tab), edited(saved_club(tab), made))
+    tab.store(:local, "club", json.encode(theirs), is_heard: is_heard)
+    wait(200ms)
+    var taken_in = copy theirs
+    taken_in.replan()
+    is_refused = tab.screen().contains("The club changed while Replan was searching")
+    expect saved_club(tab) == if is_refused or found != club { theirs } else { taken_in }
+
+    // Undo mustn't bring back the club from before their save, either.
+    if is_refused { expect tab.is_disabled("Undo") }
+  }
 }
