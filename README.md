@@ -7,7 +7,7 @@ season. It runs in the browser with no server, and keeps the club there.
 It's written in Stet, whose pages are experimental, and has only been tried in Chromium.
 
     stet run --watch    # serves it at http://127.0.0.1:8080
-    stet test           # runs the tests
+    stet test           # runs the tests, and with --scripts, one that needs Python
     stet prove          # proves the claims
     stet release        # writes the site to site/dist
 
@@ -86,6 +86,8 @@ a rule is left out, whether it came from the planner, a move by hand or a damage
 - That leaves out Undo, Redo and opening another club, which replace the whole club and are only
   tested. So are the form's own fields and buttons, that a good form is accepted, and that a newcomer
   is never mistaken for an adult who was removed.
+- A replan's answer replaces only the very club that was searched. That the page has heard of another
+  window's save by then is only tested.
 - A move by hand is refused only if it breaks a rule. Which cars its dialog offers, that the person
   ends up in those that you chose, and that nobody else moves, are only tested.
 - Finishing a match adds one drive, up to 999, for each driver who took another adult, and for
@@ -131,7 +133,9 @@ none says what the page draws, or what a message says.
 - The reasons for waiting are true. They're compared with what moves by hand and a replan could do.
 - A match that begins by finishing another has nothing told and nothing copied. The marks on copied
   messages, and To tell, are right through Undo, Redo, files, finished matches and other clubs.
-- No form saves over another tab's work.
+- No form saves over another tab's work. Nor does Replan or Cover, if that was saved during the
+  search. A script tries Replan in two real windows.
+- A drag on the map only moves the thing, and the next click or tap opens it.
 
 ## Fuel in round coins
 
@@ -198,6 +202,10 @@ none says what the page draws, or what a message says.
   the child does too, and the page asks you to choose another adult.
 - **With two tabs open,** a dialog can't be saved once the other tab has changed the club. A
   supporter's form is refused only if their own details or full time have changed.
+- **If the club changes while Replan is searching,** in this window or another, that change stays.
+  Replan changes nothing, and says why. A browser has no lock on its storage, though, so if two
+  windows save in the same instant, one save can still be lost without a word. That takes a few
+  hundredths of a second in the sample, and longer in a big club or on a slow device.
 - **What was copied, and what was told,** are remembered in this browser for the last thirty
   matches, so they're still known when Undo, Redo or a file brings a match back. They aren't in the
   club's file. Finishing a match always starts one with neither, even if it was finished before.

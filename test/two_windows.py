@@ -95,9 +95,9 @@ def check(browser):
     second.send("Input.insertText", text="The Station")
 
     # A slow search leaves no doubt that the save comes in the middle of it.
-    first.send("Emulation.setCPUThrottlingRate", rate=8)
+    first.send("Emulation.setCPUThrottlingRate", rate=20)
     first.click("#replan")
-    time.sleep(0.3)
+    time.sleep(1)
     second.click("dialog button.primary", "Save")
     first.find("document.querySelector('#replan').ariaBusy !== 'true'")
     first.send("Emulation.setCPUThrottlingRate", rate=1)

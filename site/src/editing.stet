@@ -14,7 +14,13 @@ pub var is_placing = false
 var club_when_opened = Club()
 pub live is_stale = state.club != @club_when_opened
 
-pub fn open(chosen: Editor) { (@editor, @club_when_opened) = (chosen, state.club) }
+pub action open(chosen: Editor) {
+  restart if running
+
+  // A click that's made during a search is heard before the new plan is saved.
+  await until not state.replan.running
+  (@editor, @club_when_opened) = (chosen, state.club)
+}
 
 pub fn close() { @editor = none }
 

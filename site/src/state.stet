@@ -5,6 +5,7 @@ import widgets/toasts
 import ./rules/club as clubs { Club }
 import ./rules/fan { FanId, Leg }
 import ./rules/plan as plans { Plan }
+import ./rules/proposal { Proposal }
 import ./rules/summary as summaries { Summary }
 import ./sample
 
@@ -65,13 +66,30 @@ pub fn point_out_waiting() {
   if not @summary.waiting.is_empty() { Window.scroll_into_view("waiting") }
 }
 
+// A browser doesn't show a page what other tabs have saved until the page is idle. So a search has
+// to be followed by this, before its answer is trusted to fit the club.
+pub fn catch_up() {
+  await sleep(30ms)
+  @saved.read_again()
+}
+
 pub action replan() {
   skip if running
 
   // The search holds up the page for a moment, so let the button show that it's busy first.
   await sleep(30ms)
+  proposal = Proposal(@club)
+  await catch_up()
+  if @club != proposal.before {
+    toasts.show(
+      "The club changed while Replan was searching, so Replan has changed nothing. Press it again.",
+      duration: 8s,
+    )
+    return
+  }
+
   before = copy @summary
-  change(it => it.replan())
+  change(it => proposal.apply_to(edit it))
   toasts.show(summaries.changes(before, @summary), duration: 8s)
   point_out_waiting()
 }

@@ -24,7 +24,9 @@ pub view CoverDialog() {
     // The search holds up the page for a moment, so let the dialog show that it's busy first.
     @found = none
     await sleep(50ms)
-    @found = Cover(@club, @record, @changes_pinned_cars)
+    cover = Cover(@club, @record, @changes_pinned_cars)
+    await state.catch_up()
+    @found = cover
   }
 
   fn accept() {

@@ -200,3 +200,13 @@ test "a cover can't be accepted once another tab has changed the club, or what w
   expect first.is_disabled("Accept")
     and first.has_text(css("dialog .alert"), "Cancel, and look again.")
 }
+
+test "nor can it if the other tab saved during the search, when this one couldn't hear of it" {
+  tab = open_small_club()
+  drop_out(tab, "Ann")
+  tab.click("Cover")
+  theirs = (tab.stored(:local, "club") else "").replace("3 Mill Lane", "The Station")
+  tab.store(:local, "club", theirs, is_heard: false)
+  wait(100ms)
+  expect tab.is_disabled("Accept") and tab.has_text(css("dialog .alert"), "Cancel, and look again.")
+}

@@ -1,7 +1,7 @@
 import json
 import test_tabs { BrowserTab, css, open_tab, wait }
 import ../page_helpers {
-  drivers, in_car, open_club, open_small_club, replan, small_fans, stops, totals, waiting,
+  drivers, drop_out, in_car, open_club, open_small_club, replan, small_fans, stops, totals, waiting,
 }
 import ../rules/club { Club, MatchId }
 import ../rules/fan { Fan, FanId }
@@ -138,4 +138,36 @@ test "whatever another window saves during a replan, and whenever, it's kept" {
     // Undo mustn't bring back the club from before their save, either.
     if is_refused { expect tab.is_disabled("Undo") }
   }
+}
+
+test "Tom's new address outlasts a replan in another window, which says so and can be tried again" {
+  set_time_limit(120s)
+  first = open_tab("/")
+  second = open_tab("/")
+  drop_out(first, "Priya")
+  second.press_in("Tom's home", "enter")
+  second.type("Pickup address", "The Station")
+  first.click("Replan")
+  wait(40ms)
+  second.click("Save")
+  wait(100ms)
+  expect first.screen().contains("so Replan has changed nothing") and totals(first)[0] == "35/38"
+  replan(first)
+  for tab in [first, second] {
+    tab.reload()
+    tab.press_in("Tom's home", "enter")
+    expect tab.value("Pickup address") == "The Station" and totals(tab)[0] == "38/38"
+  }
+}
+
+test "a dialog that's asked for during a replan opens on the new plan, and can be saved" {
+  tab = open_small_club()
+  drop_out(tab, "Ann")
+  tab.click("Replan")
+  wait(40ms)
+  tab.click("Match details")
+  wait(100ms)
+  tab.type("Opponent", "United")
+  tab.click("Save")
+  expect totals(tab)[0] == "5/5" and tab.texts(css("h1")) == ["Away at United"]
 }
