@@ -204,7 +204,7 @@ none says what the page draws, or what a message says.
   supporter's form is refused only if their own details or full time have changed.
 - **If the club changes while Replan is searching,** in this window or another, that change stays.
   Replan changes nothing, and says why. A browser has no lock on its storage, though, so if two
-  windows save in the same instant, one save can still be lost without a word. That takes a few
+  windows save in the same instant, one save can still be lost without a word. An instant is a few
   hundredths of a second in the sample, and longer in a big club or on a slow device.
 - **What was copied, and what was told,** are remembered in this browser for the last thirty
   matches, so they're still known when Undo, Redo or a file brings a match back. They aren't in the
@@ -240,7 +240,7 @@ none says what the page draws, or what a message says.
 In site/src, rules/ has no vars or views. Start at `plan.stet`, `ride.stet` and `fuel.stet`, which
 have the main claims, and `planner/`, which only proposes. The claims about edits are in `club.stet`
 and `fan_form.stet`, and the longer proofs are in the `_proofs.stet` files. `arrangements.stet` says
-who has to be told, and `cover.stet` what a cover shows. `state.stet` keeps the club, `told.stet`
+who has to be told, `cover.stet` what a cover shows, and `proposal.stet` when a replan is saved. `state.stet` keeps the club, `told.stet`
 what people were told, and views/ draws them.
 
 It uses Stet's look, data tables, zoomable frame, dragging, undo, dialogs, menus, tabs, toasts,

@@ -69,7 +69,8 @@ pub fn point_out_waiting() {
 // A browser doesn't show a page what other tabs have saved until the page is idle. So a search has
 // to be followed by this, before its answer is trusted to fit the club.
 pub fn catch_up() {
-  await sleep(30ms)
+  // One longer pause wouldn't do. Drawing can use it all up, and then only one save gets in.
+  for _ in 0..6 { await sleep(5ms) }
   @saved.read_again()
 }
 
