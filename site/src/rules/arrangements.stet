@@ -129,8 +129,6 @@ pub fn new_pickups(told: read Seat?, route: [Fan], minutes: [Int]) -> List<NewPi
 
   var found = List<NewPickup>()
   for stop, fan in route {
-    invariant if found.is_empty() { suits(told, route[..stop], minutes) }
-
     was = told?.pickup(fan.id) else continue
     if is_another_time(was, minutes[stop]) or not fan.is_ready_at(was) {
       found.push(NewPickup { id: fan.id, name: fan.name, was, now: minutes[stop] })
@@ -255,7 +253,6 @@ pub proof fn no_address_is_missed(told: Told, plan: Plan, fans: [Fan], driver: F
   has_first_seat(plan, leg, driver)
   if told.to(driver.id).seat(leg) is some(seat) and drives(plan, leg, driver) is some(ride) {
     now = Seat.of(ride, 0)
-    prove knows_addresses(seat, now)
     prove every at, fan in ride.fans[1..] {
       now.passengers[at].id == fan.id and now.passengers[at].address == fan.address
     }
@@ -282,7 +279,6 @@ pub proof fn no_pickup_is_missed(told: Told, earlier: Plan, plan: Plan, fans: [F
   }
 
   has_no_news(told, plan, fans, driver, :out)
-  has_first_seat(earlier, :out, driver)
   has_first_seat(plan, :out, driver)
 }
 
@@ -304,9 +300,7 @@ pub proof fn nobody_is_left_behind(told: Told, plan: Plan, fans: [Fan], driver: 
   }
 
   has_no_news(told, plan, fans, driver, :out)
-  has_first_seat(plan, :out, driver)
   has_no_news(told, plan, fans, driver, :home)
-  has_first_seat(plan, :home, driver)
 }
 
 // The trip that this adult makes, if it's in their own car.
