@@ -86,8 +86,8 @@ a rule is left out, whether it came from the planner, a move by hand or a damage
 - That leaves out Undo, Redo and opening another club, which replace the whole club and are only
   tested. So are the form's own fields and buttons, that a good form is accepted, and that a newcomer
   is never mistaken for an adult who was removed.
-- A replan's answer replaces only the very club that was searched. That the page has heard of another
-  window's save by then is only tested.
+- Applying a replan's answer leaves alone a club that differs from the one that was searched. That the
+  page saves it that way, and has heard of another window's save by then, is only tested.
 - A move by hand is refused only if it breaks a rule. Which cars its dialog offers, that the person
   ends up in those that you chose, and that nobody else moves, are only tested.
 - Finishing a match adds one drive, up to 999, for each driver who took another adult, and for
@@ -203,9 +203,10 @@ none says what the page draws, or what a message says.
 - **With two tabs open,** a dialog can't be saved once the other tab has changed the club. A
   supporter's form is refused only if their own details or full time have changed.
 - **If the club changes while Replan is searching,** in this window or another, that change stays.
-  Replan changes nothing, and says why. A browser has no lock on its storage, though, so if two
-  windows save in the same instant, one save can still be lost without a word. An instant is a few
-  hundredths of a second in the sample, and longer in a big club or on a slow device.
+  Replan changes nothing, and says why. It pauses after its search to hear of other windows' saves.
+  But a browser has no lock on its storage, so if two windows save in the same instant, one save can
+  still be lost without a word. An instant is a few hundredths of a second in the sample, and longer
+  in a big club or on a slow device.
 - **What was copied, and what was told,** are remembered in this browser for the last thirty
   matches, so they're still known when Undo, Redo or a file brings a match back. They aren't in the
   club's file. Finishing a match always starts one with neither, even if it was finished before.
@@ -240,8 +241,8 @@ none says what the page draws, or what a message says.
 In site/src, rules/ has no vars or views. Start at `plan.stet`, `ride.stet` and `fuel.stet`, which
 have the main claims, and `planner/`, which only proposes. The claims about edits are in `club.stet`
 and `fan_form.stet`, and the longer proofs are in the `_proofs.stet` files. `arrangements.stet` says
-who has to be told, `cover.stet` what a cover shows, and `proposal.stet` when a replan is saved. `state.stet` keeps the club, `told.stet`
-what people were told, and views/ draws them.
+who has to be told, `cover.stet` what a cover shows, and `proposal.stet` when a replan is saved.
+`state.stet` keeps the club, `told.stet` what people were told, and views/ draws them.
 
 It uses Stet's look, data tables, zoomable frame, dragging, undo, dialogs, menus, tabs, toasts,
 tooltips, shortcuts, icons and file button. These parts were left:
