@@ -58,8 +58,8 @@ address_field = element("label", "Pickup address") + ".querySelector('input')"
 
 
 class Window:
-    def __init__(self, browser):
-        target = browser.send("Target.createTarget", url=os.environ["URL"], newWindow=True)
+    def __init__(self, browser, url):
+        target = browser.send("Target.createTarget", url=url, newWindow=True)
         attached = browser.send("Target.attachToTarget", flatten=True, **target)
         self.send = functools.partial(browser.send, session=attached["sessionId"])
 
@@ -84,11 +84,11 @@ class Window:
         return self.find(f"{address_field}.value")
 
 
-def check(browser):
-    first = Window(browser)
+def check(browser, url):
+    first = Window(browser, url)
     first.click('[aria-label="Priya cancels"]')
     first.click("[role=menuitem]", "Isn't coming at all")
-    second = Window(browser)
+    second = Window(browser, url)
     second.find(element(".scoreboard dd", "35/38") + ".innerText")
     assert second.open_toms_address() == "17 Tanner's Row"
     second.find(f"{address_field}.select(), true")
@@ -103,7 +103,7 @@ def check(browser):
     first.send("Emulation.setCPUThrottlingRate", rate=1)
     shown = first.text("body")
 
-    for window in [first, second, Window(browser)]:
+    for window in [first, second, Window(browser, url)]:
         found = (window.open_toms_address(), window.text(".scoreboard dd"))
         assert found == ("The Station", "35/38"), found
     assert "The club changed while Replan was searching" in shown, shown
@@ -111,14 +111,14 @@ def check(browser):
 
 def main():
     site = functools.partial(Site, directory=os.environ["SITE"])
-    server = http.server.ThreadingHTTPServer(("127.0.0.1", int(os.environ["PORT"])), site)
+    server = http.server.ThreadingHTTPServer(("127.0.0.1", 0), site)
     threading.Thread(target=server.serve_forever, daemon=True).start()
     with tempfile.TemporaryDirectory(ignore_cleanup_errors=True) as profile:
         browser = Chromium(profile)
         deadline = threading.Timer(180, browser.process.kill)
         deadline.start()
         try:
-            check(browser)
+            check(browser, f"http://127.0.0.1:{server.server_port}/")
         finally:
             browser.process.terminate()
             browser.process.wait()
