@@ -231,6 +231,7 @@ none says what the page draws, or what a message says.
   children.
 - **A car** has up to nine seats, and leaves the ground as soon as everyone in it is willing.
 - **Leaving times** move with full time.
+- **"Can't set off before"** lasts from match to match, and into a new season.
 - **"Not coming"** lasts for one match, for an adult or a child, and in a club that was saved by an
   earlier version too. So do one-way trips, and a car that's off offer.
 - **"Away until further notice"** works in the same way within a match, but lasts through finished
