@@ -1,5 +1,5 @@
-import test_tabs { css, open_tab }
-import ./page_helpers { open_club, open_small_club, totals, waiting }
+import test_tabs { css, open_tab, wait }
+import ./page_helpers { drop_out, open_club, open_small_club, to_tell, totals, waiting }
 import ./rules/club { Club }
 
 with test_tabs
@@ -8,6 +8,21 @@ test "a first visit shows the sample, already planned" {
   tab = open_tab("/")
   expect tab.texts(css("h1")) == ["Away at Northgate Rovers"]
   expect totals(tab)[0] == "40/40" and tab.count(css(".home")) == 34
+}
+
+test "the README's walk through the sample runs as it's shown" {
+  set_time_limit(120s)
+  tab = open_tab("/")
+  expect totals(tab) == ["40/40", "8", "1,677", "£183.48"]
+  tab.click("Everyone's been told")
+  drop_out(tab, "Priya")
+  expect totals(tab)[0] == "35/38" and waiting(tab) == ["Aisha with Zara", "Colin"]
+  tab.click("Cover")
+  wait(100ms)
+  expect tab.is_visible("Dev would now drive.")
+  tab.click("Accept")
+  expect totals(tab) == ["38/38", "8", "1,676", "£194.20"]
+  expect to_tell(tab) == ["Aisha", "Colin", "Dev", "Wendy"]
 }
 
 test "the totals count children, and each leg that's driven" {

@@ -237,3 +237,21 @@ test "the messages of the last thirty matches are kept" {
     expect tab.count(css(".car .badge")) == marks
   }
 }
+
+test "what was told for the last thirty matches is kept" {
+  set_time_limit(120s)
+  tab = open_club(planned_club([driver(1, "Ann", 100)]))
+  var files = List<Text>()
+  for _ in 0..31 {
+    files.push(tab.stored(:local, "club") else "")
+    tab.click("Everyone's been told")
+    finish_match(tab)
+    replan(tab)
+  }
+
+  for (at, shown) in [(0, nothing_recorded), (1, nobody_to_tell), (30, nobody_to_tell)] {
+    open_file(tab, files[at])
+    confirm_replacing(tab)
+    expect tab.is_visible(shown)
+  }
+}

@@ -72,6 +72,18 @@ test "when Priya cancels, Dev covers, and just four have to be told" {
     """
 }
 
+test "when Bill cancels, three more drive, and fourteen have to be told" {
+  set_time_limit(120s)
+  tab = open_told_sample()
+  drop_out(tab, "Bill")
+  open_cover(tab)
+  expect outcome(tab) == ["39/39 would be seated.", "Maureen, Dev and Yusuf would now drive."]
+  accept(tab)
+  expect totals(tab) == ["39/39", "10", "2,068", "£215.80"]
+  expect to_tell(tab).join(" ")
+    == "Alf Bea Dev Frank Hugh Maureen Mei Nadia Owen Pat Stu Tom Wendy Yusuf"
+}
+
 test "Undo takes back a cover, but not that Dev was told of it" {
   set_time_limit(120s)
   tab = open_told_sample()

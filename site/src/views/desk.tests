@@ -58,6 +58,18 @@ test "a pinned car survives a replan that would otherwise change its driver" {
   expect drivers(tab) == ["Bo's car"] and tab.is_visible("Bo will now drive. Ann needn't drive.")
 }
 
+test "after a small edit Cars suggests a replan, until one has found nothing better" {
+  set_time_limit(120s)
+  tab = open_tab("/")
+  tab.press_in("Tom's home", "left")
+  expect tab.texts(css(".standing"))
+    == ["Everyone still has a seat. Things have changed, so a replan may do better."]
+  replan(tab)
+  expect tab.is_visible("No better plan was found, so nothing has changed.")
+  expect tab.texts(css(".standing"))
+    == ["Everyone has a seat. Pin the cars that are settled, and copy their messages."]
+}
+
 test "a message that's out of date is marked, until Undo makes it true again" {
   tab = open_small_club()
   expect tab.is_disabled("Undo")
@@ -158,6 +170,20 @@ test "Tom's new address outlasts a replan in another window, which says so and c
     tab.press_in("Tom's home", "enter")
     expect tab.value("Pickup address") == "The Station" and totals(tab)[0] == "38/38"
   }
+}
+
+test "a pin that's set in the same window during a replan stays, and Replan changes nothing" {
+  set_time_limit(120s)
+  tab = open_tab("/")
+  drop_out(tab, "Priya")
+  tab.click("Replan")
+  wait(40ms)
+  tab.click("Pin Bill's car")
+  wait(100ms)
+  expect tab.texts(css(".pinned h2")) == ["Bill's car"] and totals(tab)[0] == "35/38"
+  expect tab.is_visible(
+    "The club changed while Replan was searching, so Replan has changed nothing. Press it again."
+  )
 }
 
 test "a dialog that's asked for during a replan opens on the new plan, and can be saved" {

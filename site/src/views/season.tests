@@ -8,6 +8,8 @@ with test_tabs
 
 fn cells(tab: BrowserTab) -> List<Text> { tab.texts(css("tbody td")) }
 
+fn row(tab: BrowserTab, name: Str) -> List<Text> { tab.texts(in_row(name, css("td"))) }
+
 fn count_drives(tab: BrowserTab) {
   tab.click("Season")
   tab.click("Finish this match")
@@ -28,6 +30,37 @@ test "finishing a match counts one drive for each driver, once" {
   tab.click("Start a new season")
   tab.click("Reset the drives")
   expect tab.texts(css(".count")) == ["0", "0", "0"] and tab.count(css(".list li")) == 0
+}
+
+test "a driver who takes nobody gets no drive for it" {
+  set_time_limit(120s)
+  tab = open_tab("/")
+  tab.click("Move Dev's seat out")
+  tab.click("Have them drive")
+  expect totals(tab) == ["40/40", "9", "1,871", "£202.85"]
+  tab.click("Season")
+  expect row(tab, "Dev") == ["Dev", "1", "Driving, with no passengers"]
+  count_drives(tab)
+  expect row(tab, "Dev")[1] == "1" and row(tab, "Wendy")[1] == "3"
+  expect tab.is_visible("Driven by Bill, Carol, Gita, Gordon, Owen, Priya, Stu and Wendy")
+}
+
+fn rorys_times(tab: BrowserTab) -> List<Text> {
+  tab.press_in("Rory's home", "enter")
+  fields: List<Str> = ["Can't set off before", "Earliest", "Latest"]
+  times = fields.map(field => tab.value(field))
+  tab.click("Cancel")
+  times
+}
+
+test "a supporter's own times last into the next match, and the next season" {
+  set_time_limit(120s)
+  tab = open_tab("/")
+  count_drives(tab)
+  expect rorys_times(tab) == ["12:30", "17:45", "18:30"]
+  tab.click("Start a new season")
+  tab.click("Reset the drives")
+  expect rorys_times(tab) == ["12:30", "17:45", "18:30"]
 }
 
 test "two neighbors take turns" {
@@ -81,7 +114,7 @@ test "someone who misses one match has a seat for the next" {
   replan(tab)
   expect totals(tab)[0] == "39/39" and absentees(tab) == ["Not coming: Stu"]
   count_drives(tab)
-  expect tab.texts(in_row("Stu", css("td"))) == ["Stu", "1", "Resting"]
+  expect row(tab, "Stu") == ["Stu", "1", "Resting"]
   tab.click("Supporters")
   tab.type("Find a supporter", "Stu")
   wait(1s)
