@@ -2,8 +2,9 @@
 // by match.
 import json { Json }
 import storage
-import ./rules/arrangements { Call, Told }
+import ./rules/arrangements { Told }
 import ./rules/club { MatchId }
+import ./rules/telling { Call, calls_for }
 import ./sent
 import ./state
 
@@ -14,7 +15,9 @@ Records is Json
 live records = storage.slot("told", Records {})
 
 pub live record: Told? = @records.value.by_match.get(state.club.match_id)
-pub live calls: List<Call> = @record?.calls(state.plan, state.club.fans) else []
+
+pub live calls: List<Call> =
+  @record.map(told => calls_for(told, state.plan, state.club.fans)) else []
 
 pub fn set_record(told: Told) {
   match_id = state.club.match_id

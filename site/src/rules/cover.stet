@@ -1,9 +1,10 @@
 // A change that would seat more people, for the organizer to see before she accepts it.
 import ./advice
-import ./arrangements { Call, Told }
+import ./arrangements { Told }
 import ./club as clubs { Club }
 import ./fan { Fan }
 import ./summary { Summary }
+import ./telling { Call, calls_for }
 
 // `known` is what people are taken to know.
 pub type Cover {
@@ -60,6 +61,6 @@ pub fn Cover.preview(self) -> Preview {
       fan,
       reason: advice.why_waiting(bound, plan, fan),
     }),
-    calls: @known.calls(plan, @after.fans),
+    calls: calls_for(@known, plan, @after.fans),
   }
 }

@@ -1,5 +1,5 @@
-// Who has to be told, worked out from two clubs by the ticket's words. It uses none of the code in
-// arrangements.stet.
+// Who has to be told, worked out from two plans by the README's rules for To tell. It uses none of
+// the code in arrangements.stet or telling.stet.
 import ./fan { Fan, FanId, Leg }
 import ./plan { Plan }
 

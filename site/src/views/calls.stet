@@ -1,8 +1,8 @@
 // People to ring, each with what they were told and what's so now.
-import ../rules/arrangements { Call, is_another_trip }
 import ../rules/clock
 import ../rules/fan { Leg }
 import ../rules/news
+import ../rules/telling { Call, is_another_trip }
 
 pub view CallList(calls: [Call], buttons: view(Call)) {
   <ul class="calls">

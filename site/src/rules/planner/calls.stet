@@ -1,8 +1,9 @@
 // Finds who would have to be told of a draft. That depends on the times, and so on each trip's real
 // route, which it remembers.
-import ../arrangements { Arrangements, Seat, Told, is_news, leaves_too_soon, new_pickups }
+import ../arrangements { Arrangements, Seat, Told }
 import ../fan { Leg }
 import ../route
+import ../telling { is_news, leaves_too_soon, new_pickups }
 import ./draft { Draft }
 import ./puzzle { Puzzle }
 

@@ -12,8 +12,12 @@ const bo = with_children(walker(2, "Bo", 400), ["Kit", "Lou"])
 const cy = walker(3, "Cy", 600)
 const one_car = planned_club([ann, bo, cy])
 
+fn calls_between(before: Club, after: Club) -> List<Call> {
+  calls_for(Told.all_of(before.plan(), before.fans), after.plan(), after.fans)
+}
+
 fn calls(before: Club, after: Club) -> List<Text> {
-  Told.all_of(before.plan(), before.fans).calls(after.plan(), after.fans).map(call => call.fan.name)
+  calls_between(before, after).map(call => call.fan.name)
 }
 
 fn calls_after_saving(fans: [Fan]) -> List<Text> {
@@ -63,7 +67,7 @@ test "a passenger's new address is news to their driver alone, and a driver's to
 test "a driver hears of a new address even if they now take that passenger the other way" {
   before = planned_club([ann, Fan { ..cy, travel: :out_only, address: "The Green" }])
   after = planned_club([ann, Fan { ..cy, travel: :home_only, address: "The Cross" }])
-  expect Told.all_of(before.plan(), before.fans).calls(after.plan(), after.fans)[0].new_addresses()
+  expect calls_between(before, after)[0].new_addresses()
     == [NewAddress { id: cy.id, name: "Cy", was: "The Green", now: "The Cross" }]
 }
 
