@@ -38,8 +38,12 @@ pub fn Seat.of(ride: Ride, stop: Int) -> Seat {
     every at in 1..ride.fans.size { result.pickup(ride.fans[at].id) == ride.times[at] }
   }
 
-  minutes = if ride.leg == :out { ride.times } else { ride.times.map(_ => ride.at_ground) }
-  Seat.on_route(ride.leg, ride.fans, minutes, stop)
+  Seat.on_route(ride.leg, ride.fans, seat_minutes(ride), stop)
+}
+
+// The `minute` of each one's seat on this ride.
+pub fn seat_minutes(ride: Ride) -> List<Int> {
+  if ride.leg == :out { ride.times } else { ride.times.map(_ => ride.at_ground) }
 }
 
 // `minutes` has the `minute` of each one's seat.

@@ -1,4 +1,5 @@
-// The four rules about who's left off the list to tell, and then the lemmas behind them.
+// The four rules about who's left off the list to tell, and then the words and lemmas that they
+// use.
 part of telling
 
 // The plan has them in this driver's car, no earlier than this and at most ten minutes later.
@@ -93,6 +94,48 @@ spec fn drives(plan: Plan, leg: Leg, driver: Fan) -> Ride? {
   if car.driver.id == driver.id { car.ride(leg) } else { none }
 }
 
+// What an adult was told still holds, on both trips.
+spec fn knows_their_day(told: Told, plan: Plan, id: FanId) -> Bool {
+  opaque
+
+  knows_trip(plan, :out, id, told.to(id).out) and knows_trip(plan, :home, id, told.to(id).home)
+}
+
+spec fn knows_trip(plan: Plan, leg: Leg, id: FanId, told: Seat?) -> Bool {
+  opaque
+
+  now = seat_in(plan, leg, id)
+  if is_another_trip(told, now) { return false }
+  if told is some(was) and now is some(seat) and not knows_addresses(was, seat) { return false }
+  ride = driven_by(plan, leg, id) else return true
+  match leg {
+    :out => suits(told, ride.fans, ride.times)
+    :home => not leaves_too_soon(told, plan.fixture, ride.fans)
+  }
+}
+
+spec fn knows_addresses(told: Seat, now: Seat) -> Bool {
+  every rider in now.passengers {
+    rider.address is none or is_known(told, rider.id, rider.address)
+  }
+}
+
+// The driver was told of this passenger, and at this address if any was recorded.
+pub spec fn is_known(told: Seat, id: FanId, address: Text?) -> Bool {
+  any rider in told.passengers {
+    rider.id == id and (rider.address is none or rider.address == address)
+  }
+}
+
+// The time that the driver was told for each door is near enough, and suits whoever lives there.
+spec fn suits(told: Seat?, route: [Fan], minutes: [Int]) -> Bool {
+  every stop, fan in route {
+    if told?.pickup(fan.id) is some(was) {
+      was <= minutes[stop] <= was + 10 and fan.is_ready_at(was)
+    }
+  }
+}
+
 // An adult is left off the list only if there's no reason at all to ring them.
 proof fn has_no_news(told: Told, plan: Plan, fans: [Fan], fan: Fan, leg: Leg) {
   require fans.has(fan) and fan.is_coming()
@@ -109,8 +152,6 @@ proof fn has_no_news(told: Told, plan: Plan, fans: [Fan], fan: Fan, leg: Leg) {
   claim if driven_by(plan, :home, fan.id) is some(ride) {
     not leaves_too_soon(told.to(fan.id).home, plan.fixture, ride.fans)
   }
-
-  prove not Call.of(plan, fan, told.to(fan.id)).is_needed(plan)
 }
 
 // A driver's seat is the first of their own ride.

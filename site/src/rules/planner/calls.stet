@@ -1,16 +1,16 @@
 // Finds who would have to be told of a draft. That depends on the times, and so on each trip's real
 // route, which it remembers.
-import ../arrangements { Arrangements, Seat, Told }
+import ../arrangements { Arrangements, Told }
 import ../fan { Leg }
 import ../route
-import ../telling { is_news, leaves_too_soon, new_pickups }
+import ../telling { Aboard, must_tell }
 import ./draft { Draft }
 import ./puzzle { Puzzle }
 
 // Finding the real route of a fuller car takes milliseconds, which is too long to do every round.
 const most_stops_to_reorder = 6
 
-data Trip { stops: List<Int>, with_news: List<Int> }
+data Trip { stops: List<Int>, to_tell: List<Int> }
 
 pub type CallFinder {
   told: List<Arrangements>,
@@ -41,10 +41,13 @@ pub fn CallFinder.listed(
   for leg in Leg.all {
     for party in 0..@told.size {
       driver = draft.driver(leg, party)
-      if driver is none and @told[party].seat(leg) is not none { is_listed[party] = true }
+      if driver is none and must_tell(puzzle.fixture, @told[party].seat(leg), none) {
+        is_listed[party] = true
+      }
+
       if driver != party { continue }
       trip = @trip(puzzle, leg, draft.stops(leg, party), may_guess)
-      for aboard in trip.with_news { is_listed[aboard] = true }
+      for aboard in trip.to_tell { is_listed[aboard] = true }
       draft.reorder(leg, trip.stops)
     }
   }
@@ -81,18 +84,11 @@ fn CallFinder.in_order(self, puzzle: Puzzle, leg: Leg, stops: [Int]) -> Trip {
   wait = fans.map(fan => fan.leaving.earliest).max() else panic("a car has a driver")
   minutes = route.minutes_from_ground(fixture, fans)
     .map(drive => if leg == :out { fixture.arrival() - drive } else { fixture.full_time() + wait })
-  var with_news = List<Int>()
+  var to_tell = List<Int>()
   for stop, party in stops {
-    told = @told[party].seat(leg)
-    has_new_round = stop == 0 and match leg {
-      :out => not new_pickups(told, fans, minutes).is_empty()
-      :home => leaves_too_soon(told, fixture, fans)
-    }
-
-    if has_new_round or is_news(told, Seat.on_route(leg, fans, minutes, stop)) {
-      with_news.push(party)
-    }
+    now = Aboard { leg, route: fans, minutes, stop }
+    if must_tell(fixture, @told[party].seat(leg), now) { to_tell.push(party) }
   }
 
-  Trip { stops, with_news }
+  Trip { stops, to_tell }
 }
