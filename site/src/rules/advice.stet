@@ -54,7 +54,7 @@ fn why_nobody_could(club: Club, leg: Leg, fan: Fan) -> Text? {
 fn why_nobody_does(club: Club, plan: Plan, leg: Leg, fan: Fan) -> Text? {
   with_room = plan.cars.filter(car => misfit_in(car, leg, fan) is none)
   is_open_to_them = with_room.any(car => {
-    not club.note(car.driver.id).is_pinned or club.held_for(plan, car.driver.id, leg).has(fan)
+    not club.note(car.driver.id).is_pinned or club.kept_for(plan, car.driver.id, leg).has(fan)
   })
 
   resting = club.fans.filter(it => {

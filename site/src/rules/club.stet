@@ -175,7 +175,7 @@ pub fn Club.replan(edit self) {
   claim @fans == old @fans and @fixture == old @fixture
   claim every car in (old self).plan().cars {
     if (old self).is_pinned(car.driver.id) {
-      @is_pinned(car.driver.id) and pins.is_kept(car, @plan().cars, old @bookings)
+      @is_pinned(car.driver.id) and pins.is_honored(car, @plan().cars, old @bookings)
     }
   }
 
@@ -187,7 +187,7 @@ pub fn Club.replan(edit self) {
 fn Club.check_pins(self, before: Club) {
   claim every car in before.plan().cars {
     if before.is_pinned(car.driver.id) {
-      @is_pinned(car.driver.id) and pins.is_kept(car, @plan().cars, before.bookings)
+      @is_pinned(car.driver.id) and pins.is_honored(car, @plan().cars, before.bookings)
     }
   }
 
@@ -228,7 +228,7 @@ pub fn Club.cover(edit self, told: Told, changes_pinned_cars: Bool) {
     @is_pinned(car.driver.id) == (old self).is_pinned(car.driver.id)
       and (changes_pinned_cars
         or not @is_pinned(car.driver.id)
-        or pins.is_kept(car, @plan().cars, old @bookings))
+        or pins.is_honored(car, @plan().cars, old @bookings))
   }
 
   before = copy self
@@ -284,7 +284,7 @@ pub fn Club.unseat(edit self, id: FanId) {
 }
 
 // The fans who have no seat, but whose place on this leg is being kept for them.
-pub fn Club.held_for(self, plan: Plan, driver: FanId, leg: Leg) -> List<Fan> {
+pub fn Club.kept_for(self, plan: Plan, driver: FanId, leg: Leg) -> List<Fan> {
   @bookings
     .filter(booking => booking.driver(leg) == driver and not plan.is_seated(booking.fan))
     .filter_map(booking => @fan(booking.fan))
@@ -347,26 +347,26 @@ fn Club.tidy(edit self) {
   }
 
   seated = @bookings.filter(booking => plan.is_seated(booking.fan))
-  @bookings = seated.map(booking => plan.booking_of(booking.fan)) + @held_bookings(plan)
+  @bookings = seated.map(booking => plan.booking_of(booking.fan)) + @kept_bookings(plan)
 }
 
 // Someone who loses the ride on one leg is taken off both. But a pinned car keeps their place on
 // the other leg, so that a replan can put them back in it.
-fn Club.held_bookings(self, plan: Plan) -> List<Booking> {
+fn Club.kept_bookings(self, plan: Plan) -> List<Booking> {
   var pinned = plan.cars.filter(car => @is_pinned(car.driver.id))
-  var held = List<Booking>()
+  var kept = List<Booking>()
   for booking in @bookings.filter(it => not plan.is_seated(it.fan)) {
     fan = @fan(booking.fan) else continue
-    out = hold(edit pinned, fan, :out, booking.out)
-    home = hold(edit pinned, fan, :home, booking.home)
-    if out is not none or home is not none { held.push(Booking { fan: fan.id, out, home }) }
+    out = keep_place(edit pinned, fan, :out, booking.out)
+    home = keep_place(edit pinned, fan, :home, booking.home)
+    if out is not none or home is not none { kept.push(Booking { fan: fan.id, out, home }) }
   }
 
-  held
+  kept
 }
 
 // Puts a fan in their driver's car if there's room, so that it isn't kept for anyone else too.
-fn hold(edit cars: List<Carpool>, fan: Fan, leg: Leg, driver: FanId?) -> FanId? {
+fn keep_place(edit cars: List<Carpool>, fan: Fan, leg: Leg, driver: FanId?) -> FanId? {
   if not fan.wants(leg) { return none }
   at = try cars.find_where(car => car.driver.id == driver)
   cars[at] = cars[at].with_fan(leg, fan) catch _ { return none }

@@ -30,7 +30,7 @@ test "a pinned car keeps the place of someone who has lost their other ride" {
   club.set_pinned(ann.id, true)
   club.remove_fan(ed.id)
   club.replan()
-  expect cars(club) == ["Ann / Ann"] and club.held_for(club.plan(), ann.id, :out) == [di]
+  expect cars(club) == ["Ann / Ann"] and club.kept_for(club.plan(), ann.id, :out) == [di]
   club.save_fan(flo)
   club.replan()
   expect cars(club) == [" / Flo Di", "Ann Di / Ann"]
@@ -41,7 +41,7 @@ test "unpinning a car gives up the places that it was keeping" {
   club.set_pinned(ann.id, true)
   club.remove_fan(ed.id)
   club.set_pinned(ann.id, false)
-  expect club.held_for(club.plan(), ann.id, :out).is_empty()
+  expect club.kept_for(club.plan(), ann.id, :out).is_empty()
 }
 
 test "a pinned car doesn't keep one seat for two people" {
@@ -51,7 +51,7 @@ test "a pinned car doesn't keep one seat for two people" {
   club.remove_fan(ed.id)
   club.save_fan(bo)
   club.reseat(Booking { fan: bo.id, out: ann.id, home: ann.id })
-  expect club.held_for(club.plan(), ann.id, :out) == [di]
+  expect club.kept_for(club.plan(), ann.id, :out) == [di]
 
   // Jo is free to go with someone else.
   club.save_fan(leaving_within(driver(8, "Gus", 100), 120, 180))
@@ -118,9 +118,9 @@ fn expect_pins_to_hold(edit club: Club) {
     now = club.plan().cars.filter(it => it.driver == car.driver)
     expect now.size == 1 and club.note(car.driver.id).is_pinned
     for leg in Leg.all {
-      held = before.held_for(before.plan(), car.driver.id, leg)
+      kept = before.kept_for(before.plan(), car.driver.id, leg)
       expect car.aboard(leg).all(fan => now[0].aboard(leg).has(fan))
-      expect now[0].aboard(leg).all(fan => car.aboard(leg).has(fan) or held.has(fan))
+      expect now[0].aboard(leg).all(fan => car.aboard(leg).has(fan) or kept.has(fan))
     }
   }
 }

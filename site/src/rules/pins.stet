@@ -4,13 +4,13 @@ import ./fan { Leg }
 import ./plan { Booking }
 
 // The car still goes. It has lost nobody, and has gained only those who were booked in it already.
-pub spec fn is_kept(car: Carpool, cars: [Carpool], bookings: [Booking]) -> Bool {
+pub spec fn is_honored(car: Carpool, cars: [Carpool], bookings: [Booking]) -> Bool {
   any now in cars {
-    now.driver == car.driver and every leg: Leg { is_kept_on(leg, car, now, bookings) }
+    now.driver == car.driver and every leg: Leg { is_honored_on(leg, car, now, bookings) }
   }
 }
 
-spec fn is_kept_on(leg: Leg, car: Carpool, now: Carpool, bookings: [Booking]) -> Bool {
+spec fn is_honored_on(leg: Leg, car: Carpool, now: Carpool, bookings: [Booking]) -> Bool {
   (every fan in car.aboard(leg) { now.aboard(leg).has(fan) }) and every fan in now.aboard(leg) {
     car.aboard(leg).has(fan) or any booking in bookings {
       booking.fan == fan.id and booking.driver(leg) == car.driver.id
@@ -19,7 +19,7 @@ spec fn is_kept_on(leg: Leg, car: Carpool, now: Carpool, bookings: [Booking]) ->
 }
 
 pub fn check(car: Carpool, cars: [Carpool], bookings: [Booking]) -> Bool {
-  claim result == is_kept(car, cars, bookings)
+  claim result == is_honored(car, cars, bookings)
 
   cars.any(
     now => now.driver == car.driver
@@ -29,7 +29,7 @@ pub fn check(car: Carpool, cars: [Carpool], bookings: [Booking]) -> Bool {
 }
 
 fn check_leg(leg: Leg, car: Carpool, now: Carpool, bookings: [Booking]) -> Bool {
-  claim result == is_kept_on(leg, car, now, bookings)
+  claim result == is_honored_on(leg, car, now, bookings)
 
   newcomers = now.aboard(leg).filter(fan => not car.aboard(leg).has(fan))
   car.aboard(leg).all(fan => now.aboard(leg).has(fan))

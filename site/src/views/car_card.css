@@ -123,7 +123,7 @@ textarea { width: 100%; max-height: 60vh; font-size: 0.875rem }
 
 .pinned { outline: 2px solid var(--car); outline-offset: -1px }
 .pin[aria-pressed="true"] { background: var(--car); color: white }
-.held { margin: 0.3rem 0 0; font-size: 0.78rem; font-style: italic }
+.kept { margin: 0.3rem 0 0; font-size: 0.78rem; font-style: italic }
 
 .passenger {
   display: inline;

@@ -100,8 +100,8 @@ view Timetable(ride: Ride) {
       <GroundRow minute={ride.at_ground} label="Reach the ground"/>
     }
   </ol>
-  for fan in state.club.held_for(state.plan, ride.driver().id, ride.leg) {
-    <p class="held">"Keeping a place for {words.party(fan)}"</p>
+  for fan in state.club.kept_for(state.plan, ride.driver().id, ride.leg) {
+    <p class="kept">"Keeping a place for {words.party(fan)}"</p>
   }
 }
 

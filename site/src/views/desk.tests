@@ -40,9 +40,9 @@ test "a pinned car keeps the place of someone who has lost their ride home" {
   tab.click("Pin Ann's car")
   tab.click("Bo cancels")
   tab.click("Isn't coming at all")
-  expect tab.texts(in_car("Ann", "[data-leg=out] .held")) == ["Keeping a place for Di"]
+  expect tab.texts(in_car("Ann", "[data-leg=out] .kept")) == ["Keeping a place for Di"]
   tab.click("Pin Ann's car")
-  expect tab.count(css(".held")) == 0
+  expect tab.count(css(".kept")) == 0
 }
 
 test "a pinned car survives a replan that would otherwise change its driver" {

@@ -11,7 +11,7 @@ fn passengers(tab: BrowserTab, name: Str, leg: Str) -> List<Text> {
   tab.texts(in_car(name, "[data-leg={leg}] .passenger")).sorted()
 }
 
-fn kept(tab: BrowserTab) -> List<Text> { tab.texts(css(".car .held")) }
+fn kept(tab: BrowserTab) -> List<Text> { tab.texts(css(".car .kept")) }
 
 fn open_pinned_sample() -> BrowserTab {
   tab = open_tab("/")
@@ -23,8 +23,8 @@ test "with the whole sample pinned, two whose places were being kept drive in pl
   set_time_limit(120s)
   tab = open_pinned_sample()
   drop_out(tab, "Stu")
-  expect tab.texts(in_car("Priya", ".held")) == ["Keeping a place for Colin"]
-  expect tab.texts(in_car("Wendy", ".held")) == ["Keeping a place for Yusuf"]
+  expect tab.texts(in_car("Priya", ".kept")) == ["Keeping a place for Colin"]
+  expect tab.texts(in_car("Wendy", ".kept")) == ["Keeping a place for Yusuf"]
   replan(tab)
   expect totals(tab)[..2] == ["39/39", "9"] and kept(tab).is_empty()
   expect passengers(tab, "Colin", "out").is_empty()
@@ -49,7 +49,7 @@ test "someone who's riding in a pinned car isn't asked to drive, and whoever wai
   expect waiting(tab) == [
     "Aisha with Zara No ride home: Maureen could drive them, but has a place in Owen's pinned car.",
   ]
-  expect tab.texts(in_car("Gordon", "[data-leg=out] .held"))
+  expect tab.texts(in_car("Gordon", "[data-leg=out] .kept"))
     == ["Keeping a place for Aisha with Zara"]
   expect passengers(tab, "Owen", "out").has("Maureen")
 }

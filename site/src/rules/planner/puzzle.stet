@@ -16,7 +16,7 @@ pub data Party {
   extra_drives: Int,
   is_pinned_driver: Bool,
   is_seated: Bool,
-  // For each leg, the driver that they go with now, or whose pinned car is holding their seat.
+  // For each leg, the driver that they go with now, or whose pinned car is keeping their place.
   booked: List<Int?>,
   // For each leg, the drivers who could take them if they took nobody else.
   carriers: List<List<Int>>,

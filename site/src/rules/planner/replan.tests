@@ -19,7 +19,7 @@ pub fn pins_of(club: Club) -> List<Pin> {
   var pins = List<Pin>()
   for car in plan.cars.filter(it => club.note(it.driver.id).is_pinned) {
     for leg in Leg.all {
-      for fan in car.aboard(leg) + club.held_for(plan, car.driver.id, leg) {
+      for fan in car.aboard(leg) + club.kept_for(plan, car.driver.id, leg) {
         pins.push(Pin { fan: fan.id, leg, driver: car.driver.id, is_taken: plan.is_seated(fan.id) })
       }
     }
@@ -181,7 +181,7 @@ test "whatever is done to a pinned car, all the places that it keeps can be take
     for edited in club.plan().cars.flat_map(car => tightened(club, car)) {
       plan = edited.plan()
       for ride in plan.cars.flat_map(car => Leg.all.filter_map(leg => car.ride(leg))) {
-        kept = edited.held_for(plan, ride.driver().id, ride.leg)
+        kept = edited.kept_for(plan, ride.driver().id, ride.leg)
         expect Ride.of(edited.fixture, ride.leg, ride.fans + kept) succeeds
         if kept.size > 1 { trips_keeping_several += 1 }
       }
