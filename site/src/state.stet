@@ -79,7 +79,7 @@ pub action replan() {
 
   // The search holds up the page for a moment, so let the button show that it's busy first.
   await sleep(30ms)
-  proposal = Proposal(@club)
+  proposal = Proposal.of_replan(@club)
   await catch_up()
   if @club != proposal.before {
     toasts.show(

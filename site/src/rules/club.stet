@@ -4,6 +4,7 @@
 import json { Json }
 import ./arrangements { Told }
 import ./carpool { Carpool }
+import ./cover_check
 import ./fan { Child, Fan, FanId, Leg, max_drives }
 import ./fixture { Fixture }
 import ./money { Currency, Rounding }
@@ -64,15 +65,6 @@ pub spec fn have_same_children(before: Club, after: Club) -> Bool {
     fan.id == before.fans[at].id
       and (fan.children == had
         or (after.match_id != before.match_id and fan.children == all_coming(had)))
-  }
-}
-
-// Everyone who was driving still is, and everyone who had a seat still has one.
-pub spec fn takes_nothing_away(before: Plan, after: Plan) -> Bool {
-  every car in before.cars {
-    (any now in after.cars { now.driver.id == car.driver.id }) and every leg: Leg {
-      every fan in car.aboard(leg) { after.is_seated(fan.id) }
-    }
   }
 }
 
@@ -180,7 +172,10 @@ pub fn Club.replan(edit self) {
   }
 
   before = copy self
-  @take_proposal()
+
+  // A file that was edited by hand may have bookings that the plan doesn't bear out.
+  @tidy()
+  @adopt(planner.propose(@fixture, @fans, @bookings, @pinned_drivers()))
   @check_pins(before)
 }
 
@@ -200,14 +195,6 @@ fn Club.check_pins(self, before: Club) {
   }
 }
 
-fn Club.take_proposal(edit self) {
-  claim @fans == old @fans and @fixture == old @fixture
-
-  // A file that was edited by hand may have bookings that the plan doesn't bear out.
-  @tidy()
-  @adopt(planner.propose(@fixture, @fans, @bookings, @pinned_drivers()))
-}
-
 fn Club.pinned_drivers(self) -> List<FanId> {
   @notes.map(note => note.driver).filter(driver => @is_pinned(driver))
 }
@@ -223,7 +210,7 @@ fn Club.adopt(edit self, proposed: [Booking]) {
 // Seats more people with the fewest to tell, if it can. Its answer is checked, as a replan's is.
 pub fn Club.cover(edit self, told: Told, changes_pinned_cars: Bool) {
   claim @fans == old @fans and @fixture == old @fixture
-  claim takes_nothing_away((old self).plan(), @plan())
+  claim cover_check.takes_nothing_away((old self).plan(), @plan())
   claim every car in (old self).plan().cars {
     @is_pinned(car.driver.id) == (old self).is_pinned(car.driver.id)
       and (changes_pinned_cars
@@ -236,16 +223,22 @@ pub fn Club.cover(edit self, told: Told, changes_pinned_cars: Bool) {
   bound = if changes_pinned_cars { @without_pins() } else { copy self }
   @adopt(cover_search.propose(@fixture, @fans, bound.bookings, bound.pinned_drivers(), told))
   if not changes_pinned_cars { @check_pins(before) }
-  plan = @plan()
-  for car in before.plan().cars {
-    id = car.driver.id
-    if not plan.cars.any(it => it.driver.id == id) or @is_pinned(id) != before.is_pinned(id) {
-      panic("a cover stood down a driver, or changed a pin")
-    }
+  @check_cover(before)
+}
 
-    if not (car.aboard(:out) + car.aboard(:home)).all(fan => plan.is_seated(fan.id)) {
-      panic("a cover took a seat away")
-    }
+fn Club.check_cover(self, before: Club) {
+  claim cover_check.takes_nothing_away(before.plan(), @plan())
+  claim every car in before.plan().cars {
+    @is_pinned(car.driver.id) == before.is_pinned(car.driver.id)
+  }
+
+  earlier = before.plan()
+  if not cover_check.check(earlier, @plan()) {
+    panic("a cover took a seat away, or stood down a driver")
+  }
+
+  if earlier.cars.any(car => @is_pinned(car.driver.id) != before.is_pinned(car.driver.id)) {
+    panic("a cover changed a pin")
   }
 }
 

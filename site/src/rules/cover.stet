@@ -1,39 +1,33 @@
 // A change that would seat more people, for the organizer to see before she accepts it.
 import ./advice
 import ./arrangements { Told }
-import ./club as clubs { Club }
+import ./club { Club }
+import ./cover_check
 import ./fan { Fan }
+import ./proposal { Proposal }
 import ./summary { Summary }
 import ./telling { Call, calls_for }
 
 // `known` is what people are taken to know.
 pub type Cover {
-  pub readonly before: Club,
-  pub readonly after: Club,
+  pub readonly proposal: Proposal,
   pub readonly known: Told,
   changes_pinned_cars: Bool,
 }
-  claim @after.fans == @before.fans and @after.fixture == @before.fixture
-  claim @after == @before or clubs.takes_nothing_away(@before.plan(), @after.plan())
+  claim @proposal.after == @proposal.before
+    or cover_check.takes_nothing_away(@proposal.before.plan(), @proposal.after.plan())
 
 pub fn Cover.new(club: Club, record: Told?, changes_pinned_cars: Bool) -> Cover {
   known = record else Told.all_of(club.plan(), club.fans)
   var covered = copy club
   covered.cover(known, changes_pinned_cars)
   after = if people_seated(covered) > people_seated(club) { covered } else { copy club }
-  Cover { before: club, after, known, changes_pinned_cars }
+  Cover { proposal: Proposal(club, after), known, changes_pinned_cars }
 }
 
 fn people_seated(club: Club) -> Int { Summary.of(club, club.plan()).people_seated }
 
-pub fn Cover.is_a_change(self) -> Bool { @after != @before }
-
-// A cover is only good for the club that it was found for.
-pub fn Cover.apply_to(self, edit club: Club) {
-  claim club == if old club == @before { @after } else { old club }
-
-  if club == @before { club = @after }
-}
+pub fn Cover.is_a_change(self) -> Bool { @proposal.after != @proposal.before }
 
 pub data Waiting { fan: Fan, reason: Text }
 
@@ -47,12 +41,13 @@ pub data Preview {
 }
 
 pub fn Cover.preview(self) -> Preview {
-  (earlier, plan) = (@before.plan(), @after.plan())
-  totals = Summary.of(@after, plan)
+  after = @proposal.after
+  (earlier, plan) = (@proposal.before.plan(), after.plan())
+  totals = Summary.of(after, plan)
   called_up = plan.cars.filter(car => not earlier.cars.any(it => it.driver.id == car.driver.id))
 
   // A pin that didn't bind the search isn't the reason for anything.
-  bound = if @changes_pinned_cars { @after.without_pins() } else { copy @after }
+  bound = if @changes_pinned_cars { after.without_pins() } else { copy after }
   Preview {
     people_seated: totals.people_seated,
     people_coming: totals.people_coming,
@@ -61,6 +56,6 @@ pub fn Cover.preview(self) -> Preview {
       fan,
       reason: advice.why_waiting(bound, plan, fan),
     }),
-    calls: calls_for(@known, plan, @after.fans),
+    calls: calls_for(@known, plan, after.fans),
   }
 }

@@ -28,7 +28,7 @@ fn score(club: Club, told: Plan, plan: Plan) -> (Int, Int, Int, Int) {
 // Returns whether there was a change to offer.
 fn expect_the_best_cover(told: Club, club: Club, changes_pinned_cars: Bool) -> Bool {
   cover = Cover(club, Told.all_of(told.plan(), told.fans), changes_pinned_cars)
-  (known, before, after) = (told.plan(), club.plan(), cover.after.plan())
+  (known, before, after) = (told.plan(), club.plan(), cover.proposal.after.plan())
   var bound = copy club
   if changes_pinned_cars {
     for car in before.cars { bound.set_pinned(car.driver.id, false) }
@@ -49,8 +49,10 @@ fn expect_the_best_cover(told: Club, club: Club, changes_pinned_cars: Bool) -> B
   // An earlier drive is priced at 40 km, so on this wide map a much shorter route can outweigh one.
   expect found.3 <= best.3 + 1
   expect cover.preview().calls.map(call => call.fan.name) == expected_calls(known, after, club.fans)
-  expect club.fans.all(fan => cover.after.note(fan.id).is_pinned == club.note(fan.id).is_pinned)
-  if not changes_pinned_cars { expect_places_to_last(club, cover.after) }
+  expect club.fans.all(
+    fan => cover.proposal.after.note(fan.id).is_pinned == club.note(fan.id).is_pinned
+  )
+  if not changes_pinned_cars { expect_places_to_last(club, cover.proposal.after) }
   true
 }
 
@@ -107,7 +109,8 @@ test "nobody loses their seat to a bigger family, or their drive to a bigger car
   club.save_fan(with_children(walker(3, "Cy", 500), ["Kit"]))
   expect not expect_the_best_cover(told, club, false)
   club.save_fan(driver(4, "Di", 500, seats: 5))
-  expect seating(Cover(club, none, false).after.plan()) == ["Ann Bo / Ann Bo", "Di Cy / Di Cy"]
+  expect seating(Cover(club, none, false).proposal.after.plan())
+    == ["Ann Bo / Ann Bo", "Di Cy / Di Cy"]
 }
 
 test "a pin that was lifted for the search isn't blamed for anyone's wait" {

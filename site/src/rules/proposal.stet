@@ -1,15 +1,21 @@
-// A replan that has been worked out, and isn't saved yet.
+// The answer of a replan or a cover, which isn't saved yet.
 import ./club { Club }
 
-pub type Proposal { pub readonly before: Club, after: Club }
-  claim @after.fans == @before.fans
+pub type Proposal { pub readonly before: Club, pub readonly after: Club }
+  claim @after.fans == @before.fans and @after.fixture == @before.fixture
 
-pub fn Proposal.new(club: Club) -> Proposal {
+pub fn Proposal.new(take before: Club, take after: Club) -> Proposal {
+  proved require after.fans == before.fans and after.fixture == before.fixture
+
+  Proposal { before, after }
+}
+
+pub fn Proposal.of_replan(club: Club) -> Proposal {
   claim result.before == club
 
   var after = copy club
   after.replan()
-  Proposal { before: club, after }
+  Proposal(club, after)
 }
 
 // It leaves alone a club that has changed in any way since the search began.

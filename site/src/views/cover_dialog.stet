@@ -33,7 +33,7 @@ pub view CoverDialog() {
     cover = copy (@found else return)
     if not @can_accept { return }
     if @record is none { told.set_record(cover.known) }
-    editing.save(club => cover.apply_to(edit club))
+    editing.save(club => cover.proposal.apply_to(edit club))
   }
 
   <dialog.Dialog class="editor cover" aria-label="Cover" on.close={editing.close()}>
