@@ -7,7 +7,6 @@ import ../fixture { Fixture }
 import ../plan { Booking, Plan }
 import ./calls { CallFinder }
 import ./draft { Draft, price_of_a_person_left }
-import ./planner { everyone, people_left, with_more_cars }
 import ./puzzle { Opening, Puzzle }
 
 const fresh_starts = 3
@@ -51,7 +50,7 @@ pub fn propose(
   var best = search.best_from(search.judged(present), edit rng)
 
   // Kept places give way only to beat the best that can be done without that.
-  if best.rank.people_left > 0 and everyone(puzzle).any(party => puzzle.is_kept_driver(party)) {
+  if best.rank.people_left > 0 and puzzle.everyone().any(party => puzzle.is_kept_driver(party)) {
     search.puzzle.kept_places_give_way = true
     best = search.best_from(best, edit rng)
   }
@@ -61,10 +60,10 @@ pub fn propose(
 
 fn Search.judged(edit self, take draft: Draft, may_guess: Bool = false) -> Attempt {
   is_listed = @finder.listed(@puzzle, edit draft, may_guess)
-  drivers = everyone(@puzzle).filter(party => draft.is_driving(party))
+  drivers = @puzzle.everyone().filter(party => draft.is_driving(party))
   rank = Rank {
     seats_taken_away: @seats_taken_away(draft),
-    people_left: people_left(@puzzle, draft),
+    people_left: draft.people_left(@puzzle),
     kept_drivers: drivers.count(party => @puzzle.is_kept_driver(party)),
     calls: is_listed.count(it => it),
     price: draft.price_of_seats(@puzzle),
@@ -74,7 +73,7 @@ fn Search.judged(edit self, take draft: Draft, may_guess: Bool = false) -> Attem
 }
 
 fn Search.seats_taken_away(self, draft: Draft) -> Int {
-  everyone(@puzzle).count(party => @present.is_seated(party) and not draft.is_seated(party))
+  @puzzle.everyone().count(party => @present.is_seated(party) and not draft.is_seated(party))
 }
 
 fn Search.best_from(edit self, take start: Attempt, edit rng: Rng) -> Attempt {
@@ -95,7 +94,7 @@ fn Search.improved(edit self, start: Attempt, pass: Pass, edit rng: Rng) -> Atte
     var draft = current.draft
     @break_up(edit draft, current.is_listed, edit rng)
     @mend(edit draft, current.is_listed, edit rng)
-    if people_left(@puzzle, draft) > current.rank.people_left { continue }
+    if draft.people_left(@puzzle) > current.rank.people_left { continue }
     if not pass.may_unseat and @seats_taken_away(draft) > 0 { continue }
     var trial = @judged(draft, may_guess: true)
     if trial.rank < best.rank { trial = @judged(trial.draft) }
@@ -109,7 +108,7 @@ fn Search.improved(edit self, start: Attempt, pass: Pass, edit rng: Rng) -> Atte
 
 // Perhaps changes who's called up, and unseats some passengers round one who's listed or waiting.
 fn Search.break_up(self, edit draft: Draft, is_listed: [Bool], edit rng: Rng) {
-  parties = everyone(@puzzle)
+  parties = @puzzle.everyone()
   troubled = parties.filter(party => is_listed[party] or not draft.is_seated(party))
   center = rng.choice(if troubled.is_empty() { parties } else { troubled }) else return
   spare = parties.filter(party => @puzzle.is_spare_driver(party) and not @present.is_driving(party))
@@ -147,7 +146,7 @@ fn Search.rivals(self, draft: Draft, leg: Leg, party: Int, edit rng: Rng) -> Lis
 }
 
 fn Search.mend(self, edit draft: Draft, is_listed: [Bool], edit rng: Rng) {
-  var waiting = everyone(@puzzle).filter(party => not draft.is_seated(party))
+  var waiting = @puzzle.everyone().filter(party => not draft.is_seated(party))
   rng.shuffle(edit waiting)
 
   // Where the cars are full, a seat may only be had by a chain of people who each take another's.
@@ -160,7 +159,7 @@ fn Search.mend(self, edit draft: Draft, is_listed: [Bool], edit rng: Rng) {
       if @seat(edit draft, party, is_listed, edit rng) { continue }
     }
 
-    if with_more_cars(@puzzle, draft, party, edit rng) is some(larger) { draft = larger }
+    if draft.with_more_cars(@puzzle, party, edit rng) is some(larger) { draft = larger }
   }
 }
 
@@ -178,18 +177,8 @@ fn Search.make_room(self, edit draft: Draft, party: Int, edit rng: Rng) -> List<
   ousted
 }
 
-// Seats a party on all of their legs in cars that are already going, or else on none.
 fn Search.seat(self, edit draft: Draft, party: Int, is_listed: [Bool], edit rng: Rng) -> Bool {
-  for leg in @puzzle.parties[party].legs {
-    opening = @quietest_opening(draft, leg, party, is_listed, edit rng) else {
-      draft.remove(party)
-      return false
-    }
-
-    draft.put(leg, opening.driver, opening.position, party)
-  }
-
-  true
+  draft.seat_by(@puzzle, party, (it, leg) => @quietest_opening(it, leg, party, is_listed, edit rng))
 }
 
 // The car that they were told of comes first, and then one whose driver has to be rung anyway. Now

@@ -16,6 +16,8 @@ const price_of_an_earlier_drive = 40_000
 const price_of_a_changed_seat = 2500
 const price_of_two_drivers = 2000
 
+const chance_to_stray = 0.15
+
 // Both lists go by leg, and then by party. A party who isn't driving has an empty route.
 pub type Draft { routes: List<List<List<Int>>>, drivers: List<List<Int?>> }
 
@@ -52,6 +54,10 @@ pub fn Draft.reorder(edit self, leg: Leg, stops: [Int]) { @routes[Int(leg)][stop
 pub fn Draft.is_seated(self, party: Int) -> Bool { @drivers.any(leg => leg[party] is not none) }
 
 pub fn Draft.is_driving(self, party: Int) -> Bool { @drivers.any(leg => leg[party] == party) }
+
+pub fn Draft.people_left(self, puzzle: Puzzle) -> Int {
+  puzzle.everyone().filter(party => not @is_seated(party)).sum(party => puzzle.parties[party].heads)
+}
 
 // Takes a party out of the plan, and with a driver go all of their passengers.
 pub fn Draft.remove(edit self, party: Int) {
@@ -96,17 +102,14 @@ pub fn Draft.best_opening(
 }
 
 // Seats a party on all of their legs in cars that are already going, or else on none.
-pub fn Draft.seat(edit self, puzzle: Puzzle, party: Int, edit rng: Rng) -> Bool {
+pub fn Draft.seat_by(
+  edit self,
+  puzzle: Puzzle,
+  party: Int,
+  choose: fn(Draft, Leg) -> Opening?,
+) -> Bool {
   for leg in puzzle.parties[party].legs {
-    // The cheapest choice can block a later party, whichever of them goes first. Straying now and
-    // then gets round that.
-    last_resort = if rng.chance(0.15) {
-      rng.choice(puzzle.parties[party].carriers[Int(leg)])
-    } else {
-      none
-    }
-
-    opening = @best_opening(puzzle, leg, party, last_resort: last_resort) else {
+    opening = choose(self, leg) else {
       @unseat(party)
       return false
     }
@@ -117,34 +120,60 @@ pub fn Draft.seat(edit self, puzzle: Puzzle, party: Int, edit rng: Rng) -> Bool 
   true
 }
 
+// The same, in the cheapest cars. The cheapest choice can block a later party, whichever of them
+// goes first, so it strays now and then.
+pub fn Draft.seat(edit self, puzzle: Puzzle, party: Int, edit rng: Rng) -> Bool {
+  @seat_by(puzzle, party, (draft, leg) => {
+    last_resort = if rng.chance(chance_to_stray) {
+      rng.choice(puzzle.parties[party].carriers[Int(leg)])
+    } else {
+      none
+    }
+
+    draft.best_opening(puzzle, leg, party, last_resort: last_resort)
+  })
+}
+
+// Seats a party by calling up a driver for each leg that has no room, who may be the party itself.
+pub fn Draft.with_more_cars(self, puzzle: Puzzle, party: Int, edit rng: Rng) -> Draft? {
+  var larger = self
+  for leg in puzzle.parties[party].legs {
+    if larger.best_opening(puzzle, leg, party) is not none { continue }
+    resting = (puzzle.parties[party].carriers[Int(leg)] + [party]).filter(
+      driver => puzzle.is_spare_driver(driver) and not larger.is_driving(driver)
+    )
+
+    // The cheaper of two picks leans toward those whose turn it is, without ruling out the rest.
+    driver = try rng.sample(resting, 2).min_by(it => car_price(puzzle, it))
+    larger.start_car(puzzle, driver)
+    if driver == party { return larger }
+  }
+
+  if larger.seat(puzzle, party, edit rng) { larger } else { none }
+}
+
 fn change_price(puzzle: Puzzle, leg: Leg, party: Int, driver: Int) -> Int {
   if puzzle.parties[party].booked[Int(leg)] == driver { 0 } else { price_of_a_changed_seat }
 }
 
-pub fn car_price(puzzle: Puzzle, driver: Int) -> Int {
+fn car_price(puzzle: Puzzle, driver: Int) -> Int {
   price_of_a_car
     + puzzle.parties[driver].extra_drives * price_of_an_earlier_drive
     + (if puzzle.is_kept_driver(driver) { price_of_a_kept_place_given_up } else { 0 })
 }
 
 pub fn Draft.price(self, puzzle: Puzzle) -> Int {
-  var total = 0
-  for party in 0..puzzle.parties.size {
-    total += if @is_seated(party) {
-      @seated_price(puzzle, party)
-    } else {
-      left_price(puzzle, party)
-    }
-  }
-
-  total
+  @price_of_seats(puzzle) + @price_of_those_left(puzzle)
 }
 
-// The same, apart from the price of those who are left.
 pub fn Draft.price_of_seats(self, puzzle: Puzzle) -> Int {
   var total = 0
   for party in 0..puzzle.parties.size { total += @seated_price(puzzle, party) }
   total
+}
+
+fn Draft.price_of_those_left(self, puzzle: Puzzle) -> Int {
+  puzzle.everyone().filter(party => not @is_seated(party)).sum(party => left_price(puzzle, party))
 }
 
 fn Draft.seated_price(self, puzzle: Puzzle, party: Int) -> Int {

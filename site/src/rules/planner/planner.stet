@@ -5,7 +5,7 @@ import random { Rng }
 import ../fan { Fan, FanId }
 import ../fixture { Fixture }
 import ../plan { Booking, Plan }
-import ./draft { Draft, car_price }
+import ./draft { Draft }
 import ./puzzle { Puzzle }
 
 const most_rounds = 3500
@@ -29,20 +29,14 @@ pub fn propose(
   var best = searched(puzzle, present, edit rng)
 
   // Kept places give way only to beat the best that can be done without that.
-  left = people_left(puzzle, best)
-  if left > 0 and everyone(puzzle).any(party => puzzle.is_kept_driver(party)) {
+  left = best.people_left(puzzle)
+  if left > 0 and puzzle.everyone().any(party => puzzle.is_kept_driver(party)) {
     puzzle.kept_places_give_way = true
     fuller = searched(puzzle, best, edit rng)
-    if people_left(puzzle, fuller) < left { best = fuller }
+    if fuller.people_left(puzzle) < left { best = fuller }
   }
 
   best.bookings(puzzle)
-}
-
-pub fn people_left(puzzle: Puzzle, draft: Draft) -> Int {
-  everyone(puzzle)
-    .filter(party => not draft.is_seated(party))
-    .sum(party => puzzle.parties[party].heads)
 }
 
 fn searched(puzzle: Puzzle, start: Draft, edit rng: Rng) -> Draft {
@@ -68,11 +62,9 @@ fn improved(puzzle: Puzzle, start: Draft, first_slack: Int, edit rng: Rng) -> Dr
   best
 }
 
-pub fn everyone(puzzle: Puzzle) -> List<Int> { List.filled_by(puzzle.parties.size, party => party) }
-
 // Unseats a few passengers, and perhaps stands down some drivers and calls up another.
 fn break_up(puzzle: Puzzle, edit draft: Draft, edit rng: Rng) {
-  spare = everyone(puzzle).filter(party => puzzle.is_spare_driver(party))
+  spare = puzzle.everyone().filter(party => puzzle.is_spare_driver(party))
   driving = spare.filter(party => draft.is_driving(party))
   resting = spare.filter(party => not draft.is_driving(party))
   stood_down = rng.below(3)
@@ -80,7 +72,7 @@ fn break_up(puzzle: Puzzle, edit draft: Draft, edit rng: Rng) {
   if rng.chance(0.3) and rng.choice(resting) is some(driver) { draft.start_car(puzzle, driver) }
 
   // Neighbors are the likeliest to gain by swapping seats.
-  var passengers = everyone(puzzle).filter(party => not draft.is_driving(party))
+  var passengers = puzzle.everyone().filter(party => not draft.is_driving(party))
   rng.shuffle(edit passengers)
   center = passengers.first() else return
   if rng.chance(0.6) {
@@ -92,7 +84,7 @@ fn break_up(puzzle: Puzzle, edit draft: Draft, edit rng: Rng) {
 }
 
 fn mend(puzzle: Puzzle, edit draft: Draft, edit rng: Rng) {
-  var waiting = everyone(puzzle).filter(party => not draft.is_seated(party))
+  var waiting = puzzle.everyone().filter(party => not draft.is_seated(party))
   rng.shuffle(edit waiting)
 
   // Those who are hardest to place usually do best if they go first.
@@ -100,24 +92,6 @@ fn mend(puzzle: Puzzle, edit draft: Draft, edit rng: Rng) {
   if rng.chance(0.5) { waiting.sort_by(party => puzzle.is_spare_driver(party)) }
   for party in waiting {
     if draft.is_seated(party) or draft.seat(puzzle, party, edit rng) { continue }
-    if with_more_cars(puzzle, draft, party, edit rng) is some(larger) { draft = larger }
+    if draft.with_more_cars(puzzle, party, edit rng) is some(larger) { draft = larger }
   }
-}
-
-// Seats a party by calling up a driver for each leg that has no room, who may be the party itself.
-pub fn with_more_cars(puzzle: Puzzle, draft: Draft, party: Int, edit rng: Rng) -> Draft? {
-  var larger = draft
-  for leg in puzzle.parties[party].legs {
-    if larger.best_opening(puzzle, leg, party) is not none { continue }
-    resting = (puzzle.parties[party].carriers[Int(leg)] + [party]).filter(
-      driver => puzzle.is_spare_driver(driver) and not larger.is_driving(driver)
-    )
-
-    // The cheaper of two picks leans toward those whose turn it is, without ruling out the rest.
-    driver = try rng.sample(resting, 2).min_by(it => car_price(puzzle, it))
-    larger.start_car(puzzle, driver)
-    if driver == party { return larger }
-  }
-
-  if larger.seat(puzzle, party, edit rng) { larger } else { none }
 }

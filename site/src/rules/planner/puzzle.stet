@@ -88,6 +88,8 @@ fn carriers(fixture: Fixture, parties: [Party], leg: Leg, party: Int) -> List<In
   found
 }
 
+pub fn Puzzle.everyone(self) -> List<Int> { List.filled_by(@parties.size, party => party) }
+
 pub fn Puzzle.is_pinned(self, party: Int) -> Bool {
   Leg.all.any(leg => pinned_car(@parties, leg, party) is not none)
 }
