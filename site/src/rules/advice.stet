@@ -7,7 +7,7 @@ import ./ride { Misfit }
 import ./words
 
 pub fn why_waiting(club: Club, plan: Plan, fan: Fan) -> Text {
-  if can_drive(club, fan) { return "They could drive themselves, so replan." }
+  if Carpool.can_start(club.fixture, fan) { return "They could drive themselves, so replan." }
   legs = Leg.all.filter(leg => fan.wants(leg))
   reasons = legs.filter_map(leg => why_nobody_could(club, leg, fan))
     + legs.filter_map(leg => why_nobody_does(club, plan, leg, fan))
@@ -19,11 +19,6 @@ fn pinned_car_with(club: Club, plan: Plan, fan: Fan) -> read Carpool? {
   plan.cars.first_where(car => {
     club.note(car.driver.id).is_pinned and Leg.all.any(leg => car.carries(leg, fan.id))
   })
-}
-
-fn can_drive(club: Club, fan: Fan) -> Bool {
-  _ = Carpool.start(club.fixture, fan) catch _ { return false }
-  true
 }
 
 // What would stop this driver from taking a fan if they took nobody else.

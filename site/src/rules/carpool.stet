@@ -44,6 +44,13 @@ pub fn Carpool.start(fixture: Fixture, driver: Fan) -> Carpool fails Misfit {
   Carpool { driver, out, home }
 }
 
+pub fn Carpool.can_start(fixture: Fixture, driver: Fan) -> Bool {
+  claim result == can_drive(fixture, driver)
+
+  _ = Carpool.start(fixture, driver) catch _ { return false }
+  true
+}
+
 pub fn Carpool.ride(self, leg: Leg) -> read Ride? {
   match leg {
     :out => @out

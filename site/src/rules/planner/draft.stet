@@ -24,8 +24,8 @@ pub type Draft { routes: List<List<List<Int>>>, drivers: List<List<Int?>> }
 pub fn Draft.of(puzzle: Puzzle, plan: Plan) -> Draft {
   size = puzzle.parties.size
   var draft = Draft {
-    routes: List.filled(2, List.filled(size, List<Int>())),
-    drivers: List.filled_by(2, _ => List.filled_by(size, _ => none)),
+    routes: Leg.all.map(_ => List.filled(size, List<Int>())),
+    drivers: Leg.all.map(_ => List.filled_by(size, _ => none)),
   }
 
   for car in plan.cars {
@@ -51,9 +51,9 @@ pub fn Draft.stops(self, leg: Leg, driver: Int) -> [Int] { @routes[Int(leg)][dri
 // These have to be the stops that the first of them makes already.
 pub fn Draft.reorder(edit self, leg: Leg, stops: [Int]) { @routes[Int(leg)][stops[0]] = stops }
 
-pub fn Draft.is_seated(self, party: Int) -> Bool { @drivers.any(leg => leg[party] is not none) }
+pub fn Draft.is_seated(self, party: Int) -> Bool { @driver(:out, party) is not none or @driver(:home, party) is not none }
 
-pub fn Draft.is_driving(self, party: Int) -> Bool { @drivers.any(leg => leg[party] == party) }
+pub fn Draft.is_driving(self, party: Int) -> Bool { @driver(:out, party) == party or @driver(:home, party) == party }
 
 pub fn Draft.people_left(self, puzzle: Puzzle) -> Int {
   puzzle.everyone().filter(party => not @is_seated(party)).sum(party => puzzle.parties[party].heads)
@@ -61,15 +61,15 @@ pub fn Draft.people_left(self, puzzle: Puzzle) -> Int {
 
 // Takes a party out of the plan, and with a driver go all of their passengers.
 pub fn Draft.remove(edit self, party: Int) {
-  passengers = @routes.flat_map(leg => leg[party].filter(stop => stop != party))
+  passengers = Leg.all.flat_map(leg => @stops(leg, party).filter(stop => stop != party))
   for passenger in passengers { @unseat(passenger) }
   @unseat(party)
 }
 
 fn Draft.unseat(edit self, party: Int) {
-  for leg in 0..2 {
-    driver = @drivers[leg][party].take() else continue
-    @routes[leg][driver].retain(stop => stop != party)
+  for leg in Leg.all {
+    driver = @drivers[Int(leg)][party].take() else continue
+    @routes[Int(leg)][driver].retain(stop => stop != party)
   }
 }
 
@@ -89,11 +89,11 @@ pub fn Draft.best_opening(
 ) -> Opening? {
   var best: Opening? = none, lowest = Int.max_value()
   for driver in puzzle.parties[party].carriers[Int(leg)] {
-    stops = @routes[Int(leg)][driver]
+    stops = @stops(leg, driver)
     if stops.is_empty() { continue }
     opening = puzzle.best_opening(leg, stops, party, last_resort is not none) else continue
     var price = opening.extra_meters + change_price(puzzle, leg, party, driver)
-    if leg == :home and @drivers[Int(Leg.out)][party] != driver { price += price_of_two_drivers }
+    if leg == :home and @driver(:out, party) != driver { price += price_of_two_drivers }
     if driver == last_resort { price += price_of_a_car }
     if price < lowest { (best, lowest) = (opening, price) }
   }
@@ -178,10 +178,10 @@ fn Draft.price_of_those_left(self, puzzle: Puzzle) -> Int {
 
 fn Draft.seated_price(self, puzzle: Puzzle, party: Int) -> Int {
   var price = if @is_driving(party) { car_price(puzzle, party) } else { 0 }
-  if @drivers[0][party] != @drivers[1][party] { price += price_of_two_drivers }
+  if @driver(:out, party) != @driver(:home, party) { price += price_of_two_drivers }
   for leg in Leg.all {
-    driver = @drivers[Int(leg)][party] else continue
-    price += change_price(puzzle, leg, party, driver) + puzzle.town_meters(@routes[Int(leg)][party])
+    driver = @driver(leg, party) else continue
+    price += change_price(puzzle, leg, party, driver) + puzzle.town_meters(@stops(leg, party))
   }
 
   price
@@ -198,8 +198,9 @@ pub fn Draft.bookings(self, puzzle: Puzzle) -> List<Booking> {
   var bookings = List<Booking>()
   for at, party in puzzle.parties {
     if not @is_seated(at) { continue }
-    drivers = @drivers.map(leg => leg[at].map(driver => puzzle.parties[driver].fan.id))
-    bookings.push(Booking { fan: party.fan.id, out: drivers[0], home: drivers[1] })
+    out = @driver(:out, at).map(driver => puzzle.parties[driver].fan.id)
+    home = @driver(:home, at).map(driver => puzzle.parties[driver].fan.id)
+    bookings.push(Booking { fan: party.fan.id, out, home })
   }
 
   bookings

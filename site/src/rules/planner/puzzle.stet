@@ -33,7 +33,7 @@ pub type Puzzle {
 pub fn Puzzle.new(fixture: Fixture, fans: [Fan], bookings: [Booking], pinned: [FanId]) -> Puzzle {
   coming = fans.filter(fan => fan.is_coming())
   plan = Plan.from_bookings(fixture, fans, bookings)
-  fewest_drives = coming.filter(fan => can_drive(fixture, fan)).map(fan => fan.drives).min() else 0
+  fewest_drives = coming.filter(fan => Carpool.can_start(fixture, fan)).map(fan => fan.drives).min() else 0
   var parties = coming.map(fan => {
     booking = if plan.is_seated(fan.id) {
       plan.booking_of(fan.id)
@@ -45,7 +45,7 @@ pub fn Puzzle.new(fixture: Fixture, fans: [Fan], bookings: [Booking], pinned: [F
       fan,
       heads: fan.heads(),
       legs: Leg.all.filter(leg => fan.wants(leg)),
-      can_drive: can_drive(fixture, fan),
+      can_drive: Carpool.can_start(fixture, fan),
       extra_drives: fan.drives - fewest_drives,
       is_pinned_driver: pinned.has(fan.id) and plan.cars.any(car => car.driver.id == fan.id),
       is_seated: plan.is_seated(fan.id),
@@ -61,11 +61,6 @@ pub fn Puzzle.new(fixture: Fixture, fans: [Fan], bookings: [Booking], pinned: [F
   spots = coming.map(fan => fan.home) + [fixture.road_out]
   distances = spots.map(from => spots.map(to => fixture.meters(from, to)))
   Puzzle { parties, fixture, distances }
-}
-
-fn can_drive(fixture: Fixture, fan: Fan) -> Bool {
-  _ = Carpool.start(fixture, fan) catch _ { return false }
-  true
 }
 
 // The pinned car that a party has to stay in on this leg, if there is one.
