@@ -13,6 +13,15 @@ const fresh_starts = 3
 const most_rounds = 3000
 const rounds_a_party = 100
 
+// How often the search makes each move.
+const chance_to_stand_down = 0.3
+const chance_to_call_up = 0.25
+const chance_to_loosen_troubled = 0.5
+const chance_to_loosen_neighbors = 0.3
+const chance_to_loosen_rivals = 0.5
+const chance_to_chain = 0.5
+const chance_to_stray = 0.15
+
 // These prices, in meters of driving, only steer the search. It's Rank that picks the answer.
 const price_of_a_call = 2_000_000
 const price_of_troubling_a_driver = 10_000
@@ -107,6 +116,7 @@ fn Search.improved(edit self, start: Attempt, pass: Pass, edit rng: Rng) -> Atte
 }
 
 // Perhaps changes who's called up, and unseats some passengers round one who's listed or waiting.
+// The moves share one seeded `rng`, so changing their order changes which cover is found.
 fn Search.break_up(self, edit draft: Draft, is_listed: [Bool], edit rng: Rng) {
   parties = @puzzle.everyone()
   troubled = parties.filter(party => is_listed[party] or not draft.is_seated(party))
@@ -114,22 +124,31 @@ fn Search.break_up(self, edit draft: Draft, is_listed: [Bool], edit rng: Rng) {
   spare = parties.filter(party => @puzzle.is_spare_driver(party) and not @present.is_driving(party))
   called_up = spare.filter(party => draft.is_driving(party))
   resting = spare.filter(party => not draft.is_driving(party))
-  if rng.chance(0.3) {
+
+  // A driver whom the search has called up is one more to tell, and may not be the best choice.
+  if rng.chance(chance_to_stand_down) {
     for driver in rng.sample(called_up, rng.between(1, 2)) { draft.remove(driver) }
   }
 
-  if rng.chance(0.25) and rng.choice(resting) is some(driver) { draft.start_car(@puzzle, driver) }
+  // One more car can spare several calls, but mending only adds one for someone with no seat.
+  if rng.chance(chance_to_call_up) and rng.choice(resting) is some(driver) {
+    draft.start_car(@puzzle, driver)
+  }
 
+  // Those who are listed already can be moved again without a further call to them.
   var loosened: List<Int> = [center]
-  if rng.chance(0.5) { loosened += rng.sample(troubled, rng.between(1, 7)) }
-  if rng.chance(0.3) {
+  if rng.chance(chance_to_loosen_troubled) { loosened += rng.sample(troubled, rng.between(1, 7)) }
+
+  // Neighbors are the likeliest to fit in one another's seats.
+  if rng.chance(chance_to_loosen_neighbors) {
     var neighbors = parties.sorted_by(party => @puzzle.meters_between(center, party))
     neighbors.truncate(rng.between(1, 7))
     loosened += neighbors
   }
 
+  // A car that could take the center may be full of people who could ride elsewhere.
   for leg in @puzzle.parties[center].legs {
-    if rng.chance(0.5) {
+    if rng.chance(chance_to_loosen_rivals) {
       loosened += rng.sample(@rivals(draft, leg, center, edit rng), rng.between(1, 4))
     }
   }
@@ -150,7 +169,7 @@ fn Search.mend(self, edit draft: Draft, is_listed: [Bool], edit rng: Rng) {
   rng.shuffle(edit waiting)
 
   // Where the cars are full, a seat may only be had by a chain of people who each take another's.
-  var links_left = if rng.chance(0.5) { 3 } else { 0 }
+  var links_left = if rng.chance(chance_to_chain) { 3 } else { 0 }
   while waiting.pop() is some(party) {
     if draft.is_seated(party) or @seat(edit draft, party, is_listed, edit rng) { continue }
     if links_left > 0 {
@@ -191,7 +210,7 @@ fn Search.quietest_opening(
   is_listed: [Bool],
   edit rng: Rng,
 ) -> Opening? {
-  strays = rng.chance(0.15)
+  strays = rng.chance(chance_to_stray)
   openings = @puzzle.parties[party].carriers[Int(leg)]
     .filter(driver => draft.driver(leg, driver) == driver)
     .filter_map(driver => @puzzle.best_opening(leg, draft.stops(leg, driver), party, strays))
