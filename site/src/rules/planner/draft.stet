@@ -51,9 +51,13 @@ pub fn Draft.stops(self, leg: Leg, driver: Int) -> [Int] { @routes[Int(leg)][dri
 // These have to be the stops that the first of them makes already.
 pub fn Draft.reorder(edit self, leg: Leg, stops: [Int]) { @routes[Int(leg)][stops[0]] = stops }
 
-pub fn Draft.is_seated(self, party: Int) -> Bool { @driver(:out, party) is not none or @driver(:home, party) is not none }
+pub fn Draft.is_seated(self, party: Int) -> Bool {
+  @driver(:out, party) is not none or @driver(:home, party) is not none
+}
 
-pub fn Draft.is_driving(self, party: Int) -> Bool { @driver(:out, party) == party or @driver(:home, party) == party }
+pub fn Draft.is_driving(self, party: Int) -> Bool {
+  @driver(:out, party) == party or @driver(:home, party) == party
+}
 
 pub fn Draft.people_left(self, puzzle: Puzzle) -> Int {
   puzzle.everyone().filter(party => not @is_seated(party)).sum(party => puzzle.parties[party].heads)

@@ -33,7 +33,8 @@ pub type Puzzle {
 pub fn Puzzle.new(fixture: Fixture, fans: [Fan], bookings: [Booking], pinned: [FanId]) -> Puzzle {
   coming = fans.filter(fan => fan.is_coming())
   plan = Plan.from_bookings(fixture, fans, bookings)
-  fewest_drives = coming.filter(fan => Carpool.can_start(fixture, fan)).map(fan => fan.drives).min() else 0
+  fewest_drives =
+    coming.filter(fan => Carpool.can_start(fixture, fan)).map(fan => fan.drives).min() else 0
   var parties = coming.map(fan => {
     booking = if plan.is_seated(fan.id) {
       plan.booking_of(fan.id)
