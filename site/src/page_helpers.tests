@@ -34,6 +34,16 @@ pub fn open_file(tab: BrowserTab, contents: Str) {
   tab.type(css("input[type=file]"), "club.json")
 }
 
+pub fn confirm_replacing(tab: BrowserTab) {
+  if tab.is_visible("Replace it") { tab.click("Replace it") }
+}
+
+pub fn start_empty_club(tab: BrowserTab) {
+  tab.click("Club")
+  tab.click("Start an empty club")
+  confirm_replacing(tab)
+}
+
 // How many are seated, the cars, the kilometers and the fuel.
 pub fn totals(tab: BrowserTab) -> List<Text> { tab.texts(css(".scoreboard dd")) }
 
@@ -74,6 +84,11 @@ pub fn finish_match(tab: BrowserTab, next_opponent: Str? = none) {
 
   tab.click("Cars")
 }
+
+pub const nothing_recorded =
+  "Once the messages have gone, record it here to see who to tell of a change."
+
+pub const nobody_to_tell = "There's nobody to tell. Anyone whose arrangements change is listed here."
 
 pub fn to_tell(tab: BrowserTab) -> List<Text> { tab.texts(css(".to-tell h3")) }
 

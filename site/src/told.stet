@@ -1,14 +1,12 @@
-// What each adult was last told. Like the copied messages, it's saved apart from the club and filed
-// by match.
+// What each adult was last told.
 import json { Json }
 import storage
+import ./by_match { ByMatch }
 import ./rules/arrangements { Told }
-import ./rules/club { MatchId }
 import ./rules/telling { Call, calls_for }
-import ./sent
 import ./state
 
-data Records { by_match: Map<MatchId, Told> = Map() }
+data Records { by_match: ByMatch<Told> = ByMatch(Map()) }
 
 Records is Json
 
@@ -21,10 +19,7 @@ pub live calls: List<Call> =
 
 pub fn set_record(told: Told) {
   match_id = state.club.match_id
-  @records.change(it => {
-    it.by_match[match_id] = told
-    sent.keep_recent(edit it.by_match)
-  })
+  @records.change(it => it.by_match.set(match_id, told))
 }
 
 pub fn record_call(call: Call) {

@@ -3,6 +3,7 @@ import icons { Icon }
 import widgets/dialog
 import widgets/menus
 import widgets/toasts
+import ../copied
 import ../editing
 import ../rules/clock
 import ../rules/fan { Fan, Leg }
@@ -10,7 +11,6 @@ import ../rules/message
 import ../rules/ride { Ride, Stop }
 import ../rules/summary { CarSummary }
 import ../rules/words
-import ../sent
 import ../state
 import ./colors { car_color }
 
@@ -164,14 +164,14 @@ view Fuel(car: CarSummary) {
 view MessageButtons(car: CarSummary) {
   var is_reading = false
   live text = message.for_car(state.club, state.plan, car.pool)
-  live status = sent.status(car.id, @text)
+  live status = copied.status(car.id, @text)
 
   action copy_message() {
     skip if running
 
-    (driver, copied) = (car.id, copy @text)
-    if await Clipboard.write(copied) {
-      sent.record(driver, copied)
+    (driver, shown) = (car.id, copy @text)
+    if await Clipboard.write(shown) {
+      copied.record(driver, shown)
       toasts.show("Copied the message for {car.pool.driver.name}'s car.", kind: :success)
     } else {
       toasts.show("This browser wouldn't copy the message. Copy it from the box.", kind: :error)
@@ -181,7 +181,7 @@ view MessageButtons(car: CarSummary) {
 
   // Copying just an address from the box mustn't hide that the message has changed.
   fn note_copy(selection: (Int, Int)?) {
-    if selection == (0, @text.size) { sent.record(car.id, @text) }
+    if selection == (0, @text.size) { copied.record(car.id, @text) }
   }
 
   <div class="copy">

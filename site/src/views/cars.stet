@@ -1,10 +1,10 @@
 // The plan, car by car.
 import icons { Icon }
+import ../copied
 import ../editing
 import ../rules/advice
 import ../rules/summary
 import ../rules/words
-import ../sent
 import ../state
 import ./car_card { CarCard }
 import ./to_tell { ToTell }
@@ -59,14 +59,14 @@ view Reminders() {
       </button>
     </p>
   }
-  for stale in sent.stale(state.summary.cars.map(car => car.id)) {
+  for stale in copied.stale(state.summary.cars.map(car => car.id)) {
     <p class="reminder">
       "You copied a message for {stale.title}, which is no longer going."
       " "
       <button
         class="link"
         aria-label="I've told everyone in {stale.title}"
-        on.click={sent.forget(stale.driver)}
+        on.click={copied.forget(stale.driver)}
       >
         "I've told them"
       </button>

@@ -1,23 +1,19 @@
-// The message that was last copied for each car. It's saved apart from the club, since Undo can't
-// take back a message that has been sent. It's filed by match, since Undo or a file can bring one
-// back.
+// The message that was last copied for each car.
 import json { Json }
 import storage
+import ./by_match { ByMatch }
 import ./rules/club { MatchId }
 import ./rules/fan { FanId }
 import ./state
 
-// That's about a season of away matches.
-const most_matches = 30
-
-data Copies { by_match: Map<MatchId, Map<FanId, Text>> = Map() }
+data Copies { by_match: ByMatch<Map<FanId, Text>> = ByMatch(Map()) }
 
 Copies is Json {
   is_saved = true
   version = 2
   fn upgrade(take old: CopiesV1) -> Copies {
     var upgraded = Copies {}
-    upgraded.by_match[MatchId(0)] = old.by_driver
+    upgraded.by_match.set(MatchId(0), old.by_driver)
     upgraded
   }
 }
@@ -38,15 +34,10 @@ pub fn status(driver: FanId, message: Str) -> Status {
 pub fn record(driver: FanId, message: Str) {
   match_id = state.club.match_id
   @copies.change(it => {
-    it.by_match.get_or_insert(match_id, Map())[driver] = message
-    keep_recent(edit it.by_match)
+    var messages: Map<FanId, Text> = it.by_match.get(match_id) else Map()
+    messages[driver] = message
+    it.by_match.set(match_id, messages)
   })
-}
-
-pub fn keep_recent<T>(edit by_match: Map<MatchId, T>) {
-  if by_match.size <= most_matches { return }
-  oldest = by_match.keys()[0]
-  by_match.retain((id, _) => id != oldest)
 }
 
 // The title is the message's first line, which still names a driver who has since been removed.

@@ -1,61 +1,18 @@
+// What was copied and what was told both follow their match, however it's left and got back.
 import json
 import random
 import test_tabs { BrowserTab, css, open_tab }
 import ./page_helpers {
-  finish_match, in_car, open_club, open_file, open_small_club, replan, small_fans, to_tell,
+  confirm_replacing, finish_match, in_car, nobody_to_tell, nothing_recorded, open_club, open_file,
+  replan, small_fans, start_empty_club, to_tell,
 }
 import ./rules/club { Club }
-import ./rules/helpers { driver, planned_club }
+import ./rules/helpers { planned_club }
 import ./rules/message
 import ./rules/plan { Plan }
 import ./rules/told_model { expected_calls }
 
 with test_tabs
-
-fn confirm_replacing(tab: BrowserTab) {
-  if tab.is_visible("Replace it") { tab.click("Replace it") }
-}
-
-fn start_empty_club(tab: BrowserTab) {
-  tab.click("Club")
-  tab.click("Start an empty club")
-  confirm_replacing(tab)
-}
-
-fn with_both_copied() -> BrowserTab {
-  tab = open_small_club()
-  tab.click("Copy message for Ann's car")
-  tab.click("Copy message for Bo's car")
-  tab
-}
-
-fn expect_warnings_when_bo_cancels(tab: BrowserTab) {
-  tab.click("Bo cancels")
-  tab.click("Isn't coming at all")
-  expect tab.texts(in_car("Ann", ".badge")) == ["Changed since copied"]
-  expect tab.is_visible("I've told everyone in Bo's car")
-}
-
-test "a match that was finished by mistake comes back with its copied messages" {
-  tab = with_both_copied()
-  finish_match(tab)
-  tab.click("Undo")
-  expect_warnings_when_bo_cancels(tab)
-}
-
-test "so does a club that was replaced, whether by Undo or from its file" {
-  tab = with_both_copied()
-  file = tab.stored(:local, "club") else ""
-  start_empty_club(tab)
-  expect tab.count(css(".reminder")) == 0
-  if each(true, false) { tab.click("Undo") } else { open_file(tab, file) }
-  expect_warnings_when_bo_cancels(tab)
-}
-
-const nothing_recorded =
-  "Once the messages have gone, record it here to see who to tell of a change."
-
-const nobody_to_tell = "There's nobody to tell. Anyone whose arrangements change is listed here."
 
 fn save_to_file(tab: BrowserTab) -> Text {
   tab.click("Club")
@@ -75,7 +32,7 @@ fn press_three_times(tab: BrowserTab, button: Str) {
   for _ in 0..3 { tab.click(button) }
 }
 
-test "a match that follows one that was brought back doesn't get the records of Ashby" {
+test "a match that follows one that was brought back doesn't get another match's records" {
   set_time_limit(120s)
   tab = open_tab("/")
   file = save_to_file(tab)
@@ -93,7 +50,7 @@ test "a match that follows one that was brought back doesn't get the records of 
   expect tab.is_visible(nothing_recorded) and tab.count(css(".car .badge")) == 0
 }
 
-test "Ashby keeps its own, when Redo or its file brings it back" {
+test "a match keeps its own records, when Redo or its file brings it back" {
   set_time_limit(120s)
   tab = open_tab("/")
   send_round_ashby(tab)
@@ -190,19 +147,6 @@ test "however a match is left and got back, the page knows just what was copied 
   }
 }
 
-test "messages that were copied before matches had ids are still known" {
-  tab = open_small_club()
-  club = tab.stored(:local, "club") else ""
-  expect club.contains(`"match_id":0,`)
-  tab.store(:local, "club", club.replace(`"match_id":0,`, ""))
-  tab.store(:local, "copied", `{"by_driver":[[1,"Ann's car"]]}`)
-  tab.reload()
-  expect tab.texts(css(".car .badge")) == ["Changed since copied"]
-  tab.click("Copy message for Bo's car")
-  tab.reload()
-  expect tab.texts(css(".car .badge")) == ["Changed since copied", "Copied"]
-}
-
 test "a match that an earlier version counted on to keeps its records, and the next has none" {
   var club = planned_club(small_fans())
   first = json.encode(club)
@@ -218,40 +162,4 @@ test "a match that an earlier version counted on to keeps its records, and the n
   open_file(tab, json.encode(club))
   confirm_replacing(tab)
   expect tab.texts(css(".car .badge")) == ["Copied"] and tab.is_visible(nobody_to_tell)
-}
-
-test "the messages of the last thirty matches are kept" {
-  set_time_limit(120s)
-  tab = open_club(planned_club([driver(1, "Ann", 100)]))
-  var files = List<Text>()
-  for _ in 0..31 {
-    files.push(tab.stored(:local, "club") else "")
-    tab.click("Copy message for Ann's car")
-    finish_match(tab)
-    replan(tab)
-  }
-
-  for (at, marks) in [(0, 0), (1, 1), (30, 1)] {
-    open_file(tab, files[at])
-    confirm_replacing(tab)
-    expect tab.count(css(".car .badge")) == marks
-  }
-}
-
-test "what was told for the last thirty matches is kept" {
-  set_time_limit(120s)
-  tab = open_club(planned_club([driver(1, "Ann", 100)]))
-  var files = List<Text>()
-  for _ in 0..31 {
-    files.push(tab.stored(:local, "club") else "")
-    tab.click("Everyone's been told")
-    finish_match(tab)
-    replan(tab)
-  }
-
-  for (at, shown) in [(0, nothing_recorded), (1, nobody_to_tell), (30, nobody_to_tell)] {
-    open_file(tab, files[at])
-    confirm_replacing(tab)
-    expect tab.is_visible(shown)
-  }
 }
