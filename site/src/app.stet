@@ -6,6 +6,7 @@ import widgets/tooltips
 import ./editing
 import ./state
 import ./views/club_editor { ClubEditor }
+import ./views/copying { BrowserCopier, Copier }
 import ./views/cover_dialog { CoverDialog }
 import ./views/desk { Desk }
 import ./views/fan_editor { FanEditor }
@@ -16,6 +17,8 @@ import ./views/notices { Notices }
 import ./views/pieces
 import ./views/place_editor { PlaceEditor }
 import ./views/seat_editor { SeatEditor }
+
+with Copier = BrowserCopier {}
 
 type Shortcut = undo | redo | stop
 

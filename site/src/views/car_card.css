@@ -119,7 +119,6 @@ details { flex: 1 1 13rem; margin: 0; padding: 0; border: 0; font-size: 0.85rem 
 summary { width: fit-content; padding-block: 0.2rem; font-weight: 400 }
 .shares li { display: flex; justify-content: space-between; margin: 0; padding-block: 0.1rem }
 .copy { display: flex; align-items: center; gap: 0.5rem; margin-inline-start: auto }
-textarea { width: 100%; max-height: 60vh; font-size: 0.875rem }
 
 .pinned { outline: 2px solid var(--car); outline-offset: -1px }
 .pin[aria-pressed="true"] { background: var(--car); color: white }

@@ -1,8 +1,6 @@
 // One car: who's in it each way, the fuel, and its message.
 import icons { Icon }
-import widgets/dialog
 import widgets/menus
-import widgets/toasts
 import ../copied
 import ../editing
 import ../rules/clock
@@ -13,6 +11,7 @@ import ../rules/summary { CarSummary }
 import ../rules/words
 import ../state
 import ./colors { car_color }
+import ./copying { CopyBox, copy_text }
 
 pub view CarCard(car: CarSummary) {
   live driver = car.pool.driver
@@ -170,18 +169,11 @@ view MessageButtons(car: CarSummary) {
     skip if running
 
     (driver, shown) = (car.id, copy @text)
-    if await Clipboard.write(shown) {
+    if await copy_text(:message, shown, "Copied the message for {car.pool.driver.name}'s car.") {
       copied.record(driver, shown)
-      toasts.show("Copied the message for {car.pool.driver.name}'s car.", kind: :success)
     } else {
-      toasts.show("This browser wouldn't copy the message. Copy it from the box.", kind: :error)
       @is_reading = true
     }
-  }
-
-  // Copying just an address from the box mustn't hide that the message has changed.
-  fn note_copy(selection: (Int, Int)?) {
-    if selection == (0, @text.size) { copied.record(car.id, @text) }
   }
 
   <div class="copy">
@@ -207,15 +199,8 @@ view MessageButtons(car: CarSummary) {
     </button>
   </div>
   if @is_reading {
-    <dialog.Dialog aria-label="Message" on.close={@is_reading = false}>
+    <CopyBox kind={:message} text={@text} on.close={@is_reading = false} on.copy_all={copied.record(car.id, @text)}>
       <h2>"Message for {car.pool.driver.name}'s car"</h2>
-      <textarea
-        aria-label="Message text"
-        readonly
-        value={@text}
-        on.copy={note_copy(event.selection)}
-      ></textarea>
-      <footer><button on.click={@is_reading = false}>"Close"</button></footer>
-    </dialog.Dialog>
+    </CopyBox>
   }
 }

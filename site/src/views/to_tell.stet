@@ -8,6 +8,7 @@ import ../rules/news
 import ../state
 import ../told
 import ./calls { CallList }
+import ./copying { CopyBox, copy_text }
 
 pub view ToTell() {
   <section
@@ -49,12 +50,8 @@ view NoteButton(fan: Fan) {
   action copy_note() {
     skip if running
 
-    if await Clipboard.write(news.note(state.plan, fan)) {
-      toasts.show("Copied the note for {fan.name}. Press Told once they know.", kind: :success)
-    } else {
-      toasts.show("This browser wouldn't copy the note. Copy it from the box.", kind: :error)
-      @is_reading = true
-    }
+    success = "Copied the note for {fan.name}. Press Told once they know."
+    if not await copy_text(:note, news.note(state.plan, fan), success) { @is_reading = true }
   }
 
   <button class="small ghost" aria-label="Copy note for {fan.name}" on.click={copy_note()}>
@@ -62,11 +59,9 @@ view NoteButton(fan: Fan) {
     "Copy note"
   </button>
   if @is_reading {
-    <dialog.Dialog aria-label="Note" on.close={@is_reading = false}>
+    <CopyBox kind={:note} text={news.note(state.plan, fan)} on.close={@is_reading = false}>
       <h2>"Note for {fan.name}"</h2>
-      <textarea aria-label="Note text" readonly value={news.note(state.plan, fan)}></textarea>
-      <footer><button on.click={@is_reading = false}>"Close"</button></footer>
-    </dialog.Dialog>
+    </CopyBox>
   }
 }
 
