@@ -52,12 +52,7 @@ pub view CoverDialog() {
         }
       </div>
       <div class="ending">
-        <StaleNotice/>
-        if @is_record_stale and not editing.is_stale {
-          <p class="alert danger" role="alert">
-            "What was told has changed in another tab, so this can't be saved. Cancel, and look again."
-          </p>
-        }
+        <StaleNotice is_record_stale={@is_record_stale}/>
         <footer>
           if @found?.is_a_change() == false {
             <button type="button" on.click={editing.close()}>"Close"</button>

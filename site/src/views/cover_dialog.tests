@@ -209,8 +209,10 @@ test "a cover can't be accepted once another tab has changed the club, or what w
     }
   }
 
+  what = if interruption is :pin | :cover { "The club" } else { "What was told" }
   expect first.is_disabled("Accept")
-    and first.has_text(css("dialog .alert"), "Cancel, and look again.")
+  expect first.texts(css("dialog .alert"))
+    == ["{what} has changed in another tab, so this can't be saved. Cancel, and look again."]
 }
 
 test "nor can it if the other tab saved during the search, when this one couldn't hear of it" {
