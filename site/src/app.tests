@@ -1,5 +1,7 @@
-import test_tabs { css, open_tab, wait }
-import ./page_helpers { drop_out, open_club, open_small_club, to_tell, totals, waiting }
+import test_tabs { css, open_tab }
+import ./page_helpers {
+  club_file, drop_out, open_club, open_cover, open_small_club, to_tell, totals, waiting,
+}
 import ./rules/club { Club }
 
 with test_tabs
@@ -17,8 +19,7 @@ test "the README's walk through the sample runs as it's shown" {
   tab.click("Everyone's been told")
   drop_out(tab, "Priya")
   expect totals(tab)[0] == "35/38" and waiting(tab) == ["Aisha with Zara", "Colin"]
-  tab.click("Cover")
-  wait(100ms)
+  open_cover(tab)
   expect tab.is_visible("Dev would now drive.")
   tab.click("Accept")
   expect totals(tab) == ["38/38", "8", "1,676", "£194.20"]
@@ -72,7 +73,7 @@ test "random use breaks nothing" {
 
 test "a save that was edited by hand to overfill a car still shows a plan that keeps the rules" {
   tab = open_small_club()
-  saved = tab.stored(:local, "club") else ""
+  saved = club_file(tab)
   tab.store(:local, "club", saved.replace(`"seats":5`, `"seats":1`))
   tab.reload()
   expect totals(tab)[0] == "2/6" and waiting(tab).size == 3

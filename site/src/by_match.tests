@@ -4,7 +4,7 @@ import random
 import test_tabs { BrowserTab, css, open_tab }
 import ./page_helpers {
   confirm_replacing, finish_match, in_car, nobody_to_tell, nothing_recorded, open_club, open_file,
-  replan, small_fans, start_empty_club, to_tell,
+  replan, saved_club, small_fans, start_empty_club, to_tell, withdraw_car,
 }
 import ./rules/club { Club }
 import ./rules/helpers { planned_club }
@@ -108,10 +108,7 @@ test "however a match is left and got back, the page knows just what was copied 
         if tab.is_visible("Yes, everyone") { tab.click("Yes, everyone") }
         matches[current].told = club.plan()
       }
-      (:cancel, some(name)) => {
-        tab.click("{name} cancels")
-        tab.click("Can't drive, but needs a ride")
-      }
+      (:cancel, some(name)) => withdraw_car(tab, name)
       (:finish, some(_)) | (:empty, _) => {
         if step == :finish { finish_match(tab) } else { start_empty_club(tab) }
         current = matches.size
@@ -136,7 +133,7 @@ test "however a match is left and got back, the page knows just what was copied 
       else => if not club.fans.is_empty() { replan(tab) }
     }
 
-    saved = json.decode<Club>(tab.stored(:local, "club") else "")
+    saved = saved_club(tab)
     if saved != club and step is not :undo | :redo {
       undos.push(before)
       redos.clear()

@@ -1,7 +1,7 @@
 import test_tabs { BrowserTab, css }
 import ./page_helpers {
-  confirm_replacing, finish_match, in_car, open_club, open_file, open_small_club, replan,
-  start_empty_club,
+  club_file, confirm_replacing, drop_out, finish_match, in_car, open_club, open_file,
+  open_small_club, replan, start_empty_club,
 }
 import ./rules/helpers { driver, planned_club }
 
@@ -15,8 +15,7 @@ fn with_both_copied() -> BrowserTab {
 }
 
 fn expect_warnings_when_bo_cancels(tab: BrowserTab) {
-  tab.click("Bo cancels")
-  tab.click("Isn't coming at all")
+  drop_out(tab, "Bo")
   expect tab.texts(in_car("Ann", ".badge")) == ["Changed since copied"]
   expect tab.is_visible("I've told everyone in Bo's car")
 }
@@ -30,7 +29,7 @@ test "a match that was finished by mistake comes back with its copied messages" 
 
 test "a club that was replaced comes back with its copied messages, by Undo or from its file" {
   tab = with_both_copied()
-  file = tab.stored(:local, "club") else ""
+  file = club_file(tab)
   start_empty_club(tab)
   expect tab.count(css(".reminder")) == 0
   if each(true, false) { tab.click("Undo") } else { open_file(tab, file) }
@@ -39,7 +38,7 @@ test "a club that was replaced comes back with its copied messages, by Undo or f
 
 test "messages that were copied before matches had ids are still known" {
   tab = open_small_club()
-  club = tab.stored(:local, "club") else ""
+  club = club_file(tab)
   expect club.contains(`"match_id":0,`)
   tab.store(:local, "club", club.replace(`"match_id":0,`, ""))
   tab.store(:local, "copied", `{"by_driver":[[1,"Ann's car"]]}`)
@@ -55,7 +54,7 @@ test "the messages of the last thirty matches are kept" {
   tab = open_club(planned_club([driver(1, "Ann", 100)]))
   var files = List<Text>()
   for _ in 0..31 {
-    files.push(tab.stored(:local, "club") else "")
+    files.push(club_file(tab))
     tab.click("Copy message for Ann's car")
     finish_match(tab)
     replan(tab)

@@ -1,6 +1,6 @@
 import json
 import test_tabs { BrowserTab, css, open_tab }
-import ./page_helpers { open_club, open_small_club, small_fans, stops }
+import ./page_helpers { open_club, open_form, open_small_club, small_fans, stops }
 import ./rules/helpers { planned_club }
 import ./rules/plan { Booking }
 
@@ -26,7 +26,7 @@ test "match details that were left open don't put back a kick-off that another t
 test "a supporter's form that was left open doesn't keep them at the ground for an extra hour" {
   first = open_small_club()
   second = open_tab("/")
-  first.press_in("Ed's home", "enter")
+  open_form(first, "Ed")
   move_kickoff(second)
   first.type("Pickup address", "The Green")
   first.click("Save")
@@ -37,7 +37,7 @@ test "a supporter's form that was left open doesn't keep them at the ground for 
 // There's a case for each of Editor's, so a new dialog doesn't compile until it's tested here.
 fn open_dialog(tab: BrowserTab, dialog: Editor) {
   match dialog {
-    :fan(fan) => tab.press_in("{fan.name}'s home", "enter")
+    :fan(fan) => open_form(tab, fan.name)
     :seats(fan) => tab.click("Move {fan.name}'s seat home")
     :place(place) => tab.press_in(place?.name else "", "enter")
     :match_details => tab.click("Match details")

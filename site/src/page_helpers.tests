@@ -1,4 +1,5 @@
-// A small club for page tests, whose figures are easy to work out by hand.
+// The steps and questions that the page tests share, and a small club whose figures are easy to
+// work out by hand.
 import json
 import test_tabs { BrowserTab, css, open_tab, wait }
 import ./rules/club { Club }
@@ -28,6 +29,11 @@ pub fn open_club(club: Club) -> BrowserTab {
 
 pub fn open_small_club() -> BrowserTab { open_club(planned_club(small_fans())) }
 
+// The club as the browser has it stored, which is also what its file would hold.
+pub fn club_file(tab: BrowserTab) -> Text { tab.stored(:local, "club") else "" }
+
+pub fn saved_club(tab: BrowserTab) -> Club { json.decode<Club>(club_file(tab)) }
+
 pub fn open_file(tab: BrowserTab, contents: Str) {
   tab.add_file("club.json", "application/json", contents.bytes)
   tab.click("Club")
@@ -55,14 +61,37 @@ pub fn stops(tab: BrowserTab, driver: Str, leg: Str) -> List<Text> {
   tab.texts(in_car(driver, "[data-leg={leg}] li"))
 }
 
+pub fn passengers(tab: BrowserTab, name: Str, leg: Str) -> List<Text> {
+  tab.texts(in_car(name, "[data-leg={leg}] .passenger")).sorted()
+}
+
+pub fn open_form(tab: BrowserTab, name: Str) { tab.press_in("{name}'s home", "enter") }
+
+// Changes one field of a supporter's form, and saves it.
+pub fn set_field(tab: BrowserTab, name: Str, field: Str, text: Str) {
+  open_form(tab, name)
+  tab.type(field, text)
+  tab.click("Save")
+}
+
 pub fn replan(tab: BrowserTab) {
   tab.click(css("#replan"))
+  wait(100ms)
+}
+
+pub fn open_cover(tab: BrowserTab) {
+  tab.click("Cover")
   wait(100ms)
 }
 
 pub fn drop_out(tab: BrowserTab, driver: Str) {
   tab.click("{driver} cancels")
   tab.click("Isn't coming at all")
+}
+
+pub fn withdraw_car(tab: BrowserTab, driver: Str) {
+  tab.click("{driver} cancels")
+  tab.click("Can't drive, but needs a ride")
 }
 
 pub fn drivers(tab: BrowserTab) -> List<Text> { tab.texts(css(".car h2")) }
@@ -88,7 +117,8 @@ pub fn finish_match(tab: BrowserTab, next_opponent: Str? = none) {
 pub const nothing_recorded =
   "Once the messages have gone, record it here to see who to tell of a change."
 
-pub const nobody_to_tell = "There's nobody to tell. Anyone whose arrangements change is listed here."
+pub const nobody_to_tell =
+  "There's nobody to tell. Anyone whose arrangements change is listed here."
 
 pub fn to_tell(tab: BrowserTab) -> List<Text> { tab.texts(css(".to-tell h3")) }
 

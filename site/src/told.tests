@@ -1,6 +1,7 @@
 import test_tabs
 import ./page_helpers {
-  confirm_replacing, finish_match, nobody_to_tell, nothing_recorded, open_club, open_file, replan,
+  club_file, confirm_replacing, finish_match, nobody_to_tell, nothing_recorded, open_club,
+  open_file, replan,
 }
 import ./rules/helpers { driver, planned_club }
 
@@ -11,7 +12,7 @@ test "what was told for the last thirty matches is kept" {
   tab = open_club(planned_club([driver(1, "Ann", 100)]))
   var files = List<Text>()
   for _ in 0..31 {
-    files.push(tab.stored(:local, "club") else "")
+    files.push(club_file(tab))
     tab.click("Everyone's been told")
     finish_match(tab)
     replan(tab)

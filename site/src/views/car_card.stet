@@ -199,7 +199,12 @@ view MessageButtons(car: CarSummary) {
     </button>
   </div>
   if @is_reading {
-    <CopyBox kind={:message} text={@text} on.close={@is_reading = false} on.copy_all={copied.record(car.id, @text)}>
+    <CopyBox
+      kind={:message}
+      text={@text}
+      on.close={@is_reading = false}
+      on.copy_all={copied.record(car.id, @text)}
+    >
       <h2>"Message for {car.pool.driver.name}'s car"</h2>
     </CopyBox>
   }

@@ -1,7 +1,7 @@
-import json
 import test_tabs { BrowserTab, css, open_tab }
 import ../page_helpers {
-  absentees, drop_out, in_car, open_club, open_small_club, replan, small_fans, stops, waiting,
+  absentees, drop_out, in_car, open_club, open_small_club, replan, saved_club, set_field,
+  small_fans, stops, waiting, withdraw_car,
 }
 import ../rules/club { Club }
 import ../rules/fan { Child, Fan }
@@ -70,7 +70,7 @@ test "a car's message has its times, addresses, other cars and shares" {
 }
 
 fn expect_every_message(tab: BrowserTab) {
-  club = json.decode<Club>(tab.stored(:local, "club") else "")
+  club = saved_club(tab)
   expected = expected_messages(club)
   expect expected.size > 1 and expected.size == tab.count(css(".car"))
   for at, car in club.plan().cars {
@@ -84,8 +84,7 @@ test "every car in the sample copies its own whole message, before and after a c
   tab = open_tab("/")
   tab.click("Pin Gita's car")
   expect_every_message(tab)
-  tab.click("Bill cancels")
-  tab.click("Can't drive, but needs a ride")
+  withdraw_car(tab, "Bill")
   expect_every_message(tab)
   replan(tab)
   expect_every_message(tab)
@@ -108,8 +107,7 @@ test "a message that's copied from its box counts as copied, but part of one doe
   tab.press("ctrl+a")
   tab.press("ctrl+c")
   tab.click("Close")
-  tab.click("Ann cancels")
-  tab.click("Isn't coming at all")
+  drop_out(tab, "Ann")
   expect tab.texts(in_car("Bo", ".badge")) == ["Changed since copied"]
 }
 
@@ -125,8 +123,7 @@ test "a copied message for a car that's no longer going is pointed out, until it
   tab = open_small_club()
   tab.click("Copy message for Bo's car")
   expect tab.count(css(".reminder")) == 0
-  tab.click("Bo cancels")
-  tab.click("Isn't coming at all")
+  drop_out(tab, "Bo")
   expect tab.has_text(
     css(".reminder"),
     "You copied a message for Bo's car, which is no longer going.",
@@ -137,9 +134,7 @@ test "a copied message for a car that's no longer going is pointed out, until it
 
 test "a child whose adult drops out doesn't travel alone, and isn't forgotten" {
   tab = open_small_club()
-  tab.press_in("Cy's home", "enter")
-  tab.type("Trips", "Not coming")
-  tab.click("Save")
+  set_field(tab, "Cy", "Trips", "Not coming")
   expect not tab.has_text(in_car("Ann", ".legs"), "Kit")
   expect tab.has_text(css(".reminder"), "Cy isn't coming, so there's no seat for Kit.")
   tab.click("Choose another adult for Kit")

@@ -2,29 +2,19 @@
 import json
 import test_tabs { BrowserTab, css, open_tab, wait }
 import ../page_helpers {
-  drivers, drop_out, finish_match, in_car, open_club, open_small_club, open_told_sample, replan,
-  to_tell, totals, waiting,
+  club_file, drivers, drop_out, finish_match, in_car, open_club, open_cover, open_small_club,
+  open_told_sample, passengers, replan, saved_club, to_tell, totals, waiting,
 }
-import ../rules/club { Club }
 import ../rules/fan { Fan }
 import ../rules/helpers { driver, planned_club, walker, with_children }
 
 with test_tabs
-
-fn open_cover(tab: BrowserTab) {
-  tab.click("Cover")
-  wait(100ms)
-}
 
 fn outcome(tab: BrowserTab) -> List<Text> { tab.texts(css("dialog :is(.outcome, .new-drivers)")) }
 
 fn would_wait(tab: BrowserTab) -> List<Text> { tab.texts(css("dialog .still-waiting li")) }
 
 fn would_tell(tab: BrowserTab) -> List<Text> { tab.texts(css("dialog .calls h3")) }
-
-fn passengers(tab: BrowserTab, name: Str, leg: Str) -> List<Text> {
-  tab.texts(in_car(name, "[data-leg={leg}] .passenger")).sorted()
-}
 
 fn saved(tab: BrowserTab) -> (Text?, Text?) {
   (tab.stored(:local, "club"), tab.stored(:local, "told"))
@@ -156,7 +146,7 @@ test "pins bind a cover until the switch is turned on, and the cars stay pinned"
 }
 
 fn add_supporter(tab: BrowserTab, fan: Fan) {
-  var club = json.decode<Club>(tab.stored(:local, "club") else "")
+  var club = saved_club(tab)
   club.save_fan(fan)
   tab.store(:local, "club", json.encode(club))
 }
@@ -219,7 +209,7 @@ test "nor can it if the other tab saved during the search, when this one couldn'
   tab = open_small_club()
   drop_out(tab, "Ann")
   tab.click("Cover")
-  theirs = (tab.stored(:local, "club") else "").replace("3 Mill Lane", "The Station")
+  theirs = club_file(tab).replace("3 Mill Lane", "The Station")
   tab.store(:local, "club", theirs, is_heard: false)
   wait(100ms)
   expect tab.is_disabled("Accept") and tab.has_text(css("dialog .alert"), "Cancel, and look again.")

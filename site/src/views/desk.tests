@@ -1,7 +1,8 @@
 import json
 import test_tabs { BrowserTab, css, open_tab, wait }
 import ../page_helpers {
-  drivers, drop_out, in_car, open_club, open_small_club, replan, small_fans, stops, totals, waiting,
+  drivers, drop_out, in_car, open_club, open_form, open_small_club, replan, saved_club, small_fans,
+  stops, totals, waiting, withdraw_car,
 }
 import ../rules/club { Club, MatchId }
 import ../rules/fan { Fan, FanId }
@@ -12,8 +13,7 @@ with test_tabs
 
 test "when a driver cancels, everyone who relied on them waits until the replan" {
   tab = open_small_club()
-  tab.click("Ann cancels")
-  tab.click("Isn't coming at all")
+  drop_out(tab, "Ann")
   expect waiting(tab) == ["Cy with Kit", "Di", "Ed"] and tab.is_visible("4 people need a ride")
   expect totals(tab) == ["1/5", "1", "94", "£9.40"] and tab.count(css(".home .waiting")) == 3
   expect tab.is_focused("Replan")
@@ -25,8 +25,7 @@ test "when a driver cancels, everyone who relied on them waits until the replan"
 
 test "a driver who can't drive needs a seat too, and whoever is left out is told why" {
   tab = open_small_club()
-  tab.click("Bo cancels")
-  tab.click("Can't drive, but needs a ride")
+  withdraw_car(tab, "Bo")
   replan(tab)
   expect waiting(tab) == [
     "Bo No ride home: no driver with room can leave at 19:00–20:00.",
@@ -38,8 +37,7 @@ test "a driver who can't drive needs a seat too, and whoever is left out is told
 test "a pinned car keeps the place of someone who has lost their ride home" {
   tab = open_small_club()
   tab.click("Pin Ann's car")
-  tab.click("Bo cancels")
-  tab.click("Isn't coming at all")
+  drop_out(tab, "Bo")
   expect tab.texts(in_car("Ann", "[data-leg=out] .kept")) == ["Keeping a place for Di"]
   tab.click("Pin Ann's car")
   expect tab.count(css(".kept")) == 0
@@ -74,8 +72,7 @@ test "a message that's out of date is marked, until Undo makes it true again" {
   tab = open_small_club()
   expect tab.is_disabled("Undo")
   tab.click("Copy message for Ann's car")
-  tab.click("Bo cancels")
-  tab.click("Isn't coming at all")
+  drop_out(tab, "Bo")
   expect tab.texts(in_car("Ann", ".badge")) == ["Changed since copied"]
   tab.press("ctrl+z")
   expect tab.texts(in_car("Ann", ".badge")) == ["Copied"] and totals(tab)[0] == "6/6"
@@ -94,8 +91,7 @@ test "two tabs share one plan, and Undo can't erase the other's work" {
 
 test "the sample still seats everyone after its biggest car drops out" {
   tab = open_tab("/")
-  tab.click("Bill cancels")
-  tab.click("Can't drive, but needs a ride")
+  withdraw_car(tab, "Bill")
   replan(tab)
   expect totals(tab)[0] == "40/40" and not drivers(tab).has("Bill's car")
 }
@@ -103,8 +99,7 @@ test "the sample still seats everyone after its biggest car drops out" {
 test "when a car far down the page cancels, those who are left waiting come into view" {
   tab = open_tab("/")
   tab.resize(1280, 720)
-  tab.click("Gita cancels")
-  tab.click("Isn't coming at all")
+  drop_out(tab, "Gita")
   wait(1s)
   list = tab.bounding_box(css("#waiting"))
   bar = tab.bounding_box(css(".bar"))
@@ -124,8 +119,6 @@ fn edited(take club: Club, made: Edit) -> Club {
 
   club
 }
-
-fn saved_club(tab: BrowserTab) -> Club { json.decode<Club>(tab.stored(:local, "club") else "") }
 
 // A window that's busy isn't told of a save.
 test "whatever another window saves during a replan, and whenever, it's kept" {
@@ -157,7 +150,7 @@ test "Tom's new address outlasts a replan in another window, which says so and c
   first = open_tab("/")
   second = open_tab("/")
   drop_out(first, "Priya")
-  second.press_in("Tom's home", "enter")
+  open_form(second, "Tom")
   second.type("Pickup address", "The Station")
   first.click("Replan")
   wait(40ms)
@@ -167,7 +160,7 @@ test "Tom's new address outlasts a replan in another window, which says so and c
   replan(first)
   for tab in [first, second] {
     tab.reload()
-    tab.press_in("Tom's home", "enter")
+    open_form(tab, "Tom")
     expect tab.value("Pickup address") == "The Station" and totals(tab)[0] == "38/38"
   }
 }

@@ -1,7 +1,9 @@
-import json
 import random
 import test_tabs { BrowserTab, css, open_tab }
-import ../page_helpers { drivers, open_club, open_small_club, replan, stops, totals, waiting }
+import ../page_helpers {
+  drivers, open_club, open_form, open_small_club, replan, saved_club, set_field, stops, totals,
+  waiting,
+}
 import ../rules/club { Club }
 import ../rules/fan { Fan, FanId }
 import ../rules/helpers { driver, planned_club, walker }
@@ -13,8 +15,6 @@ fn start_adding(tab: BrowserTab, name: Str) {
   tab.click("Use the middle")
   tab.type("Name", name)
 }
-
-fn edit_fan(tab: BrowserTab, name: Str) { tab.press_in("{name}'s home", "enter") }
 
 fn mistake(tab: BrowserTab) -> Text {
   tab.click("Save")
@@ -69,10 +69,10 @@ test "each mistake is explained, and nothing is saved until it's mended" {
 
 test "a form that's abandoned or unchanged leaves no trace" {
   tab = open_small_club()
-  edit_fan(tab, "Ann")
+  open_form(tab, "Ann")
   tab.type("Seats, with the driver's", "2")
   tab.press("escape")
-  edit_fan(tab, "Ann")
+  open_form(tab, "Ann")
   expect tab.value("Seats, with the driver's") == "5"
   tab.click("Save")
   expect tab.is_disabled("Undo")
@@ -80,32 +80,26 @@ test "a form that's abandoned or unchanged leaves no trace" {
 
 test "a smaller car sheds passengers at once" {
   tab = open_small_club()
-  edit_fan(tab, "Ann")
-  tab.type("Seats, with the driver's", "3")
-  tab.click("Save")
+  set_field(tab, "Ann", "Seats, with the driver's", "3")
   expect waiting(tab) == ["Di", "Ed"]
 }
 
 test "a later start takes someone out of a car that would come too soon" {
   tab = open_small_club()
-  edit_fan(tab, "Di")
-  tab.type("Can't set off before", "12:39")
-  tab.click("Save")
+  set_field(tab, "Di", "Can't set off before", "12:39")
   expect waiting(tab) == ["Di"]
 }
 
 test "a child who's handed to another adult travels with them both ways" {
   tab = open_small_club()
-  edit_fan(tab, "Cy")
-  tab.type("Adult for child 1", "with Ed")
-  tab.click("Save")
+  set_field(tab, "Cy", "Adult for child 1", "with Ed")
   expect stops(tab, "Ann", "out")[1..3] == ["12:19 Ed with Kit", "12:26 Cy"]
   expect stops(tab, "Ann", "home")[1..3] == ["18:32 Cy", "18:39 Ed with Kit"]
 }
 
 test "removing an adult asks about their children first" {
   tab = open_small_club()
-  edit_fan(tab, "Cy")
+  open_form(tab, "Cy")
   tab.click("Remove")
   expect tab.screen().contains("That also removes Kit.")
   tab.click("Remove them all")
@@ -124,17 +118,13 @@ test "two tabs that add someone at the same time both get their way" {
   expect waiting(first) == ["Flo", "Gus"]
 }
 
-fn hand_kit_to_ed(tab: BrowserTab) {
-  edit_fan(tab, "Cy")
-  tab.type("Adult for child 1", "with Ed")
-  tab.click("Save")
-}
+fn hand_kit_to_ed(tab: BrowserTab) { set_field(tab, "Cy", "Adult for child 1", "with Ed") }
 
 test "a form that was opened before another tab moved a child neither loses nor doubles them" {
   name = each("Cy", "Ed")
   first = open_small_club()
   second = open_tab("/")
-  edit_fan(first, name)
+  open_form(first, name)
   hand_kit_to_ed(second)
   expect mistake(first).starts_with("Their details have changed since you opened this.")
   expect stops(second, "Ann", "out")[1..3] == ["12:19 Ed with Kit", "12:26 Cy"]
@@ -143,7 +133,7 @@ test "a form that was opened before another tab moved a child neither loses nor 
 test "removing an adult doesn't take a child whom another tab has just given them" {
   first = open_small_club()
   second = open_tab("/")
-  edit_fan(first, "Ed")
+  open_form(first, "Ed")
   hand_kit_to_ed(second)
   first.click("Remove")
   expect first.has_text(css("dialog .alert"), "Their details have changed")
@@ -153,9 +143,9 @@ test "removing an adult doesn't take a child whom another tab has just given the
 test "a child who's meant for someone who has since been removed doesn't go to a newcomer" {
   first = open_small_club()
   second = open_tab("/")
-  edit_fan(first, "Cy")
+  open_form(first, "Cy")
   first.type("Adult for child 1", "with Ed")
-  edit_fan(second, "Ed")
+  open_form(second, "Ed")
   second.click("Remove")
   start_adding(second, "Gus")
   second.click("Save")
@@ -165,7 +155,7 @@ test "a child who's meant for someone who has since been removed doesn't go to a
 test "a newcomer doesn't take over the copied message of a driver who was removed" {
   tab = open_club(planned_club([walker(1, "Bo", 600), driver(2, "Ann", 100)]))
   tab.click("Copy message for Ann's car")
-  edit_fan(tab, "Ann")
+  open_form(tab, "Ann")
   tab.click("Remove")
   start_adding(tab, "Gus")
   tab.click("Has a car")
@@ -177,30 +167,27 @@ test "a newcomer doesn't take over the copied message of a driver who was remove
 
 type Step = add | remove_last | undo | reload
 
-fn saved_fans(tab: BrowserTab) -> List<Fan> {
-  json.decode<Club>(tab.stored(:local, "club") else "").fans
-}
-
 test "whoever comes and goes, an id only ever stands for one person" {
   set_time_limit(120s)
   var rng = random.new(each(0..6))
   tab = open_small_club()
   var names = Map<FanId, Text>()
   for at in 0..25 {
-    for fan in saved_fans(tab) { names[fan.id] = fan.name }
+    for fan in saved_club(tab).fans { names[fan.id] = fan.name }
     match Step.all[rng.below(Step.all.size)] {
       :add => {
         start_adding(tab, "Newcomer {at}")
         expect mistake(tab) == ""
       }
       :remove_last => {
-        edit_fan(tab, (saved_fans(tab).last_where(fan => fan.heads() == 1) else continue).name)
+        last = saved_club(tab).fans.last_where(fan => fan.heads() == 1) else continue
+        open_form(tab, last.name)
         tab.click("Remove")
       }
       :undo => tab.press("ctrl+z")
       :reload => tab.reload()
     }
 
-    expect saved_fans(tab).all(fan => (names.get(fan.id) else fan.name) == fan.name)
+    expect saved_club(tab).fans.all(fan => (names.get(fan.id) else fan.name) == fan.name)
   }
 }

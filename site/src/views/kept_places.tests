@@ -1,15 +1,11 @@
 // What a replan does with the places that pinned cars are keeping.
 import test_tabs { BrowserTab, css, open_tab }
-import ../page_helpers { drivers, drop_out, in_car, open_club, replan, totals, waiting }
+import ../page_helpers { drivers, drop_out, in_car, open_club, passengers, replan, totals, waiting }
 import ../rules/fan { Fan }
 import ../rules/fan_form { Mood }
 import ../rules/helpers { driver, planned_club, walker }
 
 with test_tabs
-
-fn passengers(tab: BrowserTab, name: Str, leg: Str) -> List<Text> {
-  tab.texts(in_car(name, "[data-leg={leg}] .passenger")).sorted()
-}
 
 fn kept(tab: BrowserTab) -> List<Text> { tab.texts(css(".car .kept")) }
 

@@ -1,6 +1,8 @@
 // How the page is laid out, on paper and on screens of different widths.
-import test_tabs { BoundingBox, BrowserTab, css, open_tab, wait }
-import ../page_helpers { drivers, drop_out, in_car, open_club, open_small_club, to_tell }
+import test_tabs { BoundingBox, BrowserTab, css, open_tab }
+import ../page_helpers {
+  drivers, drop_out, in_car, open_club, open_cover, open_small_club, to_tell,
+}
 import ../rules/fan { max_seats }
 import ../rules/helpers { driver, planned_club, walker }
 
@@ -110,8 +112,7 @@ fn with_people_to_tell() -> BrowserTab {
 test "who to tell, and Cover, stay off the printout" {
   tab = with_people_to_tell()
   if each(false, true) {
-    tab.click("Cover")
-    wait(100ms)
+    open_cover(tab)
     expect tab.is_visible("Accept")
   }
 
@@ -125,8 +126,7 @@ test "who to tell, and Cover, fit a small phone" {
   tab = with_people_to_tell()
   tab.resize(320, 568)
   expect to_tell(tab).size > 0 and not tab.overflows_horizontally(css("html"))
-  tab.click("Cover")
-  wait(100ms)
+  open_cover(tab)
   accept = tab.bounding_box("Accept")
   expect not tab.overflows_horizontally(css("dialog")) and accept.y + accept.height <= 568.0
 }

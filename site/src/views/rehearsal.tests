@@ -1,5 +1,5 @@
 import test_tabs { css, wait }
-import ../page_helpers { open_small_club }
+import ../page_helpers { drop_out, open_small_club }
 
 with test_tabs
 
@@ -31,8 +31,7 @@ test "it plays to the end, and starts again when the plan changes under it" {
   tab.click("Play")
   wait(2s)
   expect tab.is_visible("Pause") and tab.count(css(".moving")) == 1
-  tab.click("Ann cancels")
-  tab.click("Isn't coming at all")
+  drop_out(tab, "Ann")
   expect tab.count(css(".rehearsal")) == 0
   tab.click("Undo")
   expect tab.is_visible("Play") and tab.texts(css(".rehearsal p")) == ["12:06 0 of 5 aboard"]

@@ -2,9 +2,9 @@
 import json
 import test_tabs { BrowserTab, css, open_tab }
 import ../page_helpers {
-  finish_match, in_car, open_club, open_file, open_small_club, open_told_sample, to_tell, totals,
+  finish_match, in_car, open_club, open_file, open_small_club, open_told_sample, set_field, to_tell,
+  totals,
 }
-import ../rules/club { Club }
 import ../rules/fan { Car, Fan }
 import ../rules/fixture { Fixture }
 import ../rules/helpers { driver, planned_club, test_fixture, walker }
@@ -31,12 +31,6 @@ fn fuel(tab: BrowserTab, name: Str) -> List<Text> {
   text = tab.value("Message text")
   tab.click("Close")
   text.split_text("\n\n").list()[3].lines().map(line => Text(line))
-}
-
-fn set_rate(tab: BrowserTab, name: Str, rate: Str) {
-  tab.press_in("{name}'s home", "enter")
-  tab.type("Fuel for 100 km, £", rate)
-  tab.click("Save")
 }
 
 fn card(tab: BrowserTab, name: Str) -> List<Text> {
@@ -87,7 +81,7 @@ test "at £1, each car is rounded by itself, and a small part comes to nothing" 
   expect fuel(tab, "Gordon").has("Aisha pays Gordon £5.00")
   expect fuel(tab, "Priya")[1..]
     == ["Priya covers £4.83", "Colin pays Priya £1.00", "Aisha pays Priya £3.00"]
-  set_rate(tab, "Priya", "1.00")
+  set_field(tab, "Priya", "Fuel for 100 km, £", "1.00")
   expect fuel(tab, "Priya")[0].starts_with("Fuel: £1.96 for ")
   expect fuel(tab, "Priya")[1..]
     == ["Priya covers £0.96", "Colin has nothing to pay", "Aisha pays Priya £1.00"]
@@ -116,11 +110,9 @@ test "Bo's half goes up, a penny less goes down, and Ann alone covers it all" {
   tab = open_club(club)
   choose(tab, "£1.00")
   expect fuel(tab, "Ann")[1..] == ["Ann covers £4.00", "Bo pays Ann £5.00"]
-  set_rate(tab, "Ann", "4.49")
+  set_field(tab, "Ann", "Fuel for 100 km, £", "4.49")
   expect fuel(tab, "Ann")[1..] == ["Ann covers £4.98", "Bo pays Ann £4.00"]
-  tab.press_in("Bo's home", "enter")
-  tab.type("Trips", "Not coming")
-  tab.click("Save")
+  set_field(tab, "Bo", "Trips", "Not coming")
   expect fuel(tab, "Ann")
     == ["Fuel: £8.98 for 200.0 km, shares rounded to £1.00", "Ann covers £8.98"]
 }

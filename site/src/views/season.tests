@@ -1,6 +1,7 @@
 import test_tabs { BrowserTab, css, in_row, open_tab, wait }
 import ../page_helpers {
-  absentees, drivers, drop_out, open_club, open_file, open_small_club, replan, small_fans, totals,
+  absentees, drivers, drop_out, open_club, open_file, open_form, open_small_club, replan, set_field,
+  small_fans, totals,
 }
 import ../rules/helpers { driver, planned_club }
 
@@ -46,7 +47,7 @@ test "a driver who takes nobody gets no drive for it" {
 }
 
 fn rorys_times(tab: BrowserTab) -> List<Text> {
-  tab.press_in("Rory's home", "enter")
+  open_form(tab, "Rory")
   fields: List<Str> = ["Can't set off before", "Earliest", "Latest"]
   times = fields.map(field => tab.value(field))
   tab.click("Cancel")
@@ -94,9 +95,7 @@ test "a question that was left open doesn't finish the next match as well" {
 
 test "Supporters and Season tell someone who's away from someone who isn't coming" {
   tab = open_small_club()
-  tab.press_in("Ed's home", "enter")
-  tab.type("Trips", "Away until further notice")
-  tab.click("Save")
+  set_field(tab, "Ed", "Trips", "Away until further notice")
   tab.click("Supporters")
   tab.type("Trips for Bo", "Not coming")
   tab.reload()
@@ -125,7 +124,7 @@ test "someone who misses one match has a seat for the next" {
 
 test "so does a child" {
   tab = open_small_club()
-  tab.press_in("Cy's home", "enter")
+  open_form(tab, "Cy")
   tab.click("Coming")
   tab.click("Save")
   expect totals(tab)[0] == "5/5"
@@ -137,10 +136,8 @@ test "so does a child" {
 test "someone who's away stays away, while a child who stayed home comes next time" {
   set_time_limit(120s)
   tab = open_tab("/")
-  tab.press_in("Aisha's home", "enter")
-  tab.type("Trips", "Away until further notice")
-  tab.click("Save")
-  tab.press_in("Nadia's home", "enter")
+  set_field(tab, "Aisha", "Trips", "Away until further notice")
+  open_form(tab, "Nadia")
   tab.click(css(".child:has([aria-label='Name of child 2']) [type=checkbox]"))
   tab.click("Save")
   replan(tab)

@@ -1,6 +1,7 @@
 import test_tabs { BrowserTab, css, open_tab }
 import ../page_helpers {
-  drop_out, finish_match, open_small_club, open_told_sample, replan, stops, to_tell,
+  drop_out, finish_match, open_form, open_small_club, open_told_sample, replan, set_field, stops,
+  to_tell,
 }
 
 with test_tabs
@@ -132,7 +133,7 @@ test "small delays add up from what was told, and a child's absence is news to t
   }
 
   expect arrive_early(tab, 45).is_empty()
-  tab.press_in("Nadia's home", "enter")
+  open_form(tab, "Nadia")
   tab.click(css(`.child:has([aria-label="Name of child 2"]) [type=checkbox]`))
   tab.click("Save")
   expect to_tell(tab) == ["Bill", "Nadia"]
@@ -146,12 +147,6 @@ test "a note is for one person, and copying it records nothing" {
   expect to_tell(tab) == ["Ann", "Di"] and tab.count(css(".car .badge")) == 0
 }
 
-fn set_address(tab: BrowserTab, name: Str, address: Str) {
-  tab.press_in("{name}'s home", "enter")
-  tab.type("Pickup address", address)
-  tab.click("Save")
-}
-
 fn changes(tab: BrowserTab) -> List<Text> {
   tab.texts(css(".to-tell :is(h3, .address, .was, .now)"))
 }
@@ -159,14 +154,14 @@ fn changes(tab: BrowserTab) -> List<Text> {
 test "Lena's new address lists both of her drivers, who each see the old one and the new" {
   set_time_limit(120s)
   tab = open_told_sample()
-  set_address(tab, "Lena", "The Market Cross")
+  set_field(tab, "Lena", "Pickup address", "The Market Cross")
   moved: List<Text> = ["Pickup address for Lena", "Was Outside the library", "Now The Market Cross"]
   expect changes(tab) == ["Gita"] + moved + ["Gordon"] + moved
   tab.click("Told Gordon")
-  set_address(tab, "Lena", "Outside the library")
+  set_field(tab, "Lena", "Pickup address", "Outside the library")
   expect changes(tab)
     == ["Gordon", "Pickup address for Lena", "Was The Market Cross", "Now Outside the library"]
-  set_address(tab, "Bill", "The Mill")
+  set_field(tab, "Bill", "Pickup address", "The Mill")
   expect to_tell(tab) == ["Gordon"]
 }
 
@@ -174,8 +169,8 @@ test "an address that's filled in or cleared counts, and is shown once for both 
   tab = open_small_club()
   tab.click("Everyone's been told")
   tab.reload()
-  set_address(tab, "Ed", "The Green")
-  set_address(tab, "Cy", "")
+  set_field(tab, "Ed", "Pickup address", "The Green")
+  set_field(tab, "Cy", "Pickup address", "")
   expect entries(tab) == [
     "Ann",
     "Out",
@@ -200,12 +195,12 @@ test "a record from before addresses were kept lists nobody for one, until they'
   expect old_record.contains("Kit") and not old_record.contains("address")
   tab.store(:local, "told", old_record)
   tab.reload()
-  set_address(tab, "Cy", "The Green")
+  set_field(tab, "Cy", "Pickup address", "The Green")
   expect to_tell(tab).is_empty()
   drop_out(tab, "Bo")
   expect to_tell(tab) == ["Ann", "Di"] and tab.count(css(".to-tell .address")) == 0
   tab.click("Told Ann")
-  set_address(tab, "Cy", "The Cross")
+  set_field(tab, "Cy", "Pickup address", "The Cross")
   expect changes(tab)[..4] == ["Ann", "Pickup address for Cy", "Was The Green", "Now The Cross"]
 }
 
@@ -250,17 +245,11 @@ test "a record from before pickup times were kept lists nobody for one, until th
   expect to_tell(tab).has("Carol") and tab.is_visible("Pickup time for Hugh")
 }
 
-fn set_time(tab: BrowserTab, name: Str, field: Str, time: Str) {
-  tab.press_in("{name}'s home", "enter")
-  tab.type(field, time)
-  tab.click("Save")
-}
-
 test "a driver who'd leave the ground without Pat is listed, even by an older record" {
   set_time_limit(120s)
   tab = open_told_sample()
   if each(false, true) { forget_pickup_times(tab) }
-  set_time(tab, "Pat", "Earliest", "17:10")
+  set_field(tab, "Pat", "Earliest", "17:10")
   expect changes(tab) == [
     "Wendy",
     "Was Driving, leaving at 17:00, taking Alf, Pat, Dev and Yusuf",
@@ -273,7 +262,7 @@ test "a driver who'd leave the ground without Pat is listed, even by an older re
 test "a driver's own later time lists nobody, since their passengers will only wait" {
   set_time_limit(120s)
   tab = open_told_sample()
-  set_time(tab, "Wendy", "Earliest", "17:10")
+  set_field(tab, "Wendy", "Earliest", "17:10")
   expect stops(tab, "Wendy", "home")[0] == "17:10 Leave the ground" and to_tell(tab).is_empty()
 }
 
@@ -282,9 +271,9 @@ test "a driver who'd call before Lena is ready is listed, and sees that pickup" 
   tab = open_told_sample()
   expect arrive_early(tab, 40).is_empty()
   expect stops(tab, "Gordon", "out").any(stop => stop.starts_with("12:45 Lena"))
-  set_time(tab, "Lena", "Can't set off before", "12:40")
+  set_field(tab, "Lena", "Can't set off before", "12:40")
   expect to_tell(tab).is_empty()
-  set_time(tab, "Lena", "Can't set off before", "12:43")
+  set_field(tab, "Lena", "Can't set off before", "12:43")
   expect pickups(tab) == ["Gordon", "Pickup time for Lena", "Was 12:40", "Now 12:45"]
 }
 
