@@ -1,5 +1,8 @@
 // Compares a cover with every plan that the pins allow. It uses none of the search's code.
 import random
+import ./every_plan {
+  allowed_plans, asked_to_drive, expect_places_to_last, people_left, pins_of, turns,
+}
 import ./fan { FanId, Leaving }
 import ./fixture { Fixture }
 import ./helpers {
@@ -7,7 +10,6 @@ import ./helpers {
   with_children, with_drivers_waiting,
 }
 import ./plan { Plan }
-import ./planner/replan { allowed_plans, asked_to_drive, expect_places_to_last, pins_of, turns }
 import ./told_model { expected_calls }
 
 fn takes_nothing_away(club: Club, before: Plan, plan: Plan) -> Bool {
@@ -18,7 +20,7 @@ fn takes_nothing_away(club: Club, before: Plan, plan: Plan) -> Bool {
 // The people who are left, the kept places that give way, the adults to tell, and then the turns.
 fn score(club: Club, told: Plan, plan: Plan) -> (Int, Int, Int, Int) {
   (
-    club.fans.filter(fan => fan.is_coming() and not plan.is_seated(fan.id)).sum(fan => fan.heads()),
+    people_left(club, plan),
     asked_to_drive(pins_of(club), plan).size,
     expected_calls(told, plan, club.fans).size,
     turns(club, plan),

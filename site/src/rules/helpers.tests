@@ -80,10 +80,15 @@ pub fn seating(plan: Plan) -> List<Text> {
   )
 }
 
-pub fn planned_club(fans: [Fan]) -> Club {
+pub fn unplanned_club(fans: [Fan]) -> Club {
   var club = Club()
   club.set_fixture(test_fixture)
   for fan in fans { club.save_fan(fan) }
+  club
+}
+
+pub fn planned_club(fans: [Fan]) -> Club {
+  var club = unplanned_club(fans)
   club.replan()
   club
 }

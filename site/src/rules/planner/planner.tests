@@ -1,6 +1,6 @@
-import ../fan { Leg }
+import ../every_plan { allowed_plans, people_left, turns }
 import ../helpers {
-  driver, leaving_within, random_fans, seating, test_fixture, walker, with_children,
+  driver, leaving_within, random_fans, seating, test_fixture, unplanned_club, walker, with_children,
 }
 
 fn planned(fans: [Fan], bookings: [Booking] = [], pinned: [FanId] = []) -> Plan {
@@ -61,54 +61,19 @@ test "every booking that's proposed is accepted, and pinned cars stay as they ar
   expect pinned.all(car => after.cars.has(car))
 }
 
-// How many people are left, and then how many cars go, with five extra drives counting as a car.
-fn score(plan: Plan, fans: [Fan]) -> (Int, Int) {
-  left = fans.filter(fan => fan.is_coming() and not plan.is_seated(fan.id))
-  able =
-    fans.filter(fan => not Plan.from_bookings(test_fixture, [fan], [own_car(fan)]).cars.is_empty())
-  fewest = able.map(fan => fan.drives).min() else 0
-  (left.sum(fan => fan.heads()), plan.cars.sum(car => 5 + car.driver.drives - fewest))
-}
-
-fn own_car(fan: Fan) -> Booking { Booking { fan: fan.id, out: fan.id, home: fan.id } }
-
-// Tries every set of drivers, and every seat for everyone else.
-fn best_score(fans: [Fan]) -> (Int, Int) {
-  var plans: List<Plan> = [Plan(test_fixture)]
-  for fan in fans {
-    plans = plans.flat_map(plan => [plan] + with_booking(plan, fan, own_car(fan)))
-  }
-
-  for fan in fans {
-    plans = plans.flat_map(plan => [plan] + with_passenger(plan, fan))
-  }
-
-  plans.map(plan => score(plan, fans)).min() else panic("there's always the empty plan")
-}
-
-fn with_passenger(plan: Plan, fan: Fan) -> List<Plan> {
-  if plan.is_seated(fan.id) or not fan.is_coming() { return [] }
-  drivers = plan.cars.map(car => car.driver.id)
-  drivers.flat_map(out => {
-    drivers.flat_map(home => with_booking(plan, fan, Booking { fan: fan.id, out, home }))
-  })
-}
-
-fn with_booking(take plan: Plan, fan: Fan, booking: Booking) -> List<Plan> {
-  plan.book(fan, booking) catch _ { return [] }
-  [plan]
-}
-
 test "a small club gets as many seated as any plan could, with turns about as fair" (seed: u32) {
   set_time_limit(120s)
   var rng = random.new(seed)
   fans = random_fans(edit rng, 6)
-  (left, turns) = score(planned(fans), fans)
-  (fewest_left, fairest_turns) = best_score(fans)
-  expect left == fewest_left
+  (club, plan) = (unplanned_club(fans), planned(fans))
+  (fewest_left, fairest_turns) = allowed_plans(club)
+      .map(it => (people_left(club, it), turns(club, it)))
+      .min()
+    else panic("there's always the empty plan")
+  expect people_left(club, plan) == fewest_left
 
   // An earlier drive is priced at 40 km, so on this wide map a much shorter route can outweigh one.
-  expect turns <= fairest_turns + 1
+  expect turns(club, plan) <= fairest_turns + 1
 }
 
 test "a replan after one passenger drops out moves nobody else" {
