@@ -78,3 +78,10 @@ test "a save that was edited by hand to overfill a car still shows a plan that k
   tab.reload()
   expect totals(tab)[0] == "2/6" and waiting(tab).size == 3
 }
+
+test "a save that's been damaged is reported" {
+  tab = open_tab("/")
+  tab.store(:local, "club", "\{\"fans\": [")
+  tab.reload()
+  expect tab.screen().contains("couldn't be read")
+}

@@ -97,7 +97,7 @@ test "in a small club, a cover seats as many and lists as few as any plan could"
   _ = expect_the_best_cover(told, club, changes_pinned_cars)
 }
 
-test "so does one where places are being kept, and it often has a change to offer" {
+test "where places are being kept, a cover is as good as any plan, and often has a change to offer" {
   set_time_limit(120s)
   changes_pinned_cars = each(false, true)
   clubs = List.filled_by(60, seed => with_drivers_waiting(seed))

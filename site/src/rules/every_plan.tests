@@ -94,4 +94,3 @@ pub fn turns(club: Club, plan: Plan) -> Int {
   fewest = able.map(fan => fan.drives).min() else 0
   plan.cars.sum(car => 5 + car.driver.drives - fewest)
 }
-

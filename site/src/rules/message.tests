@@ -131,7 +131,7 @@ test "every car's whole message agrees with a plain model" (seed: u32) {
   }
 }
 
-test "so does it in cars so cheap that the nearest steps would come to more than the cost" {
+test "a message agrees with the model in cars so cheap that the nearest steps would pass the cost" {
   set_time_limit(120s)
   var rng = random.new(each(0..12))
   passengers = random_fans(edit rng, 7).map(fan => Fan { ..leaving_within(fan, 0, 60), car: none })

@@ -30,7 +30,7 @@ test "a driver's note also says whom to take, where and when" {
     """
 }
 
-test "a note leaves out a trip that they aren't making, and says when a time is on the next day" {
+test "a note leaves out a trip that its adult isn't making, and says when a time is on the next day" {
   late = leaving_within(bo, 450, 480)
   expect note(planned_club([late]).plan(), late) == """
     Bo

@@ -22,7 +22,7 @@ test "someone who's ready late is collected last, but only on the way out" {
   expect shortest(test_fixture, :out, [fans[0], Fan { ..late, ready_at: 12 * 60 + 29 }]) is none
 }
 
-test "no other order is shorter" (seed: u32, leg: Leg) {
+test "no other order of the stops is shorter than the one that's found" (seed: u32, leg: Leg) {
   var rng = random.new(seed)
   size = rng.between(1, 6)
   fans = random_fans(edit rng, size)

@@ -117,7 +117,7 @@ test "whatever is changed, just those whose arrangements differ are listed" (see
   }
 }
 
-test "so are they when the delays are small, and people can only just make the new times" (
+test "just the right people are listed when delays are small, and some can only just make them" (
   seed: u32,
 ) {
   set_time_limit(120s)

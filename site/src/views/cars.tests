@@ -189,7 +189,7 @@ test "those who aren't coming and those who are away are named, even while other
   expect waiting(tab).size == 2
 }
 
-test "they're named when nobody is coming too" {
+test "those who are away are named even when nobody is coming" {
   tab = open_club(planned_club([Fan { ..walker(1, "Ann", 100), travel: :away }]))
   expect absentees(tab) == ["Away until further notice: Ann"]
 }

@@ -1,4 +1,4 @@
-// Most of these are the owner's own cases.
+// Cover as the organizer sees it, mostly after a cancellation in the sample.
 import json
 import test_tabs { BrowserTab, css, open_tab, wait }
 import ../page_helpers {
@@ -205,7 +205,7 @@ test "a cover can't be accepted once another tab has changed the club, or what w
     == ["{what} has changed in another tab, so this can't be saved. Cancel, and look again."]
 }
 
-test "nor can it if the other tab saved during the search, when this one couldn't hear of it" {
+test "a cover can't be accepted if another tab saved during its search, unheard by this one" {
   tab = open_small_club()
   drop_out(tab, "Ann")
   tab.click("Cover")

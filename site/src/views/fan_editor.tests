@@ -42,7 +42,7 @@ test "a driver, a passenger and a child are entered and planned" {
     == ["17:45 Leave the ground", "19:05 Bo with Kit home only", "19:07 Ann"]
 }
 
-test "each mistake is explained, and nothing is saved until it's mended" {
+test "each mistake on a supporter's form is explained, and nothing is saved until it's mended" {
   tab = open_small_club()
   start_adding(tab, " ")
   expect mistake(tab) == "Give them a name."

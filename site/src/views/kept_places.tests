@@ -76,13 +76,13 @@ test "someone whose place is being kept drives rather than wait" {
   expect tab.texts(css(".pinned h2")) == ["Ann's car"] and kept(tab).is_empty()
 }
 
-test "they aren't asked just because it's their turn" {
+test "someone whose place is being kept isn't asked to drive just because it's their turn" {
   tab = replan_without_ed([Fan { ..staying_on(4, "Flo"), drives: 9, travel: :home_only }])
   expect drivers(tab) == ["Ann's car", "Flo's car"]
   expect passengers(tab, "Ann", "out") == ["Di"] and passengers(tab, "Flo", "home") == ["Di"]
 }
 
-test "the place that they give up can be filled only by hand" {
+test "a kept place that's given up for a drive can be filled only by hand" {
   tab = replan_without_ed([Fan { ..walker(4, "Gus", 500), travel: :out_only }], dis_seats: 1)
   expect drivers(tab) == ["Ann's car", "Di's car"]
   expect waiting(tab) == ["Gus No ride out: Ann's car has room, but it's pinned."]

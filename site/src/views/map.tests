@@ -127,7 +127,7 @@ test "a short drag only moves Tom's home, and the first click afterward opens hi
   expect forms(tab) == ["Tom"]
 }
 
-test "nor does a short drag open a place's name or the road out, even in a new club" {
+test "a short drag doesn't open a place's name or the road out, even in a new club" {
   set_time_limit(120s)
   tab = open_tab("/")
   drag(tab, (300.0, 252.0), (280.0, 240.0))

@@ -22,7 +22,7 @@ test "the slider puts each car where its timetable says" {
   expect tab.attribute(css(".moving"), "transform") == "translate(800.0 300.0)"
 }
 
-test "it plays to the end, and starts again when the plan changes under it" {
+test "Play runs to the end, and starts again when the plan changes under it" {
   tab = open_small_club()
   tab.set_frame_rate(10)
   tab.click("Play")

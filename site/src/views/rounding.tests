@@ -1,4 +1,4 @@
-// Fuel money in round coins. Most of these are the owner's own cases.
+// Fuel shares on the page, at each step of Round fuel shares.
 import json
 import test_tabs { BrowserTab, css, open_tab }
 import ../page_helpers {

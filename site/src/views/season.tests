@@ -122,7 +122,7 @@ test "someone who misses one match has a seat for the next" {
   expect totals(tab)[0] == "40/40" and absentees(tab).is_empty()
 }
 
-test "so does a child" {
+test "a child who misses one match has a seat for the next" {
   tab = open_small_club()
   open_form(tab, "Cy")
   tab.click("Coming")
@@ -178,7 +178,7 @@ test "in an older file, someone who isn't coming misses just that match" {
   expect tab.value("Trips for Stu") == "both" and totals(tab)[0] == "0/2"
 }
 
-test "the question says who'll be coming next time, and Undo puts it all back" {
+test "Finish this match says who'll be coming next time, and Undo puts it all back" {
   var fans = small_fans()
   fans[2].children[0].is_coming = false
   (fans[3].travel, fans[4].travel) = (:absent, :away)

@@ -8,7 +8,7 @@ fn cells(tab: BrowserTab, column: Int) -> List<Text> {
   tab.texts(css("tbody td:nth-child({column})"))
 }
 
-test "the table has everyone's wishes and rides" {
+test "the Supporters table has everyone's wishes and rides" {
   tab = open_small_club()
   tab.click("Supporters")
   expect cells(tab, 1) == ["Ann 5-seater", "Bo 2-seater", "Cy with Kit", "Di", "Ed 4-seater"]
@@ -25,7 +25,7 @@ test "a driver who decides to stay over leaves their passengers needing a ride" 
   expect totals(tab)[0] == "3/6"
 }
 
-test "being away has a short name here, and its full one under Cars" {
+test "being away has a short name under Supporters, and its full one under Cars" {
   tab = open_small_club()
   tab.click("Supporters")
   expect tab.texts(css(`[aria-label="Trips for Ed"] option`))

@@ -22,7 +22,7 @@ test "nobody is listed until there's a record, and copying a message makes none"
   expect to_tell(tab).is_empty() and tab.stored(:local, "told") is none
 }
 
-test "each entry says what they were told, and what's so now" {
+test "each entry under To tell says what that adult was told, and what's so now" {
   expect entries(with_bo_canceled()) == [
     "Ann",
     "Out",
@@ -40,7 +40,7 @@ test "each entry says what they were told, and what's so now" {
   ]
 }
 
-test "a trip that they've given up isn't called a lost seat" {
+test "To tell doesn't call a trip that someone has given up a lost seat" {
   tab = open_small_club()
   tab.click("Everyone's been told")
   tab.click("Supporters")
@@ -89,7 +89,7 @@ test "Everyone's been told asks first if anyone's listed" {
   expect to_tell(tab) == ["Ann", "Bo", "Cy", "Di", "Ed"]
 }
 
-test "a yes doesn't record a change that another tab made while it was asking" {
+test "Everyone's been told doesn't record a change that another tab made while it was asking" {
   first = with_bo_canceled()
   second = open_tab("/")
   first.click("Everyone's been told")

@@ -3,7 +3,7 @@ import ../fan { Car, Leaving }
 import ../helpers { planned_club, random_fans }
 import ../told_model { expected_calls }
 
-test "the search counts just those who'd be listed, even in full nine-seaters" {
+test "Cover's search counts just those who'd be listed, even in full nine-seaters" {
   set_time_limit(120s)
   var rng = random.new(each(0..4))
   var fans = random_fans(edit rng, 24)

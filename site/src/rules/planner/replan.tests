@@ -49,7 +49,7 @@ test "a replan after a cancellation seats as many as the pins allow, with turns 
   expect_the_best_replan(after_a_cancellation(seed))
 }
 
-test "so does one in which places are being kept" {
+test "a replan seats as many as the pins allow when places are being kept" {
   set_time_limit(120s)
   clubs = List
     .filled_by(250, seed => after_a_cancellation(seed))
@@ -58,7 +58,7 @@ test "so does one in which places are being kept" {
   for club in clubs { expect_the_best_replan(club) }
 }
 
-test "so does one in which several whose places are being kept could drive" {
+test "a replan seats as many as the pins allow when several with kept places could drive" {
   set_time_limit(120s)
   var asked = List<Int>()
   for seed in 0..200 {

@@ -1,34 +1,7 @@
 import test_tabs { css, open_tab }
-import ../page_helpers { open_file, open_small_club, stops, totals }
+import ../page_helpers { open_file, open_small_club, totals }
 
 with test_tabs
-
-test "a later, longer trip moves every time and cost" {
-  tab = open_small_club()
-  tab.click("Match details")
-  tab.type("Opponent", "United")
-  tab.type("Kick-off", "20:00")
-  tab.type("Minutes to arrive early", "30")
-  tab.type("Minutes until full time", "110")
-  tab.type("Distance, km", "170")
-  tab.type("Driving time, minutes", "120")
-  tab.click("Save")
-  expect tab.texts(css("h1")) == ["Away at United"] and totals(tab) == ["6/6", "2", "588", "£58.80"]
-  expect stops(tab, "Ann", "out")[0] == "16:37 Ann"
-  expect stops(tab, "Bo", "home")[0] == "00:20 Leave the ground"
-  tab.click("Copy message for Bo's car")
-  expect (tab.copied() else "").contains("00:20 next day Leave the ground")
-}
-
-test "match details that are half filled aren't saved" {
-  tab = open_small_club()
-  tab.click("Match details")
-  tab.type("Opponent", "United")
-  tab.type("Distance, km", "")
-  tab.click("Save")
-  tab.click("Cancel")
-  expect tab.texts(css("h1")) == ["Away at Rovers"]
-}
 
 test "the map's width and the currency change the figures" {
   tab = open_small_club()
@@ -51,7 +24,7 @@ test "a club that's saved to a file opens in another browser" {
   expect totals(other) == totals(tab) and other.count(css(".car.pinned")) == 1
 }
 
-test "the wrong file changes nothing" {
+test "opening a file that isn't a club changes nothing" {
   tab = open_small_club()
   open_file(tab, `{"name": "A shopping list"}`)
   expect tab.is_visible("That isn't a club that this page saved, so nothing has changed.")
@@ -71,11 +44,4 @@ test "the untouched sample goes without a question, but real work doesn't" {
   tab.click("Load the sample")
   tab.click("Replace it")
   expect totals(tab)[0] == "40/40"
-}
-
-test "a save that's been damaged is reported" {
-  tab = open_tab("/")
-  tab.store(:local, "club", "\{\"fans\": [")
-  tab.reload()
-  expect tab.screen().contains("couldn't be read")
 }
