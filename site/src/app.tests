@@ -1,6 +1,7 @@
-import test_tabs { css, open_tab }
+import test_tabs { css, open_tab, wait }
 import ./page_helpers {
-  club_file, drop_out, open_club, open_cover, open_small_club, to_tell, totals, waiting,
+  club_file, drop_out, finish_match, nobody_to_tell, open_club, open_cover, open_small_club,
+  to_tell, totals, waiting,
 }
 import ./rules/club { Club }
 
@@ -16,6 +17,7 @@ test "the README's walk through the sample runs as it's shown" {
   set_time_limit(120s)
   tab = open_tab("/")
   expect totals(tab) == ["40/40", "8", "1,677", "£183.48"]
+  tab.click("Copy message for Priya's car")
   tab.click("Everyone's been told")
   drop_out(tab, "Priya")
   expect totals(tab)[0] == "35/38" and waiting(tab) == ["Aisha with Zara", "Colin"]
@@ -24,6 +26,15 @@ test "the README's walk through the sample runs as it's shown" {
   tab.click("Accept")
   expect totals(tab) == ["38/38", "8", "1,676", "£194.20"]
   expect to_tell(tab) == ["Aisha", "Colin", "Dev", "Wendy"]
+  for name in to_tell(tab) {
+    tab.click("Copy note for {name}")
+    tab.click("Told {name}")
+    wait(1s)
+  }
+
+  expect tab.is_visible(nobody_to_tell)
+  finish_match(tab)
+  expect totals(tab)[0] == "0/40"
 }
 
 test "the totals count children, and each leg that's driven" {
